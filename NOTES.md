@@ -1,0 +1,15 @@
+# Notes
+
+## Open questions about the spec
+- **Does "anything changed during the check" cover the whole archive?** I took it to mean everything on the card, and each copy that the verdict rests on. Other work in a huge archive doesn't prevent a verdict of safe.
+- **Is an empty card safe?** A folder with nothing at all in it looks just like a mount point whose card isn't mounted, so it gets no verdict. A card that has only empty folders is safe.
+- **How much may be read to find a copy that's cut short?** Its size and name say nothing, so once a file is missing, each smaller file in the archive costs a sample. I chose the complete answer.
+
+## Rules that must always hold
+1. I'm never told "safe" unless every byte of every file on my card matched a file in the archive.
+2. A link back to the card, or the card itself seen through the archive, never counts as a copy.
+3. If anything on my card can't be read, I'm not told "safe".
+4. If my card or one of its copies changes during the check, I'm not told "safe".
+5. A good copy is found, whatever it's called and however many files look like it.
+6. An archive file is read in full only if its size and its samples can't rule it out.
+7. The check never changes my card or my archive.
