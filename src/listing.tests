@@ -1,0 +1,49 @@
+import file_details
+import system { FakeDisk }
+
+fn sample_disk() -> FakeDisk {
+  var disk = FakeDisk.new()
+  for path in ["top/a", "top/.hidden", "top/d/b", "top/d/e/c", "other/x"] {
+    disk.files[path] = copy "abc".bytes
+  }
+
+  disk
+}
+
+with Fs, Disk, FileInfo, FileControl = sample_disk()
+
+fn Listing.paths(self) -> List<Text> { @entries.map(entry => entry.path) }
+
+test "lists hidden files and every level, and follows no link" {
+  file_details.make_symlink("../other", "top/link")
+  listing = list(io.Folder.open_to_read("top"))
+  expect listing.paths() == ["", ".hidden", "a", "d", "link", "d/b", "d/e", "d/e/c"]
+  expect listing.entries.count(entry => entry.is_file() and entry.stamp.size == 3) == 4
+  expect listing.unreadable.is_empty()
+}
+
+test "doesn't enter a skipped folder" {
+  top = io.Folder.open_to_read("top")
+  expect list(top, Set.of([look_up(top, "d").identity])).paths() == ["", ".hidden", "a", "d"]
+  expect list(top, Set.of([look_up(top, "").identity])).paths() == [""]
+}
+
+test "reports a folder that can't be read" {
+  file_details.chmod("top/d", 0)
+  expect list(io.Folder.open_to_read("top")).unreadable
+    == [Unreadable { path: "d", reason: :denied }]
+}
+
+test "reports a name that's listed but can't be found" {
+  top = io.Folder.open_to_read("top")
+  FileInfo.stat.answer_next(:failed(:missing))
+  expect list(top).unreadable == [Unreadable { path: ".hidden", reason: :missing }]
+}
+
+test "whichever call fails, nothing is left out in silence" {
+  top = io.Folder.open_to_read("top")
+  whole = list(top)
+  Fs.failing_calls = [each(0..30)]
+  listing = list(top)
+  expect listing == whole or not listing.unreadable.is_empty()
+}
