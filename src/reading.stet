@@ -1,0 +1,123 @@
+// Reads and compares files. Only this module can make a Match.
+import file_details
+import io
+import system { FileTime, FsError }
+import tasks
+import ./listing { Entry }
+
+// A disk gives no less than this at a time, so a smaller read would save nothing.
+pub const block_size = 4096
+
+const max_chunk_size = 1 << 20
+
+pub type Side = card | archive
+
+pub type Problem = unreadable(FsError) | changed
+
+// Why a file can't be relied on.
+pub data Fault { side: Side, path: Text, problem: Problem }
+
+// An open file, which had the stamp that it was listed with when it was opened.
+pub type Source {
+  side: Side,
+  file: io.File,
+  pub readonly entry: Entry,
+  pub readonly bytes_read: Int = 0,
+}
+
+// Evidence that every byte of `found` was read and equals the start of `original`, or all of it.
+pub type Match { pub readonly original: Entry, pub readonly found: Entry }
+
+pub type Comparison = same(Match) | differs(at: Size)
+
+pub fn Source.open(top: io.Folder, side: Side, entry: Entry) -> Source fails Fault {
+  if time_to_settle(entry.stamp.changed, Clock.now()) is some(time) and tasks.sleep(time) != :woke {
+    fail Fault { side, path: entry.path, problem: :unreadable(:canceled) }
+  }
+
+  file = top.open(entry.path) catch e {
+    fail Fault { side, path: entry.path, problem: problem_of(e) }
+  }
+
+  source = Source { side, file, entry }
+  source.check_unchanged()
+  source
+}
+
+// Two writes within one tick of a disk's clock leave the same stamp. So a file that has only just
+// changed isn't read until that tick is over. A time with no fraction suggests FAT's 2 s ticks.
+fn time_to_settle(changed: FileTime, now: Moment) -> Duration? {
+  tick = if changed.subsecond_nanos == 0 { 2050ms } else { 50ms }
+  age = now - changed.moment()
+  if age < tick and age + tick > 0s { tick - age } else { none }
+}
+
+// For a file that was listed, these reasons mean that it has since been removed or replaced.
+pub fn problem_of(failure: io.Error) -> Problem {
+  if failure.reason is :missing | :not_folder | :is_folder | :not_file | :link {
+    :changed
+  } else {
+    :unreadable(failure.reason)
+  }
+}
+
+pub fn Source.size(self) -> Size { @entry.stamp.size }
+
+fn Source.fault(self, problem: Problem) -> Fault {
+  Fault { side: @side, path: @entry.path, problem }
+}
+
+fn Source.check_unchanged(self) fails Fault {
+  metadata = file_details.metadata_of(@file) catch e { fail @fault(:unreadable(e.reason)) }
+  if Entry.of(@entry.path, metadata)?.stamp != @entry.stamp { fail @fault(:changed) }
+}
+
+// Some file systems report a size that's out of date, so this tries to read past it.
+fn Source.check_end(self) fails Fault {
+  beyond = @file.read_exact(@size(), 1) catch e { fail @fault(:unreadable(e.reason)) }
+  if beyond is not none { fail @fault(:changed) }
+}
+
+fn Source.read(edit self, at: Size, count: Size) -> List<u8> fails Fault {
+  got = @file.read_exact(at, count) catch e { fail @fault(:unreadable(e.reason)) }
+  bytes = got else fail @fault(:changed)
+  @bytes_read += count
+  bytes
+}
+
+// Returns the first offset at which the files differ, or none if one is the start of the other.
+pub fn first_difference(edit first: Source, edit second: Source) -> Size? fails Fault {
+  end = min(first.size(), second.size())
+  var at: Size = 0
+  while at < end {
+    // Chunks start small and grow, so that little is read beyond a difference.
+    count = min(at.clamp(block_size, max_chunk_size), end - at)
+    left = first.read(at, count)
+    right = second.read(at, count)
+    if left != right {
+      var offset = 0
+      while left[offset] == right[offset] { offset += 1 }
+      return at + offset
+    }
+
+    at += count
+  }
+
+  none
+}
+
+// Compares all of `candidate` with the start of `original`.
+pub fn compare(edit original: Source, edit candidate: Source) -> Comparison fails Fault {
+  require candidate.size() <= original.size()
+
+  difference = first_difference(edit original, edit candidate)
+  original.check_unchanged()
+  candidate.check_unchanged()
+  if difference is some(at) { return :differs(at) }
+
+  original.check_end()
+  candidate.check_end()
+  :same(Match { original: original.entry, found: candidate.entry })
+}
+
+pub fn Match.is_whole(self) -> Bool { @found.stamp.size == @original.stamp.size }
