@@ -41,6 +41,11 @@ pub fn Entry.of(path: Str, metadata: Metadata) -> Entry? {
 
 pub fn Entry.is_file(self) -> Bool { @stamp.kind == :file }
 
+pub fn Entry.name(self) -> Str {
+  (before, after) = @path.cut_last('/')
+  after else before
+}
+
 // Describes what's now at `path`, or the folder itself if that's empty.
 pub fn look_up(folder: io.Folder, path: Str) -> Entry fails io.Error {
   metadata = if path.is_empty() {

@@ -22,6 +22,7 @@ pub type Source {
   side: Side,
   file: io.File,
   pub readonly entry: Entry,
+  samples: Map<Size, List<u8>> = Map(),  // the blocks that were sampled, by number
   pub readonly bytes_read: Int = 0,
 }
 
@@ -63,7 +64,7 @@ pub fn problem_of(failure: io.Error) -> Problem {
 
 pub fn Source.size(self) -> Size { @entry.stamp.size }
 
-fn Source.fault(self, problem: Problem) -> Fault {
+pub fn Source.fault(self, problem: Problem) -> Fault {
   Fault { side: @side, path: @entry.path, problem }
 }
 
@@ -83,6 +84,39 @@ fn Source.read(edit self, at: Size, count: Size) -> List<u8> fails Fault {
   bytes = got else fail @fault(:changed)
   @bytes_read += count
   bytes
+}
+
+// Returns the block that holds this offset, which is read only once.
+fn Source.sample(edit self, at: Size) -> List<u8> fails Fault {
+  require at < @size()
+
+  block = at / block_size
+  if @samples.get(block) is some(bytes) { return bytes }
+  start = block * block_size
+  bytes = @read(start, min(block_size, @size() - start))
+  @samples[block] = bytes
+  bytes
+}
+
+// Returns none if the file ends before this offset.
+pub fn Source.byte_at(edit self, at: Size) -> u8? fails Fault {
+  if at < @size() { @sample(at)[at % block_size] } else { none }
+}
+
+// Returns false if a sample shows that `candidate` isn't the start of `original`. It tries the
+// samples that it already has of the candidate, which cost nothing more, and then those at `spots`.
+pub fn samples_agree(edit original: Source, edit candidate: Source, spots: [Size]) -> Bool
+    fails Fault {
+  require candidate.size() <= original.size()
+
+  sampled = candidate.samples.keys().map(block => Size(block * block_size))
+  for at in sampled + spots {
+    if at < candidate.size() and not original.sample(at).starts_with(candidate.sample(at)) {
+      return false
+    }
+  }
+
+  true
 }
 
 // Returns the first offset at which the files differ, or none if one is the start of the other.
