@@ -46,6 +46,10 @@ pub fn Entry.name(self) -> Str {
   after else before
 }
 
+pub fn Listing.files(self) -> List<Entry> { @entries.filter(entry => entry.is_file()) }
+
+pub fn Listing.identities(self) -> Set<Identity> { Set.of(@entries.map(entry => entry.identity)) }
+
 // Describes what's now at `path`, or the folder itself if that's empty.
 pub fn look_up(folder: io.Folder, path: Str) -> Entry fails io.Error {
   metadata = if path.is_empty() {

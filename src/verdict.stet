@@ -1,0 +1,79 @@
+// Decides from what the check saw. It reads nothing itself, and doesn't trust the search.
+import system { FsError }
+import ./listing { Entry, Identity, Listing, Stamp }
+import ./reading { Match, Problem }
+
+// The maps are by the path of a card file.
+pub data Evidence {
+  card: Listing,        // from before any file was read
+  card_after: Listing,  // from after the last read
+  matches: Map<Text, Match> = Map(),
+  copies_after: Map<Text, Stamp> = Map(),  // each match's archive file, after the last read
+  problems: Map<Text, Problem> = Map(),
+}
+
+// A Text here is a path in the archive.
+pub type Status =
+  | held(Text)
+  | absent
+  | cut_short(Text, kept: Size, whole: Size)
+  | link_only(Text)
+  | copy_changed(Text)
+  | unreadable(FsError)
+  | changed
+  | appeared
+  | not_a_file
+
+pub data Line { path: Text, status: Status }
+
+pub fn is_safe(lines: [Line]) -> Bool { lines.all(line => line.status is :held(_)) }
+
+// Returns a line for each file on the card, and for anything else there that's in doubt.
+pub fn judge(evidence: Evidence) -> List<Line> {
+  on_card = evidence.card.identities()
+  listed = Set.of(evidence.card.entries.map(entry => entry.path))
+  stamps_after = Map.of(evidence.card_after.entries, entry => (entry.path, entry.stamp))
+
+  var lines = List<Line>()
+  for entry in evidence.card.entries {
+    if stamps_after.get(entry.path) != entry.stamp {
+      lines.push(Line { path: entry.path, status: :changed })
+    } else if entry.stamp.kind != :folder {
+      lines.push(Line { path: entry.path, status: status_of(entry, evidence, on_card) })
+    }
+  }
+
+  for entry in evidence.card_after.entries {
+    if not listed.has(entry.path) { lines.push(Line { path: entry.path, status: :appeared }) }
+  }
+
+  for failure in evidence.card.unreadable + evidence.card_after.unreadable {
+    lines.push(Line { path: failure.path, status: :unreadable(failure.reason) })
+  }
+
+  lines
+}
+
+fn status_of(entry: Entry, evidence: Evidence, on_card: Set<Identity>) -> Status {
+  if not entry.is_file() { return :not_a_file }
+  if evidence.problems.get(entry.path) is some(problem) {
+    return match problem {
+      :unreadable(reason) => :unreadable(reason)
+      :changed => :changed
+    }
+  }
+
+  matched = evidence.matches.get(entry.path) else return :absent
+  found = matched.found
+  if matched.original != entry {
+    :changed
+  } else if on_card.has(found.identity) {
+    :link_only(found.path)
+  } else if evidence.copies_after.get(entry.path) != found.stamp {
+    :copy_changed(found.path)
+  } else if not matched.is_whole() {
+    :cut_short(found.path, found.stamp.size, entry.stamp.size)
+  } else {
+    :held(found.path)
+  }
+}
