@@ -36,6 +36,21 @@ fn Folders.open(self, side: Side, entry: Entry) -> Source fails Fault {
   }
 }
 
+// Returns the card files that can be opened, and records a fault for each of the others.
+pub fn readable(folders: Folders, originals: [Entry], edit findings: Findings) -> List<Entry> {
+  var opened = List<Entry>()
+  for original in originals {
+    _ = folders.open(:card, original) catch fault {
+      findings.faults.push(fault)
+      continue
+    }
+
+    opened.push(original)
+  }
+
+  opened
+}
+
 // Finds a whole copy among `candidates` for each of `originals` that has one.
 pub fn find_copies(
   folders: Folders,

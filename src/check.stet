@@ -1,0 +1,83 @@
+// The whole check: list both trees, search, and then look again to see that nothing has changed.
+import io
+import ./listing { Listing, Stamp, Unreadable }
+import ./reading { Fault, Match }
+import ./search { Findings, Folders }
+import ./verdict { Evidence, Line }
+
+// Why there's no verdict.
+pub table Refusal | message: LogLine {
+  empty_card      | "there's nothing at all in the card folder. Is the card mounted?"
+  archive_on_card | "the archive is the card folder, or is inside it"
+}
+
+pub data Outcome {
+  lines: List<Line>,
+  skipped: List<Fault>,  // the parts of the archive that couldn't be searched
+  archive_files: Int,
+  archive_files_opened: Int,
+  archive_bytes_read: Int,
+}
+
+pub fn run(card_path: Path, archive_path: Path) -> Outcome fails io.Error | Refusal {
+  folders = Folders {
+    card: io.Folder.open_to_read(card_path),
+    archive: io.Folder.open_to_read(archive_path),
+  }
+
+  card = listing.list(folders.card)
+  if card.entries.size == 1 and card.unreadable.is_empty() { fail Refusal.empty_card }
+  on_card = card.identities()
+  if on_card.has(listing.look_up(folders.archive, "").identity) { fail Refusal.archive_on_card }
+
+  archive = listing.list(folders.archive, skipped: on_card)
+  candidates = archive.entries.filter(entry => entry.is_file() and not on_card.has(entry.identity))
+  var findings = Findings {}
+  originals = search.readable(folders, card.files(), edit findings)
+  search.find_copies(folders, originals, candidates, edit findings)
+
+  // Both are opened afresh, in case a disk has been unmounted or a folder replaced.
+  copies_after = look_at_copies(archive_path, findings.matches)
+  card_after = list_again(card_path)
+
+  card_faults = findings.faults.filter(fault => fault.side == :card)
+  problems = Map.of(card_faults, fault => (fault.path, fault.problem))
+  Outcome {
+    lines: verdict.judge(Evidence {
+      card,
+      card_after,
+      matches: findings.matches,
+      copies_after,
+      problems,
+    }),
+    skipped: archive.unreadable.map(archive_fault)
+      + findings.faults.filter(fault => fault.side == :archive),
+    archive_files: candidates.size,
+    archive_files_opened: findings.archive_files_opened,
+    archive_bytes_read: findings.archive_bytes_read,
+  }
+}
+
+fn archive_fault(failure: Unreadable) -> Fault {
+  Fault { side: :archive, path: failure.path, problem: :unreadable(failure.reason) }
+}
+
+// Leaves out a copy that can't be reached for any reason, so that it doesn't count.
+fn look_at_copies(archive_path: Path, matches: Map<Text, Match>) -> Map<Text, Stamp> {
+  var stamps = Map<Text, Stamp>()
+  archive = io.Folder.open_to_read(archive_path) catch _ { return stamps }
+  for path, matched in matches {
+    now = listing.look_up(archive, matched.found.path) catch _ { continue }
+    stamps[path] = now.stamp
+  }
+
+  stamps
+}
+
+fn list_again(card_path: Path) -> Listing {
+  top = io.Folder.open_to_read(card_path) catch e {
+    return Listing { unreadable: [Unreadable { path: "", reason: e.reason }] }
+  }
+
+  listing.list(top)
+}

@@ -1,0 +1,88 @@
+// Words the outcome. The last line is the verdict.
+import printf
+import system
+import ./check { Outcome }
+import ./reading { Problem }
+import ./verdict { Line, Status }
+
+// The two folders, as the user named them.
+pub data Names { card: Text, archive: Text }
+
+pub fn text(outcome: Outcome, names: Names) -> Text {
+  // What needs attention comes last, where it won't scroll away.
+  lines = outcome.lines.sorted_by(line => (line.status is not :held(_), line.path[..]))
+  var rows = lines.map(line => row(line, names))
+  rows.dedup()  // Both listings of the card may have met the same failure.
+
+  held = lines.count(line => line.status is :held(_))
+  ending = if verdict.is_safe(outcome.lines) {
+    "SAFE to wipe: {held.with_noun("file", "files")} held."
+  } else {
+    problems = rows.size - held
+    "UNSAFE to wipe: {held.with_noun("file", "files")} held, {problems.with_noun("problem", "problems")}."
+  }
+
+  for fault in outcome.skipped {
+    rows.push(
+      labeled("not searched", "{quoted(names.archive, fault.path)}: {explain(fault.problem)}")
+    )
+  }
+
+  rows.push(cost(outcome))
+  "{rows.join("\n")}\n{ending}\n"
+}
+
+fn row(line: Line, names: Names) -> Text {
+  file = quoted(names.card, line.path)
+  match line.status {
+    :held(path) => labeled("held", "{file} at {quoted(names.archive, path)}")
+    :absent => labeled("absent", file)
+    :cut_short(path, kept, whole) => {
+      amount = "{kept.with_commas()} of {whole.with_commas()} bytes"
+      labeled("cut short", "{file} at {quoted(names.archive, path)}: {amount}")
+    }
+    :link_only(path) => labeled("link only", "{file} at {quoted(names.archive, path)}")
+    :copy_changed(path) => labeled("copy changed", "{file} at {quoted(names.archive, path)}")
+    :unreadable(reason) => labeled("unreadable", "{file}: {explain(:unreadable(reason))}")
+    :changed => labeled("changed", file)
+    :appeared => labeled("appeared", file)
+    :not_a_file => labeled("not a file", file)
+  }
+}
+
+fn labeled(label: Str, rest: Str) -> Text { "{label.pad_end(13)}{rest}" }
+
+fn explain(problem: Problem) -> Text {
+  match problem {
+    :unreadable(reason) => "{reason}"
+    :changed => "it changed during the check"
+  }
+}
+
+fn cost(outcome: Outcome) -> Text {
+  amount = printf.format_size(outcome.archive_bytes_read, :decimal)
+  files = outcome.archive_files.with_noun("file", "files")
+  "Read {amount} from {outcome.archive_files_opened.with_commas()} of the archive's {files}."
+}
+
+// Quotes a path so that no name can pass for another, or for a line of the report.
+fn quoted(folder: Str, path: Str) -> Text {
+  separator = if path.is_empty() or folder.ends_with("/") { "" } else { "/" }
+  var out = "\""
+  for char in "{folder}{separator}{path}".chars {
+    if char is '"' | '\\' {
+      out.add("\\{char}")
+    } else if char.is_unsafe_to_print() or system.has_escapes("{char}") {
+      for byte in system.raw_name_bytes("{char}") { out.add("\\x{byte.hex(2)}") }
+    } else {
+      out.push_char(char)
+    }
+  }
+
+  out + "\""
+}
+
+expect quoted("card/", "é 1.jpg") == `"card/é 1.jpg"`
+
+expect quoted("c", system.decode_file_name(['\n', '\t', 0x1b, 0xff, '"', '\\']))
+  == `"c/\x0a\x09\x1b\xff\"\\"`
