@@ -1,6 +1,9 @@
 // These tests run the real main on a simulated machine.
 import file_details
-import server/scenarios { CommandResult, main_host, run_command, start_command, write_file }
+import sim
+import server/scenarios {
+  CommandResult, main_host, remove_file, run_command, start_command, write_file,
+}
 
 fn with_files(files: [(Str, [u8])], scene: fn()) {
   scenarios.run(main, autostart: false, files: files, scene)
@@ -123,5 +126,93 @@ test "a report that's lost isn't safe" with scenarios {
     process = start_command("card archive")
     process.close_output()
     expect process.wait_for_exit(1m) == 2
+  })
+}
+
+// Starts again with two files on the card, and an archive that has just their copies.
+fn reset_to_two_copies() {
+  on_disk(() => for top in ["card", "archive"] { io.remove_tree("./{top}") })
+  for path in ["card/a", "archive/x"] { write_file(path, "one") }
+  for path in ["card/d/b", "archive/y"] { write_file(path, "two") }
+  scenarios.wait(5s)
+}
+
+type Meddling =
+  | write_original
+  | write_original_and_put_time_back
+  | add_original
+  | remove_original
+  | rename_folder
+  | write_copy
+  | remove_copy
+  | replace_copy_with_link
+
+fn meddle(how: Meddling) {
+  match how {
+    :write_original => write_file("card/a", "ONE")
+    :write_original_and_put_time_back => on_disk(() => {
+      before = file_details.metadata("card/a", false) else panic("it's there")
+      io.open_to_write("card/a", durable: false).write_at(0, "ONE")
+      file_details.set_times("card/a", before.modified, before.accessed)
+    })
+    :add_original => write_file("card/d/new", "new")
+    :remove_original => remove_file("card/a")
+    :rename_folder => on_disk(() => io.rename("card/d", "card/e", durable: false))
+    :write_copy => write_file("archive/x", "ONE")
+    :remove_copy => remove_file("archive/x")
+    :replace_copy_with_link => on_disk(() => {
+      io.remove("archive/x", durable: false)
+      file_details.make_symlink("../card/a", "archive/x")
+    })
+  }
+}
+
+// No check can see a change from before its first look at a file, or from after its last. These
+// are the file operations up to the listing of card/a, and from the last look at its copy.
+const opening_operations = 5
+const closing_operations = 10
+
+test "a change at any point of the check prevents safe" with scenarios {
+  how = each(Meddling.all)
+  with_files([], () => {
+    var exit_codes = List<Int>()
+    loop {
+      reset_to_two_copies()
+      (outcome, meddled) = sim.pause_at_file_operation(
+        exit_codes.size + 1,
+        1m,
+        () => run_command("card archive"),
+        _ => meddle(how),
+      )
+
+      if meddled is none {
+        expect outcome.exit_code == 0
+        break
+      }
+
+      exit_codes.push(outcome.exit_code)
+    }
+
+    // These two leave a card that's safe, if they come before the check has seen it.
+    first = if how is :remove_original | :rename_folder { opening_operations } else { 0 }
+    expect exit_codes[first..exit_codes.size - closing_operations].all(code => code == 1)
+  })
+}
+
+test "a disk that fails at any point of the check prevents safe" with scenarios {
+  with_files([], () => {
+    reset_to_two_copies()
+    var call = 0
+    loop {
+      main_host().edit_disk(disk => { disk.failing_calls = [call] })
+      outcome = run_command("card archive")
+      has_failed = main_host().edit_disk(disk => disk.failing_calls.is_empty())
+      expect (outcome.exit_code == 0) == not has_failed
+      if not has_failed { break }
+      expect outcome.exit_code is 1 | 2
+      call += 1
+    }
+
+    expect call > 50
   })
 }
