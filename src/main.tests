@@ -202,17 +202,17 @@ test "a change at any point of the check prevents safe" with scenarios {
 test "a disk that fails at any point of the check prevents safe" with scenarios {
   with_files([], () => {
     reset_to_two_copies()
-    var call = 0
+    undisturbed = run_command("card archive")
+    var call = 0, recovered = 0
     loop {
       main_host().edit_disk(disk => { disk.failing_calls = [call] })
       outcome = run_command("card archive")
-      has_failed = main_host().edit_disk(disk => disk.failing_calls.is_empty())
-      expect (outcome.exit_code == 0) == not has_failed
-      if not has_failed { break }
-      expect outcome.exit_code is 1 | 2
+      if not main_host().edit_disk(disk => disk.failing_calls.is_empty()) { break }
+      if outcome == undisturbed { recovered += 1 } else { expect outcome.exit_code is 1 | 2 }
       call += 1
     }
 
-    expect call > 50
+    // The library gets past one failure by itself, as it looks for a writer of card/d/b.
+    expect undisturbed.exit_code == 0 and call > 50 and recovered == 1
   })
 }

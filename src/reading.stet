@@ -12,7 +12,7 @@ const max_chunk_size = 1 << 20
 
 pub type Side = card | archive
 
-pub type Problem = unreadable(FsError) | changed
+pub type Problem = unreadable(FsError) | changed | open_for_writing
 
 // Why a file can't be relied on.
 pub data Fault { side: Side, path: Text, problem: Problem }
@@ -54,7 +54,7 @@ fn time_to_settle(changed: FileTime, now: Moment) -> Duration? {
 }
 
 // For a file that was listed, these reasons mean that it has since been removed or replaced.
-pub fn problem_of(failure: io.Error) -> Problem {
+fn problem_of(failure: io.Error) -> Problem {
   if failure.reason is :missing | :not_folder | :is_folder | :not_file | :link {
     :changed
   } else {
@@ -71,6 +71,14 @@ pub fn Source.fault(self, problem: Problem) -> Fault {
 fn Source.check_unchanged(self) fails Fault {
   metadata = file_details.metadata_of(@file) catch e { fail @fault(:unreadable(e.reason)) }
   if Entry.of(@entry.path, metadata)?.stamp != @entry.stamp { fail @fault(:changed) }
+}
+
+// A write that's under way, or one through a mapping, may change bytes and not the stamp. Any
+// writer that opens the file after this call does change it. Linux can't always tell who has a file
+// open, and then the stamp is all that there is to go by.
+pub fn Source.check_no_writer(self, top: io.Folder) fails Fault {
+  has_writer = top.is_open_for_writing(@entry.path) catch e { fail @fault(problem_of(e)) }
+  if has_writer == true { fail @fault(:open_for_writing) }
 }
 
 // Some file systems report a size that's out of date, so this tries to read past it.

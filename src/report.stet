@@ -45,6 +45,7 @@ fn row(line: Line, names: Names) -> Text {
     :copy_changed(path) => labeled("copy changed", "{file} at {quoted(names.archive, path)}")
     :unreadable(reason) => labeled("unreadable", "{file}: {explain(:unreadable(reason))}")
     :changed => labeled("changed", file)
+    :open_for_writing => labeled("in use", "{file}: {explain(:open_for_writing)}")
     :appeared => labeled("appeared", file)
     :not_a_file => labeled("not a file", file)
   }
@@ -56,6 +57,7 @@ fn explain(problem: Problem) -> Text {
   match problem {
     :unreadable(reason) => "{reason}"
     :changed => "it changed during the check"
+    :open_for_writing => "a program has it open for writing"
   }
 }
 

@@ -171,6 +171,8 @@ fn Search.confirm(edit self, folders: Folders, file: FileNumber, edit candidate:
     return none
   }
 
+  original.check_no_writer(folders.card)
+  candidate.check_no_writer(folders.archive)
   match reading.compare(edit original, edit candidate) {
     :same(found) => found
     :differs(at) => {

@@ -21,6 +21,7 @@ pub type Status =
   | copy_changed(Text)
   | unreadable(FsError)
   | changed
+  | open_for_writing
   | appeared
   | not_a_file
 
@@ -60,6 +61,7 @@ fn status_of(entry: Entry, evidence: Evidence, on_card: Set<Identity>) -> Status
     return match problem {
       :unreadable(reason) => :unreadable(reason)
       :changed => :changed
+      :open_for_writing => :open_for_writing
     }
   }
 

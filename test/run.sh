@@ -27,6 +27,12 @@ cp card/DCIM/a.raw archive/2027/renamed
 expect_exit 0 "$PROGRAM" card archive
 expect_text out 'held         "card/DCIM/a.raw" at "archive/2027/renamed"'
 
+# The shell holds each file open for writing.
+expect_exit 1 "$PROGRAM" card archive 3>> card/DCIM/a.raw
+expect_text out 'in use       "card/DCIM/a.raw"'
+expect_exit 1 "$PROGRAM" card archive 3>> archive/2027/renamed
+expect_text out 'not searched "archive/2027/renamed": a program has it open for writing'
+
 expect_exit 2 "$PROGRAM" missing archive
 expect_text err 'no such file or folder'
 
