@@ -1,5 +1,6 @@
 // The whole check: list both trees, search, and then look again to see that nothing has changed.
 import io
+import ./links
 import ./listing { Listing, Stamp, Unreadable }
 import ./reading { Fault, Match }
 import ./search { Findings, Folders }
@@ -35,6 +36,8 @@ pub fn run(card_path: Path, archive_path: Path) -> Outcome fails io.Error | Refu
   var findings = Findings {}
   originals = search.readable(folders, card.files(), edit findings)
   search.find_copies(folders, originals, candidates, edit findings)
+  unmatched = originals.filter(original => not findings.matches.has(original.path))
+  links_back = links.find(unmatched, card, archive, archive_path)
 
   // Both are opened afresh, in case a disk has been unmounted or a folder replaced.
   copies_after = look_at_copies(archive_path, findings.matches)
@@ -49,6 +52,7 @@ pub fn run(card_path: Path, archive_path: Path) -> Outcome fails io.Error | Refu
       matches: findings.matches,
       copies_after,
       problems,
+      links: links_back,
     }),
     skipped: archive.unreadable.map(archive_fault)
       + findings.faults.filter(fault => fault.side == :archive),

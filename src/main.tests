@@ -1,6 +1,7 @@
 // These tests run the real main on a simulated machine.
 import file_details
 import sim
+import system
 import server/scenarios {
   CommandResult, main_host, remove_file, run_command, start_command, write_file,
 }
@@ -66,6 +67,42 @@ test "an empty file needs a copy too, and an empty folder doesn't" with scenario
 test "a card that's inside the archive doesn't hold itself" with scenarios {
   with_files([("card/a", "one"), ("card/b", "one")], () => {
     expect_report(1, [`absent       "card/a"`, `absent       "card/b"`], "card .")
+  })
+}
+
+test "a link back to the card isn't a copy" with scenarios {
+  with_files([("card/d/e/a", "one"), ("archive/other", "two")], () => {
+    (target, reached_as) = each(
+      ("card/d/e/a", "x"),
+      ("card/d/e", "x/a"),
+      ("card/d", "x/e/a"),
+      ("card", "x/d/e/a"),
+      ("alias/d/e/a", "x"),
+    )
+
+    on_disk(() => {
+      file_details.make_symlink("card", "alias")
+      file_details.make_symlink(system.any_path("../{target}"), "archive/x")
+    })
+
+    expect_report(1, ["link only    \"card/d/e/a\" at \"archive/{reached_as}\""])
+    write_file("archive/real", "one")
+    expect_report(0, [`held         "card/d/e/a" at "archive/real"`])
+  })
+}
+
+test "a hard link holds neither its own file nor an identical one" with scenarios {
+  with_files([("card/a", "one"), ("card/b", "one"), ("archive/other", "two")], () => {
+    on_disk(() => file_details.make_hard_link("card/a", "archive/x"))
+    expect_report(1, [`link only    "card/a" at "archive/x"`, `absent       "card/b"`])
+  })
+}
+
+test "a link that dangles, loops or leaves the archive holds nothing" with scenarios {
+  with_files([("card/a", "one"), ("elsewhere/a", "one"), ("archive/other", "two")], () => {
+    target = each("nowhere", "x", "..", "../elsewhere", "../elsewhere/a")
+    on_disk(() => file_details.make_symlink(system.any_path(target), "archive/x"))
+    expect_report(1, [`absent       "card/a"`])
   })
 }
 

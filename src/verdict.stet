@@ -10,6 +10,7 @@ pub data Evidence {
   matches: Map<Text, Match> = Map(),
   copies_after: Map<Text, Stamp> = Map(),  // each match's archive file, after the last read
   problems: Map<Text, Problem> = Map(),
+  links: Map<Text, Text> = Map(),
 }
 
 // A Text here is a path in the archive.
@@ -65,7 +66,10 @@ fn status_of(entry: Entry, evidence: Evidence, on_card: Set<Identity>) -> Status
     }
   }
 
-  matched = evidence.matches.get(entry.path) else return :absent
+  matched = evidence.matches.get(entry.path) else {
+    return if evidence.links.get(entry.path) is some(link) { :link_only(link) } else { :absent }
+  }
+
   found = matched.found
   if matched.original != entry {
     :changed

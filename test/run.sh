@@ -23,6 +23,13 @@ head -c 100000 /dev/urandom > card/DCIM/a.raw
 expect_exit 1 "$PROGRAM" card archive
 expect_text out 'absent       "card/DCIM/a.raw"'
 
+ln -s card alias
+ln -s "$PWD/alias/DCIM" archive/2027/import
+ln -s /proc/self/mem archive/2027/stray
+expect_exit 1 "$PROGRAM" card archive
+expect_text out 'link only    "card/DCIM/a.raw" at "archive/2027/import/a.raw"'
+test ! -s err
+
 cp card/DCIM/a.raw archive/2027/renamed
 expect_exit 0 "$PROGRAM" card archive
 expect_text out 'held         "card/DCIM/a.raw" at "archive/2027/renamed"'
