@@ -20,7 +20,9 @@ pub data Outcome {
   archive_bytes_read: Int,
 }
 
-pub fn run(card_path: Path, archive_path: Path) -> Outcome fails io.Error | Refusal {
+// A quick check doesn't look for copies that are cut short.
+pub fn run(card_path: Path, archive_path: Path, is_quick: Bool) -> Outcome
+    fails io.Error | Refusal {
   folders = Folders {
     card: io.Folder.open_to_read(card_path),
     archive: io.Folder.open_to_read(archive_path),
@@ -34,17 +36,22 @@ pub fn run(card_path: Path, archive_path: Path) -> Outcome fails io.Error | Refu
   archive = listing.list(folders.archive, skipped: on_card)
   candidates = archive.entries.filter(entry => entry.is_file() and not on_card.has(entry.identity))
   var findings = Findings {}
-  originals = search.readable(folders, card.files(), edit findings)
-  search.find_copies(folders, originals, candidates, edit findings)
-  unmatched = originals.filter(original => not findings.matches.has(original.path))
-  links_back = links.find(unmatched, card, archive, archive_path)
+  originals = card.files()
+  search.check_readable(folders, originals, edit findings)
+  search.find_copies(folders, findings.unsettled(originals), candidates, edit findings)
+
+  missing = findings.unsettled(originals)
+  links_back = links.find(missing, card, archive, archive_path)
+  if not is_quick {
+    unexplained = missing.filter(original => not links_back.has(original.path))
+    search.find_cut_short(folders, unexplained, candidates, edit findings)
+  }
 
   // Both are opened afresh, in case a disk has been unmounted or a folder replaced.
   copies_after = look_at_copies(archive_path, findings.matches)
   card_after = list_again(card_path)
 
-  card_faults = findings.faults.filter(fault => fault.side == :card)
-  problems = Map.of(card_faults, fault => (fault.path, fault.problem))
+  problems = Map.of(findings.faults_on(:card), fault => (fault.path, fault.problem))
   Outcome {
     lines: verdict.judge(Evidence {
       card,
@@ -54,10 +61,9 @@ pub fn run(card_path: Path, archive_path: Path) -> Outcome fails io.Error | Refu
       problems,
       links: links_back,
     }),
-    skipped: archive.unreadable.map(archive_fault)
-      + findings.faults.filter(fault => fault.side == :archive),
+    skipped: archive.unreadable.map(archive_fault) + findings.faults_on(:archive),
     archive_files: candidates.size,
-    archive_files_opened: findings.archive_files_opened,
+    archive_files_opened: findings.archive_files_opened.size,
     archive_bytes_read: findings.archive_bytes_read,
   }
 }

@@ -11,12 +11,16 @@ const exit_no_verdict: u8 = 2
 
 // Checks that every file in the folder CARD has a copy somewhere in the folder ARCHIVE.
 // Exits with 0 if it's safe to wipe the card, 1 if it isn't, and 2 if there's no verdict.
-data Options { card: cli.File, archive: cli.File }
+data Options {
+  card: cli.File,
+  archive: cli.File,
+  quick: Bool,  // don't look for copies that are cut short, and list their files as absent
+}
 
 Options is cli.Cli { card as "CARD", archive as "ARCHIVE" }
 
 fn check_card(options: Options) -> u8 {
-  outcome = check.run(options.card.path(), options.archive.path()) catch e {
+  outcome = check.run(options.card.path(), options.archive.path(), options.quick) catch e {
     return match e {
       check.Refusal(refusal) => io.report(exit_no_verdict, "safe-to-wipe: {refusal.message}")
       io.Error(failure) => io.report(exit_no_verdict, "safe-to-wipe: {failure}")

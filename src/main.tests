@@ -47,7 +47,7 @@ test "renamed and scattered copies are safe, until one is missing" with scenario
       stdout: """
         held         "card/DCIM/a" at "archive/x/y/z"
         absent       "card/.b"
-        Read 8 B from 2 of the archive's 3 files.
+        Read 11 B from 2 of the archive's 3 files.
         UNSAFE to wipe: 1 file held, 1 problem.
 
         """,
@@ -67,6 +67,39 @@ test "an empty file needs a copy too, and an empty folder doesn't" with scenario
 test "a card that's inside the archive doesn't hold itself" with scenarios {
   with_files([("card/a", "one"), ("card/b", "one")], () => {
     expect_report(1, [`absent       "card/a"`, `absent       "card/b"`], "card .")
+  })
+}
+
+test "a copy that's cut short is found under any name, unless the check is quick" with scenarios {
+  files: List<(Str, [u8])> = [
+    ("card/a", "header-one"),
+    ("card/b", "header-two"),
+    ("card/c", "other"),
+    ("card/d", "last"),
+    ("archive/x", "header-o"),
+    ("archive/y", "head"),
+    ("archive/z", "othe!"),
+    ("archive/old/d", ""),
+  ]
+
+  with_files(files, () => {
+    expect_report(1, [
+      `cut short    "card/a" at "archive/x": 8 of 10 bytes`,
+      `cut short    "card/b" at "archive/y": 4 of 10 bytes`,
+      `absent       "card/c"`,
+      `cut short    "card/d" at "archive/old/d": 0 of 4 bytes`,
+    ])
+
+    expect_report(
+      1,
+      [
+        `absent       "card/a"`,
+        `absent       "card/b"`,
+        `absent       "card/c"`,
+        `absent       "card/d"`,
+      ],
+      "--quick card archive",
+    )
   })
 }
 

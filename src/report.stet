@@ -22,7 +22,7 @@ pub fn text(outcome: Outcome, names: Names) -> Text {
     "UNSAFE to wipe: {held.with_noun("file", "files")} held, {problems.with_noun("problem", "problems")}."
   }
 
-  for fault in outcome.skipped {
+  for fault in Set.of(outcome.skipped) {
     rows.push(
       labeled("not searched", "{quoted(names.archive, fault.path)}: {explain(fault.problem)}")
     )

@@ -15,7 +15,7 @@ pub data Folders { card: io.Folder, archive: io.Folder }
 pub data Findings {
   matches: Map<Text, Match> = Map(),  // by the card file's path
   faults: List<Fault> = [],
-  archive_files_opened: Int = 0,
+  archive_files_opened: Set<Identity> = Set(),
   archive_bytes_read: Int = 0,
 }
 
@@ -36,19 +36,21 @@ fn Folders.open(self, side: Side, entry: Entry) -> Source fails Fault {
   }
 }
 
-// Returns the card files that can be opened, and records a fault for each of the others.
-pub fn readable(folders: Folders, originals: [Entry], edit findings: Findings) -> List<Entry> {
-  var opened = List<Entry>()
+// Returns those of `originals` that have neither a match nor a fault.
+pub fn Findings.unsettled(self, originals: [Entry]) -> List<Entry> {
+  faulty = Set.of(@faults_on(:card).map(fault => fault.path))
+  originals.filter(original => not @matches.has(original.path) and not faulty.has(original.path))
+}
+
+pub fn Findings.faults_on(self, side: Side) -> List<Fault> {
+  @faults.filter(fault => fault.side == side)
+}
+
+// Records a fault for each card file that can't be opened, even if nothing is compared with it.
+pub fn check_readable(folders: Folders, originals: [Entry], edit findings: Findings) {
   for original in originals {
-    _ = folders.open(:card, original) catch fault {
-      findings.faults.push(fault)
-      continue
-    }
-
-    opened.push(original)
+    _ = folders.open(:card, original) catch fault { findings.faults.push(fault) }
   }
-
-  opened
 }
 
 // Finds a whole copy among `candidates` for each of `originals` that has one.
@@ -70,6 +72,54 @@ pub fn find_copies(
     for candidate in likeliest_first(lookalikes, wanted) {
       search.try_candidate(folders, candidate, edit findings)
     }
+  }
+}
+
+// Finds the longest candidate that's the start of each of `originals`. Any smaller file could be
+// one, so each costs a sample until the search ends.
+pub fn find_cut_short(
+  folders: Folders,
+  originals: [Entry],
+  candidates: [Entry],
+  edit findings: Findings,
+) {
+  if originals.is_empty() { return }
+
+  // A card file joins the search once the candidates are shorter than it is.
+  var search = Search {}, waiting = originals.sorted_by(original => original.stamp.size)
+  for position in longest_first(candidates) {
+    candidate = candidates[position]
+    if candidate.stamp.size == 0 { break }
+    while waiting.last() is some(original) and original.stamp.size > candidate.stamp.size {
+      search.add(folders, original, edit findings)
+      _ = waiting.pop()
+    }
+
+    search.try_candidate(folders, candidate, edit findings)
+  }
+
+  find_emptied(folders, findings.unsettled(originals), candidates, edit findings)
+}
+
+// Returns positions, to save copying what may be millions of entries.
+fn longest_first(candidates: [Entry]) -> List<Size> {
+  List.filled_by(candidates.size, at => Size(at)).sorted_by(at => -candidates[at].stamp.size)
+}
+
+// An empty file is the start of every file, so only its name can tie it to one.
+fn find_emptied(
+  folders: Folders,
+  originals: [Entry],
+  candidates: [Entry],
+  edit findings: Findings,
+) {
+  empty = candidates.filter(candidate => candidate.stamp.size == 0)
+  by_name = Map.of(empty, candidate => (Text(candidate.name()), candidate))
+  for original in originals {
+    candidate = by_name.get(original.name()) else continue
+    var search = Search {}
+    search.add(folders, original, edit findings)
+    search.try_candidate(folders, candidate, edit findings)
   }
 }
 
@@ -144,7 +194,7 @@ fn Search.try_candidate(edit self, folders: Folders, entry: Entry, edit findings
 
   @tried.add(entry.identity)
   @match_all(folders, edit candidate, edit findings) catch fault { findings.faults.push(fault) }
-  findings.archive_files_opened += 1
+  findings.archive_files_opened.add(entry.identity)
   findings.archive_bytes_read += candidate.bytes_read
 }
 

@@ -25,6 +25,9 @@ fn search_disk() -> Findings {
   findings
 }
 
+// How many archive files were opened, and how many bytes were read from them.
+fn Findings.cost(self) -> (Int, Int) { (@archive_files_opened.size, @archive_bytes_read) }
+
 fn Findings.pairs(self) -> List<Text> {
   @matches.map((path, found) => "{path}={found.found.path}").sorted()
 }
@@ -39,13 +42,17 @@ test "a lookalike costs one sample, wherever the card's files differ" {
   at = each(0, 7 * block_size + 5, size - 1)
   for byte in 1..=3 { Fs.files["card/{byte}"] = photo(at, u8(byte)) }
   for byte in 4..=9 { Fs.files["archive/{byte}"] = photo(at, u8(byte)) }
-  expect search_disk() == Findings { archive_files_opened: 6, archive_bytes_read: 6 * block_size }
+  findings = search_disk()
+  expect findings.cost() == (6, 6 * block_size)
+  expect findings.matches.is_empty() and findings.faults.is_empty()
 }
 
 test "a copy that was never filled is ruled out by its end" {
   Fs.files["card/a"] = photo(size - 1, 1)
   Fs.files["archive/a"] = photo(0, 0)
-  expect search_disk() == Findings { archive_files_opened: 1, archive_bytes_read: 2 * block_size }
+  findings = search_disk()
+  expect findings.cost() == (1, 2 * block_size)
+  expect findings.matches.is_empty() and findings.faults.is_empty()
 }
 
 test "where one full comparison failed, later candidates are sampled" {
@@ -69,14 +76,14 @@ test "a copy that kept its name or its time is tried first, and ends the search"
   }
 
   findings = search_disk()
-  expect findings.pairs() == ["m={name}"] and findings.archive_files_opened == 1
+  expect findings.pairs() == ["m={name}"] and findings.archive_files_opened.size == 1
 }
 
 test "hard links in the archive are tried once" {
   Fs.files["card/a"] = photo(0, 1)
   Fs.files["archive/x"] = photo(0, 2)
   file_details.make_hard_link("archive/x", "archive/y")
-  expect search_disk().archive_files_opened == 1
+  expect search_disk().archive_files_opened.size == 1
 }
 
 test "identical card files share a copy" {
@@ -97,4 +104,17 @@ test "whichever call fails, the other files are still found" {
   find_copies(folders, originals, candidates, edit findings)
   expect findings.matches.size >= 4 - findings.faults.size and findings.faults.size <= 1
   if call == 250 { expect not Fs.failing_calls.is_empty() }  // So no call was left out.
+}
+
+test "looking for a short copy samples only smaller files, and stops at the longest" {
+  Fs.files["card/a"] = photo(0, 1)
+  Fs.files["archive/larger"] = photo(0, 1) + [0]
+  Fs.files["archive/unrelated"] = photo(0, 2).first_items(size - 1)
+  Fs.files["archive/long"] = photo(0, 1).first_items(2 * block_size)
+  Fs.files["archive/short"] = photo(0, 1).first_items(10)
+
+  folders = open_folders()
+  var findings = Findings {}
+  find_cut_short(folders, files_in(folders.card), files_in(folders.archive), edit findings)
+  expect findings.pairs() == ["a=long"] and findings.cost() == (2, 3 * block_size)
 }
