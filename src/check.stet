@@ -15,6 +15,7 @@ pub table Refusal | message: LogLine {
 pub data Outcome {
   lines: List<Line>,
   skipped: List<Fault>,  // the parts of the archive that couldn't be searched
+  shares_disk: Bool,     // whether any copy is on the same file system as its original
   archive_files: Int,
   archive_files_opened: Int,
   archive_bytes_read: Int,
@@ -62,6 +63,9 @@ pub fn run(card_path: Path, archive_path: Path, is_quick: Bool) -> Outcome
       links: links_back,
     }),
     skipped: archive.unreadable.map(archive_fault) + findings.faults_on(:archive),
+    shares_disk: findings.matches.any(
+      (_, pair) => pair.found.stamp.device == pair.original.stamp.device
+    ),
     archive_files: candidates.size,
     archive_files_opened: findings.archive_files_opened.size,
     archive_bytes_read: findings.archive_bytes_read,

@@ -31,6 +31,7 @@ test "renamed and scattered copies are safe, until one is missing" with scenario
   ]
 
   with_files(files, () => {
+    main_host().edit_disk(disk => disk.mount("card"))
     expect run_command("card archive/") == CommandResult {
       stdout: """
         held         "card/.b" at "archive/a"
@@ -52,6 +53,15 @@ test "renamed and scattered copies are safe, until one is missing" with scenario
 
         """,
     }
+  })
+}
+
+test "a copy on the card's own file system counts, with a caution" with scenarios {
+  with_files([("card/a", "one"), ("archive/x", "one")], () => {
+    outcome = run_command("card archive")
+    expect outcome.exit_code == 0
+    expect outcome.stdout.lines().last()
+      == "SAFE to wipe: 1 file held. But don't format the card's disk: it holds copies too."
   })
 }
 

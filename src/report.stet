@@ -5,6 +5,8 @@ import ./check { Outcome }
 import ./reading { Problem }
 import ./verdict { Line, Status }
 
+const shared_disk_caution = " But don't format the card's disk: it holds copies too."
+
 // The two folders, as the user named them.
 pub data Names { card: Text, archive: Text }
 
@@ -16,7 +18,8 @@ pub fn text(outcome: Outcome, names: Names) -> Text {
 
   held = lines.count(line => line.status is :held(_))
   ending = if verdict.is_safe(outcome.lines) {
-    "SAFE to wipe: {held.with_noun("file", "files")} held."
+    caution = if outcome.shares_disk { shared_disk_caution } else { "" }
+    "SAFE to wipe: {held.with_noun("file", "files")} held.{caution}"
   } else {
     problems = rows.size - held
     "UNSAFE to wipe: {held.with_noun("file", "files")} held, {problems.with_noun("problem", "problems")}."
