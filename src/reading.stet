@@ -3,7 +3,7 @@ import file_details
 import io
 import system { FileTime, FsError }
 import tasks
-import ./listing { Entry }
+import ./listing { Entry, Identity }
 
 // A disk gives no less than this at a time, so a smaller read would save nothing.
 pub const block_size = 4096
@@ -17,7 +17,8 @@ pub type Problem = unreadable(FsError) | changed | open_for_writing
 // Why a file can't be relied on.
 pub data Fault { side: Side, path: Text, problem: Problem }
 
-// An open file, which had the stamp that it was listed with when it was opened.
+// An open file, which had the stamp that it was listed with when it was opened. The identity in
+// `entry` is that of the file that was really opened.
 pub type Source {
   side: Side,
   file: io.File,
@@ -40,8 +41,8 @@ pub fn Source.open(top: io.Folder, side: Side, entry: Entry) -> Source fails Fau
     fail Fault { side, path: entry.path, problem: problem_of(e) }
   }
 
-  source = Source { side, file, entry }
-  source.check_unchanged()
+  var source = Source { side, file, entry }
+  source.entry.identity = source.unchanged_identity()
   source
 }
 
@@ -68,9 +69,11 @@ pub fn Source.fault(self, problem: Problem) -> Fault {
   Fault { side: @side, path: @entry.path, problem }
 }
 
-fn Source.check_unchanged(self) fails Fault {
+// Fails unless the file still has the stamp that it was listed with.
+fn Source.unchanged_identity(self) -> Identity fails Fault {
   metadata = file_details.metadata_of(@file) catch e { fail @fault(:unreadable(e.reason)) }
   if Entry.of(@entry.path, metadata)?.stamp != @entry.stamp { fail @fault(:changed) }
+  Identity.of(metadata)
 }
 
 // A write that's under way, or one through a mapping, may change bytes and not the stamp. Any
@@ -153,8 +156,8 @@ pub fn compare(edit original: Source, edit candidate: Source) -> Comparison fail
   require candidate.size() <= original.size()
 
   difference = first_difference(edit original, edit candidate)
-  original.check_unchanged()
-  candidate.check_unchanged()
+  _ = original.unchanged_identity()
+  _ = candidate.unchanged_identity()
   if difference is some(at) { return :differs(at) }
 
   original.check_end()

@@ -70,10 +70,10 @@ fn status_of(entry: Entry, evidence: Evidence, on_card: Set<Identity>) -> Status
     return if evidence.links.get(entry.path) is some(link) { :link_only(link) } else { :absent }
   }
 
-  found = matched.found
-  if matched.original != entry {
+  (original, found) = (matched.original, matched.found)
+  if original.path != entry.path or original.stamp != entry.stamp {
     :changed
-  } else if on_card.has(found.identity) {
+  } else if found.identity == original.identity or on_card.has(found.identity) {
     :link_only(found.path)
   } else if evidence.copies_after.get(entry.path) != found.stamp {
     :copy_changed(found.path)

@@ -34,6 +34,13 @@ test "a match with the card's own file, or with part of it, isn't held" {
   expect statuses(evidence_with("x", "ab")) == [:cut_short("x", 2, 3)]
 }
 
+test "a card that renumbers its files, as FAT does, is judged the same" {
+  (path, expected) = each(("x", Status.held("x")), ("card/a", Status.link_only("card/a")))
+  var evidence = evidence_with(path, "abc")
+  for edit entry in evidence.card.entries { entry.identity.inode += 1000 }
+  expect statuses(evidence) == [expected]
+}
+
 test "a match doesn't outweigh a change or a failure" {
   good = evidence_with("x", "abc")
   expect statuses(Evidence { ..good, matches: Map() }) == [:absent]
