@@ -24,6 +24,10 @@ pub data Outcome {
 // A quick check doesn't look for copies that are cut short.
 pub fn run(card_path: Path, archive_path: Path, is_quick: Bool) -> Outcome
     fails io.Error | Refusal {
+  claim if succeeds {
+    any verdict.judge(_) returned lines { result.lines == lines }
+  }
+
   folders = Folders {
     card: io.Folder.open_to_read(card_path),
     archive: io.Folder.open_to_read(archive_path),

@@ -5,6 +5,9 @@ import ./check
 import ./report
 import ./verdict
 
+// The check changes nothing.
+claim never uses files except [files.read]
+
 const exit_safe: u8 = 0
 const exit_unsafe: u8 = 1
 const exit_no_verdict: u8 = 2
@@ -20,6 +23,10 @@ data Options {
 Options is cli.Cli { card as "CARD", archive as "ARCHIVE" }
 
 fn check_card(options: Options) -> u8 {
+  claim if result == 0 {
+    any check.run(_, _, _) returned checked { verdict.is_safe(checked.lines) }
+  }
+
   outcome = check.run(options.card.path(), options.archive.path(), options.quick) catch e {
     return match e {
       check.Refusal(refusal) => io.report(exit_no_verdict, "safe-to-wipe: {refusal.message}")

@@ -135,6 +135,15 @@ pub fn first_difference(edit first: Source, edit second: Source) -> Size? fails 
   end = min(first.size(), second.size())
   var at: Size = 0
   while at < end {
+    invariant at <= end
+    invariant first.file.name == old first.file.name and second.file.name == old second.file.name
+    invariant first.entry == old first.entry and second.entry == old second.entry
+    invariant every a: List<u8>, b: List<u8> {
+      if io.holds(first.file.name, a) and io.holds(second.file.name, b) {
+        at <= a.size and at <= b.size and a[..at] == b[..at]
+      }
+    }
+
     // Chunks start small and grow, so that little is read beyond a difference.
     count = min(at.clamp(block_size, max_chunk_size), end - at)
     left = first.read(at, count)
@@ -154,6 +163,22 @@ pub fn first_difference(edit first: Source, edit second: Source) -> Size? fails 
 // Compares all of `candidate` with the start of `original`.
 pub fn compare(edit original: Source, edit candidate: Source) -> Comparison fails Fault {
   require candidate.size() <= original.size()
+  claim never uses files except [files.read]
+  claim if succeeds and result is :same(pair) {
+    pair.original == old original.entry and pair.found == old candidate.entry
+  }
+
+  // Whatever the files hold, a whole match means that they hold the same bytes.
+  claim every a: List<u8>, b: List<u8> {
+    if succeeds
+        and result is :same(pair)
+        and io.holds(original.file.name, a)
+        and io.holds(candidate.file.name, b) {
+      b.size == pair.found.stamp.size
+        and a.starts_with(b)
+        and if pair.found.stamp.size == pair.original.stamp.size { a == b }
+    }
+  }
 
   difference = first_difference(edit original, edit candidate)
   _ = original.unchanged_identity()

@@ -30,8 +30,49 @@ pub data Line { path: Text, status: Status }
 
 pub fn is_safe(lines: [Line]) -> Bool { lines.all(line => line.status is :held(_)) }
 
+// The file was read without trouble, and all of it matched a file that's none of the card's and
+// that hasn't changed since.
+spec fn has_copy(entry: Entry, evidence: Evidence) -> Bool {
+  entry.stamp.kind == :file
+    and not evidence.problems.has(entry.path)
+    and evidence.matches.get(entry.path) is some(pair)
+    and pair.original.path == entry.path
+    and pair.original.stamp == entry.stamp
+    and pair.found.stamp.size == entry.stamp.size
+    and evidence.copies_after.get(entry.path) == pair.found.stamp
+    and pair.found.identity != pair.original.identity
+    and every other in evidence.card.entries { other.identity != pair.found.identity }
+}
+
 // Returns a line for each file on the card, and for anything else there that's in doubt.
 pub fn judge(evidence: Evidence) -> List<Line> {
+  // Nothing on the card was unreadable.
+  claim if is_safe(result) {
+    evidence.card.unreadable.is_empty() and evidence.card_after.unreadable.is_empty()
+  }
+
+  // Nothing on the card changed, went or appeared.
+  claim if is_safe(result) {
+    every entry in evidence.card.entries {
+      any later in evidence.card_after.entries {
+        later.path == entry.path and later.stamp == entry.stamp
+      }
+    }
+  }
+
+  claim if is_safe(result) {
+    every later in evidence.card_after.entries {
+      any entry in evidence.card.entries { entry.path == later.path }
+    }
+  }
+
+  // Wiping the card loses nothing but folders.
+  claim if is_safe(result) {
+    every entry in evidence.card.entries {
+      entry.stamp.kind == :folder or has_copy(entry, evidence)
+    }
+  }
+
   on_card = evidence.card.identities()
   listed = Set.of(evidence.card.entries.map(entry => entry.path))
   stamps_after = Map.of(evidence.card_after.entries, entry => (entry.path, entry.stamp))
