@@ -8,7 +8,7 @@ import ./reading { Fault, Match, Side, Source, block_size }
 const small_file_size = 3 * block_size
 
 // Each one costs a sample of every later candidate that gets that far.
-const max_trouble_spots = 8
+const max_telling_spots = 8
 
 pub data Folders { card: io.Folder, archive: io.Folder }
 
@@ -23,8 +23,8 @@ pub data Findings {
 type Search {
   originals: List<Entry> = [],
   index: Index = Index(),
-  // Where full comparisons have lately failed. Edited copies tend to differ in the same place.
-  trouble_spots: List<Size> = [],
+  // Where files have lately been found to differ. Lookalikes tend to differ in the same places.
+  telling_spots: List<Size> = [],
   // An archive of snapshots has many hard links to each file, and one try is enough.
   tried: Set<Identity> = Set(),
 }
@@ -158,6 +158,7 @@ fn Search.place(edit self, folders: Folders, file: FileNumber, edit findings: Fi
 
     if difference is some(found) {
       if not @index.add_beside(file, neighbor, found) { fail new.fault(:changed) }
+      @remember_spot(found.at)
     } else {
       @index.add_twin(file, neighbor)
     }
@@ -226,15 +227,20 @@ fn Search.confirm(edit self, folders: Folders, file: FileNumber, edit candidate:
   match reading.compare(edit original, edit candidate) {
     :same(found) => found
     :differs(at) => {
-      @trouble_spots.insert(0, at)
-      @trouble_spots.truncate(max_trouble_spots)
+      @remember_spot(at)
       none
     }
   }
 }
 
+fn Search.remember_spot(edit self, at: Size) {
+  @telling_spots.retain(spot => spot / block_size != at / block_size)
+  @telling_spots.insert(0, at)
+  @telling_spots.truncate(max_telling_spots)
+}
+
 // Where to sample a candidate before reading all of it. The end gives away a copy that was made
 // at its full size and never filled.
 fn Search.spots(self, size: Size) -> List<Size> {
-  if size <= small_file_size { [] } else { [0] + @trouble_spots + [size - 1, size / 2] }
+  if size <= small_file_size { [] } else { @telling_spots + [0, size - 1, size / 2] }
 }

@@ -47,6 +47,13 @@ test "a lookalike costs one sample, wherever the card's files differ" {
   expect findings.matches.is_empty() and findings.faults.is_empty()
 }
 
+test "a lookalike still costs one sample when only one card file is left" {
+  for name in ["card/a", "archive/a"] { Fs.files[name] = photo(7 * block_size, 1) }
+  Fs.files["card/b"] = photo(7 * block_size, 2)
+  for byte in 3..=9 { Fs.files["archive/{byte}"] = photo(7 * block_size, u8(byte)) }
+  expect search_disk().cost() == (8, 4 * block_size + size + 7 * block_size)
+}
+
 test "a copy that was never filled is ruled out by its end" {
   Fs.files["card/a"] = photo(size - 1, 1)
   Fs.files["archive/a"] = photo(0, 0)
@@ -61,7 +68,7 @@ test "where one full comparison failed, later candidates are sampled" {
     Fs.files["archive/{byte}"] = photo(17 * block_size, u8(byte))
   }
 
-  expect search_disk().archive_bytes_read == 3 * block_size + size + 4 * 2 * block_size
+  expect search_disk().archive_bytes_read == 3 * block_size + size + 4 * block_size
 }
 
 test "a copy that kept its name or its time is tried first, and ends the search" {
