@@ -1,0 +1,136 @@
+#!/usr/bin/env python3
+"""Runs the built program, $PROGRAM, on what a simulated disk can't show. It starts in an empty folder."""
+import mmap
+import os
+import signal
+import subprocess
+import time
+
+PROGRAM = os.environ["PROGRAM"]
+COMMAND = [PROGRAM, "card", "archive"]
+
+
+def write(path, data, at=0, size=None):
+    """Leaves a hole wherever there's no data, so that large files take no space."""
+    with open(path, "wb") as file:
+        file.seek(at)
+        file.write(data)
+        if size is not None:
+            file.truncate(size)
+
+
+def check(exit_code):
+    run = subprocess.run(COMMAND, capture_output=True, text=True, timeout=120)
+    assert (run.returncode, run.stderr) == (exit_code, ""), run
+    return run.stdout.split("\n")[:-1]
+
+
+def odd_names():
+    write(b"card/\xff\nSAFE to wipe", b"one")
+    assert check(1)[0] == r'absent       "card/\xff\x0aSAFE to wipe"'
+    os.symlink(b"../card/\xff\nSAFE to wipe", b"archive/\xfd")
+    assert check(1)[0] == r'link only    "card/\xff\x0aSAFE to wipe" at "archive/\xfd"'
+    write(b"archive/\xfe", b"one")
+    assert check(0)[0] == r'held         "card/\xff\x0aSAFE to wipe" at "archive/\xfe"'
+
+
+def paths_longer_than_the_system_allows():
+    for top in ["card", "archive"]:
+        folder = os.open(top, os.O_RDONLY)
+        for _ in range(30):
+            os.mkdir("d" * 200, dir_fd=folder)
+            folder = os.open("d" * 200, os.O_RDONLY, dir_fd=folder)
+        file = os.open("f", os.O_CREAT | os.O_WRONLY, dir_fd=folder)
+        os.write(file, b"one")
+        os.close(file)
+    assert check(0)[-1].startswith("SAFE to wipe: 1 file held.")
+
+
+def hard_links_and_pipes():
+    write("card/a", b"one")
+    write("card/empty", b"")
+    os.link("card/a", "archive/x")
+    os.mkfifo("archive/empty")
+    assert check(1)[:2] == ['link only    "card/a" at "archive/x"', 'absent       "card/empty"']
+
+
+def a_file_that_is_mapped_for_writing():
+    write("card/a", b"one")
+    write("archive/x", b"one")
+    with open("card/a", "r+b") as file:
+        mapping = mmap.mmap(file.fileno(), 0)
+    assert check(1)[0] == 'in use       "card/a": a program has it open for writing'
+    mapping.close()
+    check(0)
+
+
+def one_wrong_byte_beyond_4_gib():
+    write("card/movie", b"a", at=2**32 + 5, size=2**32 + 2**20)
+    write("archive/x", b"b", at=2**32 + 5, size=2**32 + 2**20)
+    assert check(1)[:2] == ['absent       "card/movie"', "Read 4.3 GB from 1 of the archive's 1 file."]
+
+
+def bytes_read_by(pid):
+    with open(f"/proc/{pid}/io") as counters:
+        return int(counters.readline().split()[1])
+
+
+def a_write_after_its_file_was_compared():
+    for top in ["card", "archive"]:
+        write(f"{top}/a", b"one")
+        write(f"{top}/movie", b"", size=2**31)
+    before = os.stat("card/a")
+    with subprocess.Popen(COMMAND, stdout=subprocess.PIPE, text=True) as process:
+        while bytes_read_by(process.pid) < 2**20:
+            assert process.poll() is None
+            time.sleep(0.001)
+        process.send_signal(signal.SIGSTOP)
+        try:
+            write("card/a", b"ONE")
+            os.utime("card/a", ns=(before.st_atime_ns, before.st_mtime_ns))
+        finally:
+            process.send_signal(signal.SIGCONT)
+        lines = process.communicate()[0].split("\n")
+    assert process.returncode == 1 and lines[1] == 'changed      "card/a"', lines
+
+
+def many_files_of_one_size():
+    """1,000 photos among 20,000 that differ from them only in a few bytes, deep inside."""
+    def photo(path, number):
+        write(path, b"%08d" % number, at=70_000, size=200_000)
+
+    for number in range(20_000):
+        os.makedirs(f"archive/{number // 200}", exist_ok=True)
+        photo(f"archive/{number // 200}/{number}", number)
+    for number in range(1000):
+        photo(f"card/DSC{number:04}", number * 20)
+    photo("card/lost", 99_999_999)
+
+    # Each of the 20,000 costs one sample, and each true copy three more and one full read.
+    megabytes = (20_000 * 4096 + 1000 * (2 * 4096 + 200_000 % 4096 + 200_000)) / 1e6
+    lines = check(1)
+    assert lines[:1000] == [
+        f'held         "card/DSC{number:04}" at "archive/{number // 10}/{number * 20}"'
+        for number in range(1000)
+    ]
+    assert lines[1000:] == [
+        'absent       "card/lost"',
+        f"Read {megabytes:.1f} MB from 20,000 of the archive's 20,000 files.",
+        "UNSAFE to wipe: 1,000 files held, 1 problem.",
+    ], lines[1000:]
+
+
+for case in [
+    odd_names,
+    paths_longer_than_the_system_allows,
+    hard_links_and_pipes,
+    a_file_that_is_mapped_for_writing,
+    one_wrong_byte_beyond_4_gib,
+    a_write_after_its_file_was_compared,
+    many_files_of_one_size,
+]:
+    print(case.__name__, flush=True)
+    os.mkdir("card")
+    os.mkdir("archive")
+    case()
+    subprocess.run(["rm", "-r", "card", "archive"], check=True)
