@@ -3,7 +3,8 @@
 ## Open questions about the spec
 - **Does "anything changed during the check" cover the whole archive?** I took it to mean everything on the card, and each copy that the verdict rests on. Other work in a huge archive doesn't prevent a verdict of safe.
 - **Is an empty card safe?** A folder with nothing at all in it looks just like a mount point whose card isn't mounted, so it gets no verdict. A card that has only empty folders is safe.
-- **How much may be read to find a copy that's cut short?** Its size and name say nothing, so once a file is missing, each smaller file in the archive costs a sample. I chose the complete answer.
+- **How much may be read to find a copy that's cut short?** Its size and name say nothing, so once a file is missing, each smaller file in the archive costs a sample. I chose the complete answer, and added `--quick` to skip it.
+- **Is "the card" its folder or its whole disk?** Its folder. A copy elsewhere on the same file system counts, and the verdict then warns against formatting.
 
 ## Rules that must always hold
 1. I'm never told "safe" unless every byte of every file on my card matched a file in the archive.
@@ -13,3 +14,14 @@
 5. A good copy is found, whatever it's called and however many files look like it.
 6. An archive file is read in full only if its size and its samples can't rule it out.
 7. The check never changes my card or my archive.
+
+## Other rules
+- Hidden files and empty files need copies too. Folders, names, times and attributes don't.
+- Identical files on the card may share one copy. A hard link to one of them holds none of them.
+- Symbolic links in the archive are never searched through, even to another disk. CARD and ARCHIVE themselves may be links.
+- The card may be inside the archive, and is then left out of the search. An archive that's the card, or is inside it, gets no verdict.
+- An archive file that's open for writing, or that changed before it was compared, is listed as not searched. Another copy can still make the card safe.
+- An empty archive file counts as cut short only if it has the card file's name. Any other start of the file counts, however short.
+- A file that has both a link back and a cut-short copy is listed as link only.
+- Held files are listed first and problems last, each by path. Paths are quoted, with `\xNN` for a byte that isn't safe to print.
+- If the report can't be written, the exit code is 2.
