@@ -2,6 +2,6 @@ stet 55 sha384:26ddffcae810c9e652173bd82c143449b901fbec22662ef3d37be99e9c436ea6b
 
 // All that this program may access. If its code needs more, stet check says what to add.
 limits src/main.stet
-  // A link in the archive may reach the card by any route, so its target is looked up wherever it is.
+  // A link in the archive may reach the card by any route, so its target is looked up anywhere.
   may read anything
   only src/listing, src/reading, src/links, src/check may use files

@@ -21,8 +21,8 @@ pub fn text(outcome: Outcome, names: Names) -> Text {
     caution = if outcome.shares_disk { shared_disk_caution } else { "" }
     "SAFE to wipe: {held.with_noun("file", "files")} held.{caution}"
   } else {
-    problems = rows.size - held
-    "UNSAFE to wipe: {held.with_noun("file", "files")} held, {problems.with_noun("problem", "problems")}."
+    problems = (rows.size - held).with_noun("problem", "problems")
+    "UNSAFE to wipe: {held.with_noun("file", "files")} held, {problems}."
   }
 
   for fault in Set.of(outcome.skipped) {

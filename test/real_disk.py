@@ -1,5 +1,5 @@
 #!/usr/bin/env python3
-"""Runs the built program, $PROGRAM, on what a simulated disk can't show. It starts in an empty folder."""
+"""Runs the built program, $PROGRAM, on what a simulated disk can't show."""
 import mmap
 import os
 import signal
@@ -67,7 +67,10 @@ def a_file_that_is_mapped_for_writing():
 def one_wrong_byte_beyond_4_gib():
     write("card/movie", b"a", at=2**32 + 5, size=2**32 + 2**20)
     write("archive/x", b"b", at=2**32 + 5, size=2**32 + 2**20)
-    assert check(1)[:2] == ['absent       "card/movie"', "Read 4.3 GB from 1 of the archive's 1 file."]
+    assert check(1)[:2] == [
+        'absent       "card/movie"',
+        "Read 4.3 GB from 1 of the archive's 1 file.",
+    ]
 
 
 def bytes_read_by(pid):
