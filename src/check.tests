@@ -1,6 +1,7 @@
 // Compares the whole check with a plain model, which holds every file in memory.
 import file_details
-import system { FakeDisk }
+import system { At, FakeDisk, OpenFile }
+import unix { FileInfo }
 import ./verdict { Status }
 
 with Fs, Disk, FileInfo, FileControl = FakeDisk.new()
@@ -90,4 +91,67 @@ test "matches a plain model" (card: Card, archive: List<Archived>) {
 
   expect verdict.is_safe(outcome.lines)
     == originals.all(original => model.files.values().has(original))
+}
+
+fn statuses() -> List<Status> {
+  run("card", "archive", is_quick: false).lines.map(line => line.status)
+}
+
+fn identity_at(path: Str) -> listing.Identity {
+  listing.look_up(io.Folder.open_to_read("."), path).identity
+}
+
+// Shows other inode numbers than the disk's own. With a `drift`, a file also gets a new one at each
+// look at its name, as on FAT once it has dropped out of the cache.
+shared type Renumbering { numbers: Map<Int, Int> = Map(), drift: Int = 0, offset: Int = 0 }
+
+Renumbering is FileInfo {
+  forward id_of,
+    open_parent,
+    read_folder,
+    read_names,
+    read_link_in,
+    disk_space,
+    get_attribute,
+    read_attributes,
+    check_access,
+    has_writer_in,
+    real_path_of,
+    take_cause,
+    forget_causes,
+    are_new_files_private
+
+  fn stat(edit self, at: At, follow: Bool) -> FileInfo.stat {
+    @offset += @drift
+    match FileInfo.stat(at, follow) {
+      :ok(real) => :ok(renumbered(real, @numbers, @offset))
+      :failed(reason) => :failed(reason)
+    }
+  }
+
+  fn stat_of(self, file: OpenFile) -> FileInfo.stat_of {
+    match FileInfo.stat_of(file) {
+      :ok(real) => :ok(renumbered(real, @numbers, 0))
+      :failed(reason) => :failed(reason)
+    }
+  }
+}
+
+fn renumbered(real: unix.Metadata, numbers: Map<Int, Int>, offset: Int) -> unix.Metadata {
+  unix.Metadata { ..real, inode: (numbers.get(real.inode) else real.inode) + offset }
+}
+
+test "a copy counts even if another disk gives it the inode number of its original" {
+  for path in ["card/d/a", "archive/d/a"] { Fs.write_file(path, "one") }
+  Fs.mount("card")
+  below = each("", "/d", "/d/a")
+  numbers = Map.of_pairs([(identity_at("archive{below}").inode, identity_at("card{below}").inode)])
+  with FileInfo = Renumbering { numbers } { expect statuses() == [:held("d/a")] }
+}
+
+test "a card file isn't its own copy, even if it was listed under two inode numbers" {
+  Fs.write_file("card/a", "one")
+  io.make_folders("archive")
+  file_details.make_hard_link("card/a", "archive/x")
+  with FileInfo = Renumbering { drift: 1000 } { expect statuses() == [:link_only("x")] }
 }

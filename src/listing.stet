@@ -23,11 +23,26 @@ pub data Unreadable { path: Text, reason: FsError }
 pub data Listing { entries: List<Entry> = [], unreadable: List<Unreadable> = [] }
 
 pub fn Identity.of(metadata: Metadata) -> Identity {
+  // Two file systems may use the same inode numbers, so it takes both to tell files apart.
+  claim result.device == metadata.device and result.inode == metadata.inode
+
   Identity { device: metadata.device, inode: metadata.inode }
+}
+
+pub spec fn describes(entry: Entry, metadata: Metadata) -> Bool {
+  entry.identity.device == metadata.device
+    and entry.identity.inode == metadata.inode
+    and entry.stamp.kind == metadata.kind
+    and entry.stamp.size == metadata.size
+    and entry.stamp.modified == metadata.modified
+    and entry.stamp.changed == metadata.changed
+    and entry.stamp.device == metadata.device
 }
 
 // Returns none if the size is impossible, as it may be on a damaged disk.
 pub fn Entry.of(path: Str, metadata: Metadata) -> Entry? {
+  claim if result is some(entry) { entry.path == path and describes(entry, metadata) }
+
   stamp = Stamp {
     kind: metadata.kind,
     size: try Size.of(metadata.size),

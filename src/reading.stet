@@ -33,6 +33,20 @@ pub type Match { pub readonly original: Entry, pub readonly found: Entry }
 pub type Comparison = same(Match) | differs(at: Size)
 
 pub fn Source.open(top: io.Folder, side: Side, entry: Entry) -> Source fails Fault {
+  claim if succeeds {
+    result.side == side
+      and result.file.name == top.name_of(entry.path)
+      and result.entry.path == entry.path
+      and result.entry.stamp == entry.stamp
+  }
+
+  // The listed identity may be out of date, and a card file could then pass for its own copy.
+  claim if succeeds {
+    any file_details.metadata_of<io.File>(opened) returned metadata {
+      opened == result.file and listing.describes(result.entry, metadata)
+    }
+  }
+
   if time_to_settle(entry.stamp.changed, Clock.now()) is some(time) and tasks.sleep(time) != :woke {
     fail Fault { side, path: entry.path, problem: :unreadable(:canceled) }
   }
