@@ -252,30 +252,70 @@ fn meddle(how: Meddling) {
 const opening_operations = 5
 const closing_operations = 10
 
+// Runs a check for each of its file operations, with `interfere` just before that one, and returns
+// the exit codes. Left alone, the check has to be safe.
+fn exit_codes_at_each_operation(reset: fn(), interfere: concurrent fn()) -> List<Int> {
+  var exit_codes = List<Int>()
+  loop {
+    reset()
+    (outcome, interfered) = sim.pause_at_file_operation(
+      exit_codes.size + 1,
+      1m,
+      () => run_command("card archive"),
+      _ => interfere(),
+    )
+
+    if interfered is none {
+      expect outcome.exit_code == 0
+      return exit_codes
+    }
+
+    exit_codes.push(outcome.exit_code)
+  }
+}
+
 test "a change at any point of the check prevents safe" with scenarios {
   how = each(Meddling.all)
   with_files([], () => {
-    var exit_codes = List<Int>()
-    loop {
-      reset_to_two_copies()
-      (outcome, meddled) = sim.pause_at_file_operation(
-        exit_codes.size + 1,
-        1m,
-        () => run_command("card archive"),
-        _ => meddle(how),
-      )
-
-      if meddled is none {
-        expect outcome.exit_code == 0
-        break
-      }
-
-      exit_codes.push(outcome.exit_code)
-    }
+    exit_codes = exit_codes_at_each_operation(reset_to_two_copies, () => meddle(how))
 
     // These two leave a card that's safe, if they come before the check has seen it.
     first = if how is :remove_original | :rename_folder { opening_operations } else { 0 }
     expect exit_codes[first..exit_codes.size - closing_operations].all(code => code == 1)
+  })
+}
+
+// Makes `name` lead to another folder, as a mount does. Nothing in either folder changes.
+fn attach(name: Str, folder: Str) {
+  on_disk(() => {
+    io.remove("./{name}", durable: false)
+    file_details.make_symlink(system.any_path("disks/{folder}"), "./{name}")
+  })
+}
+
+test "a disk that's swapped or unmounted at any point of the check prevents safe" with scenarios {
+  (name, replacement) =
+    each(("card", "other"), ("card", "unmounted"), ("archive", "other"), ("archive", "unmounted"))
+
+  files: List<(Str, [u8])> = [
+    ("disks/card/a", "one"),
+    ("disks/archive/a", "one"),
+    ("disks/other/a", "two"),
+  ]
+
+  with_files(files, () => {
+    on_disk(() => io.make_folders("disks/unmounted"))
+    main_host().edit_disk(disk => for top in ["card", "archive"] { disk.mount("disks/{top}") })
+    exit_codes = exit_codes_at_each_operation(
+      () => for top in ["card", "archive"] { attach(top, top) },
+      () => attach(name, replacement),
+    )
+
+    // A card that's gone from the start gets no verdict. The last operations come after the folder
+    // has been opened for its last look.
+    expect exit_codes[0] == if (name, replacement) == ("card", "unmounted") { 2 } else { 1 }
+    after_last_open = if name == "card" { 4 } else { 7 }
+    expect exit_codes[1..exit_codes.size - after_last_open].all(code => code == 1)
   })
 }
 
