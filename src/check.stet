@@ -2,8 +2,9 @@
 import io
 import ./links
 import ./listing { Listing, Stamp, Unreadable }
-import ./reading { Fault, Match }
-import ./search { Findings, Folders }
+import ./reading { Fault, Folders, Match }
+import ./recheck
+import ./search { Findings }
 import ./verdict { Evidence, Line }
 
 // Why there's no verdict.
@@ -52,6 +53,8 @@ pub fn run(card_path: Path, archive_path: Path, is_quick: Bool) -> Outcome
     search.find_cut_short(folders, unexplained, candidates, edit findings)
   }
 
+  late_faults = recheck.find_faults(folders, findings)
+
   // Both are opened afresh, in case a disk has been unmounted or a folder replaced.
   copies_after = look_at_copies(archive_path, findings.matches)
   card_after = list_again(card_path)
@@ -64,6 +67,7 @@ pub fn run(card_path: Path, archive_path: Path, is_quick: Bool) -> Outcome
       matches: findings.matches,
       copies_after,
       problems,
+      late_faults,
       links: links_back,
     }),
     skipped: archive.unreadable.map(archive_fault) + findings.faults_on(:archive),

@@ -332,7 +332,8 @@ test "a disk that fails at any point of the check prevents safe" with scenarios 
       call += 1
     }
 
-    // The library gets past one failure by itself, as it looks for a writer of card/d/b.
-    expect undisturbed.exit_code == 0 and call > 50 and recovered == 1
+    // The library gets past one failure by itself, in each of the two looks for a writer of
+    // card/d/b.
+    expect undisturbed.exit_code == 0 and call > 50 and recovered == 2
   })
 }

@@ -12,6 +12,8 @@ const max_chunk_size = 1 << 20
 
 pub type Side = card | archive
 
+pub data Folders { card: io.Folder, archive: io.Folder }
+
 pub type Problem = unreadable(FsError) | changed | open_for_writing
 
 // Why a file can't be relied on.
@@ -31,6 +33,13 @@ pub type Source {
 pub type Match { pub readonly original: Entry, pub readonly found: Entry }
 
 pub type Comparison = same(Match) | differs(at: Size)
+
+pub fn Folders.open(self, side: Side, entry: Entry) -> Source fails Fault {
+  match side {
+    :card => Source.open(@card, side, entry)
+    :archive => Source.open(@archive, side, entry)
+  }
+}
 
 pub fn Source.open(top: io.Folder, side: Side, entry: Entry) -> Source fails Fault {
   claim if succeeds {
@@ -90,12 +99,19 @@ fn Source.unchanged_identity(self) -> Identity fails Fault {
   Identity.of(metadata)
 }
 
-// A write that's under way, or one through a mapping, may change bytes and not the stamp. Any
-// writer that opens the file after this call does change it. Linux can't always tell who has a file
-// open, and then the stamp is all that there is to go by.
-pub fn Source.check_no_writer(self, top: io.Folder) fails Fault {
-  has_writer = top.is_open_for_writing(@entry.path) catch e { fail @fault(problem_of(e)) }
-  if has_writer == true { fail @fault(:open_for_writing) }
+// A write that's under way, or one through a mapping, may change bytes and not the stamp. Linux
+// can't always tell who has a file open, and then this passes.
+pub fn Folders.check_no_writer(self, original: Entry, found: Entry) fails Fault {
+  check_no_writer(@card, :card, original.path)
+  check_no_writer(@archive, :archive, found.path)
+}
+
+fn check_no_writer(top: io.Folder, side: Side, path: Str) fails Fault {
+  has_writer = top.is_open_for_writing(path) catch e {
+    fail Fault { side, path, problem: problem_of(e) }
+  }
+
+  if has_writer == true { fail Fault { side, path, problem: :open_for_writing } }
 }
 
 // Some file systems report a size that's out of date, so this tries to read past it.

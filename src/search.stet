@@ -1,16 +1,13 @@
 // Looks for copies of the card's files, by size, then by samples, and then in full.
-import io
 import ./index { Difference, FileNumber, Index }
 import ./listing { Entry, Identity }
-import ./reading { Fault, Match, Side, Source, block_size }
+import ./reading { Fault, Folders, Match, Side, Source, block_size }
 
 // Sampling a file of this size would read most of it anyway.
 const small_file_size = 3 * block_size
 
 // Each one costs a sample of every later candidate that gets that far.
 const max_telling_spots = 8
-
-pub data Folders { card: io.Folder, archive: io.Folder }
 
 pub data Findings {
   matches: Map<Text, Match> = Map(),  // by the card file's path
@@ -27,13 +24,6 @@ type Search {
   telling_spots: List<Size> = [],
   // An archive of snapshots has many hard links to each file, and one try is enough.
   tried: Set<Identity> = Set(),
-}
-
-fn Folders.open(self, side: Side, entry: Entry) -> Source fails Fault {
-  match side {
-    :card => Source.open(@card, side, entry)
-    :archive => Source.open(@archive, side, entry)
-  }
 }
 
 // Returns those of `originals` that have neither a match nor a fault.
@@ -222,8 +212,7 @@ fn Search.confirm(edit self, folders: Folders, file: FileNumber, edit candidate:
     return none
   }
 
-  original.check_no_writer(folders.card)
-  candidate.check_no_writer(folders.archive)
+  folders.check_no_writer(original.entry, candidate.entry)
   match reading.compare(edit original, edit candidate) {
     :same(found) => found
     :differs(at) => {

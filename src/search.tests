@@ -1,4 +1,5 @@
 import file_details
+import io
 import system { FakeDisk, FileTime }
 
 with Fs, Disk, FileInfo, FileControl = FakeDisk.new()

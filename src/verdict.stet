@@ -1,7 +1,7 @@
 // Decides from what the check saw. It reads nothing itself, and doesn't trust the search.
 import system { FsError }
 import ./listing { Entry, Identity, Listing, Stamp }
-import ./reading { Match, Problem }
+import ./reading { Fault, Match, Problem }
 
 // The maps are by the path of a card file.
 pub data Evidence {
@@ -10,6 +10,7 @@ pub data Evidence {
   matches: Map<Text, Match> = Map(),
   copies_after: Map<Text, Stamp> = Map(),  // each match's archive file, after the last read
   problems: Map<Text, Problem> = Map(),
+  late_faults: Map<Text, Fault> = Map(),  // of either file in a match, since it was compared
   links: Map<Text, Text> = Map(),
 }
 
@@ -35,6 +36,7 @@ pub fn is_safe(lines: [Line]) -> Bool { lines.all(line => line.status is :held(_
 spec fn has_copy(entry: Entry, evidence: Evidence) -> Bool {
   entry.stamp.kind == :file
     and not evidence.problems.has(entry.path)
+    and not evidence.late_faults.has(entry.path)
     and evidence.matches.get(entry.path) is some(pair)
     and pair.original.path == entry.path
     and pair.original.stamp == entry.stamp
@@ -99,13 +101,7 @@ pub fn judge(evidence: Evidence) -> List<Line> {
 
 fn status_of(entry: Entry, evidence: Evidence, on_card: Set<Identity>) -> Status {
   if not entry.is_file() { return :not_a_file }
-  if evidence.problems.get(entry.path) is some(problem) {
-    return match problem {
-      :unreadable(reason) => :unreadable(reason)
-      :changed => :changed
-      :open_for_writing => :open_for_writing
-    }
-  }
+  if evidence.problems.get(entry.path) is some(problem) { return status_for(problem) }
 
   matched = evidence.matches.get(entry.path) else {
     return if evidence.links.get(entry.path) is some(link) { :link_only(link) } else { :absent }
@@ -116,6 +112,8 @@ fn status_of(entry: Entry, evidence: Evidence, on_card: Set<Identity>) -> Status
     :changed
   } else if found.identity == original.identity or on_card.has(found.identity) {
     :link_only(found.path)
+  } else if evidence.late_faults.get(entry.path) is some(fault) {
+    if fault.side == :card { status_for(fault.problem) } else { :copy_changed(found.path) }
   } else if evidence.copies_after.get(entry.path) != found.stamp {
     :copy_changed(found.path)
   } else if not matched.is_whole() {
@@ -123,4 +121,10 @@ fn status_of(entry: Entry, evidence: Evidence, on_card: Set<Identity>) -> Status
   } else {
     :held(found.path)
   }
+}
+
+table status_for(problem: Problem) -> Status {
+  :unreadable(reason) => :unreadable(reason)
+  :changed            => :changed
+  :open_for_writing   => :open_for_writing
 }

@@ -1,7 +1,7 @@
 import io
 import system { FakeDisk }
 import ./listing { Unreadable }
-import ./reading { Source }
+import ./reading { Side, Source }
 
 with Fs, Disk, FileInfo, FileControl = FakeDisk.new()
 
@@ -47,6 +47,12 @@ test "a match doesn't outweigh a change or a failure" {
   expect statuses(Evidence { ..good, copies_after: Map() }) == [:copy_changed("x")]
   expect statuses(Evidence { ..good, card_after: Listing {} }) == [:changed, :changed]
   expect statuses(Evidence { ..good, card: Listing {} }) == [:appeared, :appeared]
+
+  (side, expected) =
+    each((Side.card, Status.open_for_writing), (Side.archive, Status.copy_changed("x")))
+  late_faults: Map<Text, Fault> =
+    Map.of_pairs([("a", Fault { side, path: "", problem: :open_for_writing })])
+  expect statuses(Evidence { ..good, late_faults }) == [expected]
 
   var failed = copy good
   failed.problems["a"] = :unreadable(:other)

@@ -1,9 +1,11 @@
 #!/usr/bin/env python3
 """Runs the built program, $PROGRAM, on what a simulated disk can't show."""
+import contextlib
 import mmap
 import os
 import signal
 import subprocess
+import tempfile
 import time
 
 PROGRAM = os.environ["PROGRAM"]
@@ -78,23 +80,65 @@ def bytes_read_by(pid):
         return int(counters.readline().split()[1])
 
 
-def a_write_after_its_file_was_compared():
+def check_while(meddle):
+    """Calls `meddle` once the file a has been compared, while a larger one is being compared."""
     for top in ["card", "archive"]:
         write(f"{top}/a", b"one")
         write(f"{top}/movie", b"", size=2**31)
-    before = os.stat("card/a")
     with subprocess.Popen(COMMAND, stdout=subprocess.PIPE, text=True) as process:
         while bytes_read_by(process.pid) < 2**20:
             assert process.poll() is None
             time.sleep(0.001)
         process.send_signal(signal.SIGSTOP)
         try:
-            write("card/a", b"ONE")
-            os.utime("card/a", ns=(before.st_atime_ns, before.st_mtime_ns))
+            meddle()
         finally:
             process.send_signal(signal.SIGCONT)
         lines = process.communicate()[0].split("\n")
-    assert process.returncode == 1 and lines[1] == 'changed      "card/a"', lines
+    assert process.returncode == 1, lines
+    return lines
+
+
+def a_write_after_its_file_was_compared():
+    def write_and_put_time_back():
+        before = os.stat("card/a")
+        write("card/a", b"ONE")
+        os.utime("card/a", ns=(before.st_atime_ns, before.st_mtime_ns))
+
+    assert check_while(write_and_put_time_back)[1] == 'changed      "card/a"'
+
+
+@contextlib.contextmanager
+def on_tmpfs():
+    """Works in /dev/shm, or where it is on a machine that has none."""
+    here = os.getcwd()
+    parent = "/dev/shm" if os.access("/dev/shm", os.W_OK) else here
+    with tempfile.TemporaryDirectory(dir=parent) as top:
+        os.chdir(top)
+        os.mkdir("card")
+        os.mkdir("archive")
+        try:
+            yield
+        finally:
+            os.chdir(here)
+
+
+def write_through_mapping(path):
+    """On tmpfs this leaves the file's times as they were, since it reads the page first."""
+    with open(path, "r+b") as file:
+        mapping = mmap.mmap(file.fileno(), 0)
+    mapping[0] = mapping[0] ^ 1
+    return mapping
+
+
+def a_mapping_that_stays_open_after_its_file_was_compared():
+    for path, expected in [
+        ("card/a", 'in use       "card/a": a program has it open for writing'),
+        ("archive/a", 'copy changed "card/a" at "archive/a"'),
+    ]:
+        with on_tmpfs(), contextlib.ExitStack() as held:
+            lines = check_while(lambda: held.enter_context(write_through_mapping(path)))
+            assert lines[1] == expected, lines
 
 
 def many_files_of_one_size():
@@ -130,6 +174,7 @@ for case in [
     a_file_that_is_mapped_for_writing,
     one_wrong_byte_beyond_4_gib,
     a_write_after_its_file_was_compared,
+    a_mapping_that_stays_open_after_its_file_was_compared,
     many_files_of_one_size,
 ]:
     print(case.__name__, flush=True)
