@@ -30,7 +30,7 @@ It prints:
 | cut short | The archive has only the start of the file. This is the longest. |
 | link only | The archive has only a hard or symbolic link back to the card. |
 | unreadable | The file or folder on the card couldn't be read. |
-| changed, appeared | It was changed, removed or added during the check. |
+| changed, appeared | It was changed, removed, added or opened for writing during the check. |
 | copy changed | The copy matched, and then changed, was opened for writing or couldn't be reached. |
 | in use | A program has the card's file open for writing. |
 | not a file | The card has a symbolic link, a pipe or a device. |

@@ -6,11 +6,13 @@ import ./reading { Fault, Folders, Match }
 import ./recheck
 import ./search { Findings }
 import ./verdict { Evidence, Line }
+import ./watching { Watches }
 
 // Why there's no verdict.
 pub table Refusal | message: LogLine {
   empty_card      | "there's nothing at all in the card folder. Is the card mounted?"
   archive_on_card | "the archive is the card folder, or is inside it"
+  lost_track      | "couldn't tell whether files were written during the check. Run it again"
 }
 
 pub data Outcome {
@@ -41,9 +43,9 @@ pub fn run(card_path: Path, archive_path: Path, is_quick: Bool) -> Outcome
 
   archive = listing.list(folders.archive, skipped: on_card)
   candidates = archive.entries.filter(entry => entry.is_file() and not on_card.has(entry.identity))
-  var findings = Findings {}
+  var findings = Findings { watches: Watches(card_path, archive_path) }
   originals = card.files()
-  search.check_readable(folders, originals, edit findings)
+  search.survey_card(folders, originals, edit findings)
   search.find_copies(folders, findings.unsettled(originals), candidates, edit findings)
 
   missing = findings.unsettled(originals)
@@ -53,7 +55,7 @@ pub fn run(card_path: Path, archive_path: Path, is_quick: Bool) -> Outcome
     search.find_cut_short(folders, unexplained, candidates, edit findings)
   }
 
-  late_faults = recheck.find_faults(folders, findings)
+  late_faults = recheck.find_faults(folders, edit findings) catch _ { fail Refusal.lost_track }
 
   // Both are opened afresh, in case a disk has been unmounted or a folder replaced.
   copies_after = look_at_copies(archive_path, findings.matches)

@@ -1,10 +1,10 @@
 // Compares the whole check with a plain model, which holds every file in memory.
 import file_details
-import system { At, FakeDisk, OpenFile }
-import unix { FileInfo }
+import system { At, Disks, FakeDisk, OpenFile }
+import unix { FakeWatch, FileInfo }
 import ./verdict { Status }
 
-with Fs, Disk, FileInfo, FileControl = FakeDisk.new()
+with Fs, Disk, Disks, FileInfo, FileControl = FakeDisk.new(), Watch = FakeWatch.new()
 
 // Files are made of a few pieces, so that they often share a size or a start. The long pieces are
 // alike but for one byte, and aren't a whole number of blocks.
@@ -154,4 +154,10 @@ test "a card file isn't its own copy, even if it was listed under two inode numb
   io.make_folders("archive")
   file_details.make_hard_link("card/a", "archive/x")
   with FileInfo = Renumbering { drift: 1000 } { expect statuses() == [:link_only("x")] }
+}
+
+test "there's no verdict if reports of writes were lost" {
+  for path in ["card/a", "archive/x"] { Fs.write_file(path, "one") }
+  Watch.read.answer_next(:failed(:other))
+  expect statuses() fails Refusal.lost_track
 }

@@ -2,6 +2,7 @@
 import file_details
 import sim
 import system
+import ./listing
 import server/scenarios {
   CommandResult, main_host, remove_file, run_command, start_command, write_file,
 }
@@ -282,6 +283,29 @@ test "a change at any point of the check prevents safe" with scenarios {
     // These two leave a card that's safe, if they come before the check has seen it.
     first = if how is :remove_original | :rename_folder { opening_operations } else { 0 }
     expect exit_codes[first..exit_codes.size - closing_operations].all(code => code == 1)
+  })
+}
+
+// Does what a write through a mapping does on tmpfs: the bytes change, and the stamp doesn't.
+fn write_unstamped(path: Str) {
+  on_disk(() => {
+    here = io.Folder.open_to_edit(".")
+    before = listing.look_up(here, path)
+    file = here.open_to_write(path, create: false, durable: false)
+    main_host().edit_disk(disk => { disk.files[path][0] ^= 1 })
+    file.close()
+    expect listing.look_up(here, path) == before
+  })
+}
+
+// The file operations of the last look at the copies and the card, which only sees stamps.
+const last_look_operations = 13
+
+test "a write that leaves the stamp alone prevents safe" with scenarios {
+  path = each("card/a", "archive/x", "card/d/b", "archive/y")
+  with_files([], () => {
+    exit_codes = exit_codes_at_each_operation(reset_to_two_copies, () => write_unstamped(path))
+    expect exit_codes[..exit_codes.size - last_look_operations].all(code => code == 1)
   })
 }
 

@@ -2,6 +2,7 @@
 import ./index { Difference, FileNumber, Index }
 import ./listing { Entry, Identity }
 import ./reading { Fault, Folders, Match, Side, Source, block_size }
+import ./watching { Watches }
 
 // Sampling a file of this size would read most of it anyway.
 const small_file_size = 3 * block_size
@@ -10,6 +11,7 @@ const small_file_size = 3 * block_size
 const max_telling_spots = 8
 
 pub data Findings {
+  watches: Watches,
   matches: Map<Text, Match> = Map(),  // by the card file's path
   faults: List<Fault> = [],
   archive_files_opened: Set<Identity> = Set(),
@@ -36,9 +38,12 @@ pub fn Findings.faults_on(self, side: Side) -> List<Fault> {
   @faults.filter(fault => fault.side == side)
 }
 
-// Records a fault for each card file that can't be opened, even if nothing is compared with it.
-pub fn check_readable(folders: Folders, originals: [Entry], edit findings: Findings) {
+// Starts watching each card file, and records a fault for each that can't be opened, even if
+// nothing is compared with it.
+pub fn survey_card(folders: Folders, originals: [Entry], edit findings: Findings) {
   for original in originals {
+    findings.watches.try_out(:card, original.path)
+    findings.watches.keep()
     _ = folders.open(:card, original) catch fault { findings.faults.push(fault) }
   }
 }
@@ -193,7 +198,7 @@ fn Search.try_candidate(edit self, folders: Folders, entry: Entry, edit findings
 fn Search.match_all(edit self, folders: Folders, edit candidate: Source, edit findings: Findings)
     fails Fault {
   while @index.suspect(candidate.size(), at => candidate.byte_at(at)) is some(file) {
-    outcome = @confirm(folders, file, edit candidate) catch fault {
+    outcome = @confirm(folders, file, edit candidate, edit findings.watches) catch fault {
       if fault.side == :archive { fail fault }
       @give_up(file, fault, edit findings)
       continue
@@ -205,16 +210,27 @@ fn Search.match_all(edit self, folders: Folders, edit candidate: Source, edit fi
   }
 }
 
-fn Search.confirm(edit self, folders: Folders, file: FileNumber, edit candidate: Source) -> Match?
-    fails Fault {
+fn Search.confirm(
+  edit self,
+  folders: Folders,
+  file: FileNumber,
+  edit candidate: Source,
+  edit watches: Watches,
+) -> Match? fails Fault {
   var original = folders.open(:card, @originals[file])
   if not reading.samples_agree(edit original, edit candidate, @spots(candidate.size())) {
     return none
   }
 
+  // The watch comes first, so that it sees any writer who gets past the look for one.
+  is_whole = candidate.size() == original.size()
+  if is_whole { watches.try_out(:archive, candidate.entry.path) }
   folders.check_no_writer(original.entry, candidate.entry)
   match reading.compare(edit original, edit candidate) {
-    :same(found) => found
+    :same(found) => {
+      if is_whole { watches.keep() }
+      found
+    }
     :differs(at) => {
       @remember_spot(at)
       none

@@ -1,8 +1,9 @@
 import file_details
 import io
-import system { FakeDisk, FileTime }
+import system { Disks, FakeDisk, FileTime }
+import unix { FakeWatch }
 
-with Fs, Disk, FileInfo, FileControl = FakeDisk.new()
+with Fs, Disk, Disks, FileInfo, FileControl = FakeDisk.new(), Watch = FakeWatch.new()
 
 const size = 20 * block_size
 
@@ -19,9 +20,11 @@ fn open_folders() -> Folders {
   Folders { card: io.Folder.open_to_read("card"), archive: io.Folder.open_to_read("archive") }
 }
 
+fn no_findings() -> Findings { Findings { watches: Watches("card", "archive") } }
+
 fn search_disk() -> Findings {
   folders = open_folders()
-  var findings = Findings {}
+  var findings = no_findings()
   find_copies(folders, files_in(folders.card), files_in(folders.archive), edit findings)
   findings
 }
@@ -36,7 +39,8 @@ fn Findings.pairs(self) -> List<Text> {
 test "a file of another size isn't opened" {
   Fs.files["card/a"] = photo(0, 1)
   Fs.files["archive/a"] = photo(0, 1) + [0]
-  expect search_disk() == Findings {}
+  findings = search_disk()
+  expect findings.cost() == (0, 0) and findings.matches.is_empty() and findings.faults.is_empty()
 }
 
 test "a lookalike costs one sample, wherever the card's files differ" {
@@ -108,7 +112,7 @@ test "whichever call fails, the other files are still found" {
   (originals, candidates) = (files_in(folders.card), files_in(folders.archive))
   call = each(0..=250)
   Fs.failing_calls = [call]
-  var findings = Findings {}
+  var findings = no_findings()
   find_copies(folders, originals, candidates, edit findings)
   expect findings.matches.size >= 4 - findings.faults.size and findings.faults.size <= 1
   if call == 250 { expect not Fs.failing_calls.is_empty() }  // So no call was left out.
@@ -122,7 +126,7 @@ test "looking for a short copy samples only smaller files, and stops at the long
   Fs.files["archive/short"] = photo(0, 1).first_items(10)
 
   folders = open_folders()
-  var findings = Findings {}
+  var findings = no_findings()
   find_cut_short(folders, files_in(folders.card), files_in(folders.archive), edit findings)
   expect findings.pairs() == ["a=long"] and findings.cost() == (2, 3 * block_size)
 }

@@ -141,6 +141,31 @@ def a_mapping_that_stays_open_after_its_file_was_compared():
             assert lines[1] == expected, lines
 
 
+def a_mapping_that_comes_and_goes_after_its_file_was_compared():
+    for path, expected in [
+        ("card/a", 'changed      "card/a"'),
+        ("archive/a", 'copy changed "card/a" at "archive/a"'),
+    ]:
+        for written in [path, "hard link"]:
+            with on_tmpfs():
+                write(path, b"")
+                os.link(path, "hard link")
+                lines = check_while(lambda: write_through_mapping(written).close())
+                assert lines[1] == expected, lines
+
+
+def more_lookalikes_than_the_system_queues_reports_for():
+    """Each is watched while it's compared, and the end of each watch is reported."""
+    with on_tmpfs():
+        write("card/a", b"original")
+        for number in range(20_000):
+            write(f"archive/{number}", b"%08d" % number)
+        assert check(1)[:2] == [
+            'absent       "card/a"',
+            "Read 160.0 kB from 20,000 of the archive's 20,000 files.",
+        ]
+
+
 def many_files_of_one_size():
     """1,000 photos among 20,000 that differ from them only in a few bytes, deep inside."""
     def photo(path, number):
@@ -175,6 +200,8 @@ for case in [
     one_wrong_byte_beyond_4_gib,
     a_write_after_its_file_was_compared,
     a_mapping_that_stays_open_after_its_file_was_compared,
+    a_mapping_that_comes_and_goes_after_its_file_was_compared,
+    more_lookalikes_than_the_system_queues_reports_for,
     many_files_of_one_size,
 ]:
     print(case.__name__, flush=True)
