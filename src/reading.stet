@@ -221,3 +221,7 @@ pub fn compare(edit original: Source, edit candidate: Source) -> Comparison fail
 }
 
 pub fn Match.is_whole(self) -> Bool { @found.stamp.size == @original.stamp.size }
+
+pub fn Match.path_on(self, side: Side) -> Str {
+  if side == :card { @original.path } else { @found.path }
+}

@@ -45,7 +45,11 @@ def paths_longer_than_the_system_allows():
         file = os.open("f", os.O_CREAT | os.O_WRONLY, dir_fd=folder)
         os.write(file, b"one")
         os.close(file)
-    assert check(0)[-1].startswith("SAFE to wipe: 1 file held.")
+    lines = check(0)
+    assert lines[-1].startswith("SAFE to wipe: 1 file held.")
+
+    # Such a path can't be watched, so its 3 bytes are compared twice.
+    assert lines[-2] == "Read 6 B from 1 of the archive's 1 file.", lines[-2]
 
 
 def hard_links_and_pipes():

@@ -1,0 +1,68 @@
+import io
+import system { Disks, FakeDisk }
+import unix { FakeWatch }
+import ./listing
+
+with Fs, Disk, Disks, FileInfo, FileControl = FakeDisk.new(), Watch = FakeWatch.new()
+
+// Searches for the copy of one file. The card's file gets the first watch, and its copy the second.
+fn searched(max_watches: Int) -> (Folders, Findings) {
+  for path in ["card/a", "archive/x"] { Fs.write_file(path, "one") }
+  Fs.max_watches = max_watches
+  folders = Folders {
+    card: io.Folder.open_to_read("card"),
+    archive: io.Folder.open_to_read("archive"),
+  }
+
+  originals = listing.list(folders.card).files()
+  var findings = Findings { watches: Watches("card", "archive") }
+  search.survey_card(folders, originals, edit findings)
+  search.find_copies(folders, originals, listing.list(folders.archive).files(), edit findings)
+  (folders, findings)
+}
+
+test "a copy is read again only if it or its original has no watch" {
+  (max_watches, bytes_read) = each((0, 6), (1, 6), (2, 3))
+  var (folders, findings) = searched(max_watches)
+  expect find_faults(folders, edit findings).is_empty()
+  expect findings.archive_bytes_read == bytes_read
+}
+
+test "a write that leaves the stamp alone is found, with or without watches" {
+  (max_watches, path, blamed) = each(
+    (2, "card/a", Side.card),
+    (2, "archive/x", Side.archive),
+    (1, "archive/x", Side.archive),
+    (0, "card/a", Side.card),
+    (0, "archive/x", Side.card),
+  )
+
+  var (folders, findings) = searched(max_watches)
+  file = io.open_to_write(system.any_path(path))
+  Fs.files[path][0] ^= 1
+  file.close()
+  expect find_faults(folders, edit findings).get("a") is some(Fault { side, problem: :changed, .. })
+    and side == blamed
+}
+
+test "a writer that still has the file is found, with or without watches" {
+  (path, side) = each(("card/a", Side.card), ("archive/x", Side.archive))
+  var (folders, findings) = searched(each(0, 2))
+  file = io.open_to_write(system.any_path(path))
+  expect find_faults(folders, edit findings).get("a") is some(fault)
+    and (fault.side, fault.problem) == (side, :open_for_writing)
+  file.close()
+}
+
+test "a second comparison that fails is a fault" {
+  var (folders, findings) = searched(0)
+  Disk.read_at.answer_next(:failed(:other))
+  expect find_faults(folders, edit findings).get("a")
+    == Fault { side: :card, path: "a", problem: :unreadable(:other) }
+}
+
+test "the files are compared again if the system gives no watcher at all" {
+  Watch.open.answer_next(:failed(:too_many))
+  var (folders, findings) = searched(2)
+  expect find_faults(folders, edit findings).is_empty() and findings.archive_bytes_read == 6
+}
