@@ -8,6 +8,22 @@ import ./verdict
 // The check changes nothing.
 claim never uses files except [files.read]
 
+// There's one check, of the folders that the user named.
+claim before check.run(card, archive, is_quick) {
+  check.run never called and any cli.read<Options> returned options {
+    card == options.card.path() and archive == options.archive.path() and is_quick == options.quick
+  }
+}
+
+// Apart from help, all that's printed is one report, whose last line gives the check's verdict.
+claim never uses Stdout except [io.write_stdout, cli.read, cli.report]
+
+claim before io.write_stdout(printed) {
+  io.write_stdout never called and any check.run returned outcome {
+    report.last_line_begins(printed, if verdict.is_safe(outcome.lines) { "SAFE" } else { "UNSAFE" })
+  }
+}
+
 const exit_safe: u8 = 0
 const exit_unsafe: u8 = 1
 const exit_no_verdict: u8 = 2
@@ -23,10 +39,6 @@ data Options {
 Options is cli.Cli { card as "CARD", archive as "ARCHIVE" }
 
 fn check_card(options: Options) -> u8 {
-  claim if result == 0 {
-    any check.run(_, _, _) returned checked { verdict.is_safe(checked.lines) }
-  }
-
   outcome = check.run(options.card.path(), options.archive.path(), options.quick) catch e {
     return match e {
       check.Refusal(refusal) => io.report(exit_no_verdict, "safe-to-wipe: {refusal.message}")
@@ -43,6 +55,17 @@ fn check_card(options: Options) -> u8 {
 }
 
 fn main() -> u8 {
+  // Once the command line is accepted, the exit code is the verdict that was printed, or else 2.
+  claim cli.read<Options> failed _
+    or result == 2
+    or (io.write_stdout returned _ and any check.run returned outcome {
+      result == if verdict.is_safe(outcome.lines) { 0 } else { 1 }
+    })
+
+  claim if result == 2 {
+    cli.read<Options> failed _ or check.run failed _ or io.write_stdout failed _
+  }
+
   options = cli.read<Options>("safe-to-wipe") catch e { return cli.report(e) }
   check_card(options)
 }

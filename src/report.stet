@@ -10,7 +10,17 @@ const shared_disk_caution = " But don't format the card's disk: it holds copies 
 // The two folders, as the user named them.
 pub data Names { card: Text, archive: Text }
 
+// The last line is what a user acts on.
+pub spec fn last_line_begins(report: [u8], word: [u8]) -> Bool {
+  report.ends_with("\n")
+    and report[..report.size - 1].cut_last('\n').1 is some(line)
+    and line.starts_with(word)
+}
+
 pub fn text(outcome: Outcome, names: Names) -> Text {
+  claim last_line_begins(result, "SAFE") == verdict.is_safe(outcome.lines)
+  claim last_line_begins(result, "UNSAFE") == not verdict.is_safe(outcome.lines)
+
   // What needs attention comes last, where it won't scroll away.
   lines = outcome.lines.sorted_by(line => (line.status is not :held(_), line.path[..]))
   var rows = lines.map(line => row(line, names))

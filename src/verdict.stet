@@ -29,7 +29,11 @@ pub type Status =
 
 pub data Line { path: Text, status: Status }
 
-pub fn is_safe(lines: [Line]) -> Bool { lines.all(line => line.status is :held(_)) }
+pub fn is_safe(lines: [Line]) -> Bool {
+  claim result == every line in lines { line.status is :held(_) }
+
+  lines.all(line => line.status is :held(_))
+}
 
 // The file was read without trouble, and all of it matched a file that's none of the card's and
 // that hasn't changed since.
