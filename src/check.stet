@@ -24,11 +24,53 @@ pub data Outcome {
   archive_bytes_read: Int,
 }
 
+spec fn was_opened(folder: io.Folder, path: Path) -> Bool {
+  any io.Folder.open_to_read(named) returned opened { named == path and opened == folder }
+}
+
+// `found` is a listing of the folder at `path`, with nothing skipped.
+spec fn was_listed(found: Listing, path: Path) -> Bool {
+  any listing.list(top, skipped) returned listed {
+    listed == found and skipped.is_empty() and was_opened(top, path)
+  }
+}
+
 // A quick check doesn't look for copies that are cut short.
 pub fn run(card_path: Path, archive_path: Path, is_quick: Bool) -> Outcome
     fails io.Error | Refusal {
+  claim verdict.judge.calls.size <= 1
   claim if succeeds {
     any verdict.judge(_) returned lines { result.lines == lines }
+  }
+
+  // Each original is read from the card, and each copy from the archive.
+  claim before reading.Source.open(top, side, _) {
+    was_opened(top, if side == :card { card_path } else { archive_path })
+  }
+
+  claim before reading.compare(original, candidate) {
+    original.side == :card and candidate.side == :archive
+  }
+
+  // The last looks come after all the reading.
+  claim before reading.Source.open(_, _, _) {
+    look_at_copies never called and list_again never called
+  }
+
+  // The judgment is given just what was seen.
+  claim before verdict.judge(evidence) {
+    was_listed(evidence.card, card_path)
+      and (any list_again(path) returned listed {
+        path == card_path and listed == evidence.card_after
+      })
+      and (any look_at_copies(path, matches) returned stamps {
+        path == archive_path
+          and identical(matches, evidence.matches)
+          and identical(stamps, evidence.copies_after)
+      })
+      and (any recheck.find_faults(_, findings) returned faults {
+        identical(findings.matches, evidence.matches) and identical(faults, evidence.late_faults)
+      })
   }
 
   folders = Folders {
@@ -88,6 +130,12 @@ fn archive_fault(failure: Unreadable) -> Fault {
 
 // Leaves out a copy that can't be reached for any reason, so that it doesn't count.
 fn look_at_copies(archive_path: Path, matches: Map<Text, Match>) -> Map<Text, Stamp> {
+  claim every path, stamp in result {
+    matches.get(path) is some(pair) and any listing.look_up(top, copy_path) returned now {
+      was_opened(top, archive_path) and copy_path == pair.found.path and now.stamp == stamp
+    }
+  }
+
   var stamps = Map<Text, Stamp>()
   archive = io.Folder.open_to_read(archive_path) catch _ { return stamps }
   for path, matched in matches {
@@ -99,6 +147,8 @@ fn look_at_copies(archive_path: Path, matches: Map<Text, Match>) -> Map<Text, St
 }
 
 fn list_again(card_path: Path) -> Listing {
+  claim was_listed(result, card_path) or not result.unreadable.is_empty()
+
   top = io.Folder.open_to_read(card_path) catch e {
     return Listing { unreadable: [Unreadable { path: "", reason: e.reason }] }
   }

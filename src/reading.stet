@@ -22,7 +22,7 @@ pub data Fault { side: Side, path: Text, problem: Problem }
 // An open file, which had the stamp that it was listed with when it was opened. The identity in
 // `entry` is that of the file that was really opened.
 pub type Source {
-  side: Side,
+  pub readonly side: Side,
   file: io.File,
   pub readonly entry: Entry,
   samples: Map<Size, List<u8>> = Map(),  // the blocks that were sampled, by number
