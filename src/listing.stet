@@ -67,6 +67,18 @@ pub fn Listing.identities(self) -> Set<Identity> { Set.of(@entries.map(entry => 
 
 // Describes what's now at `path`, or the folder itself if that's empty.
 pub fn look_up(folder: io.Folder, path: Str) -> Entry fails io.Error {
+  claim if succeeds {
+    if path.is_empty() {
+      any file_details.metadata_of<io.Folder>(asked) returned metadata {
+        asked == folder and describes(result, metadata)
+      }
+    } else {
+      any file_details.metadata_in(asked, name) returned some(metadata) {
+        asked == folder and name == path and describes(result, metadata)
+      }
+    }
+  }
+
   metadata = if path.is_empty() {
     file_details.metadata_of(folder)
   } else {
@@ -76,14 +88,60 @@ pub fn look_up(folder: io.Folder, path: Str) -> Entry fails io.Error {
   Entry.of(path, metadata) else fail folder.error(path, :too_large)
 }
 
+// The entry at `path` is what a look at this name in `folder` found.
+spec fn has_entry(entries: [Entry], folder: io.Folder, name: Str, path: [u8]) -> Bool {
+  any look_up(asked, asked_name) returned found {
+    asked == folder and asked_name == name and any entry in entries {
+      entry.path.bytes == path and entry.identity == found.identity and entry.stamp == found.stamp
+    }
+  }
+}
+
+// The system was asked for the names in `folder`, and each has an entry under `prefix`.
+spec fn has_names(entries: [Entry], folder: io.Folder, prefix: [u8]) -> Bool {
+  any io.Folder.list_names(asked, below) returned names {
+    asked == folder
+      and below == ""
+      and every name in names { has_entry(entries, folder, name, prefix + name.bytes) }
+  }
+}
+
+spec fn has_contents(entries: [Entry], top: io.Folder, path: Str) -> Bool {
+  if path.is_empty() {
+    has_names(entries, top, [])
+  } else {
+    any io.Folder.subfolder(above, below) returned folder {
+      above == top and below == path and has_names(entries, folder, path.bytes + ['/'])
+    }
+  }
+}
+
 // Lists `top` and all that's below it, apart from what's inside the folders in `skipped`.
 //
 // The library's walks pass over a name that's listed and then can't be found. A damaged card can
 // have such names, so this one reports them.
 pub fn list(top: io.Folder, skipped: Set<Identity> = Set()) -> Listing {
+  // Nothing is left out in silence.
+  claim if result.unreadable.is_empty() {
+    has_entry(result.entries, top, "", []) and every entry in result.entries {
+      entry.stamp.kind != :folder
+        or skipped.has(entry.identity)
+        or has_contents(result.entries, top, entry.path)
+    }
+  }
+
   var listing = Listing {}, next = 0
   listing.add(top, "", "")
   while next < listing.entries.size {
+    invariant 0 <= next <= listing.entries.size
+    invariant if listing.unreadable.is_empty() {
+      has_entry(listing.entries, top, "", []) and every done in listing.entries[..next] {
+        done.stamp.kind != :folder
+          or skipped.has(done.identity)
+          or has_contents(listing.entries, top, done.path)
+      }
+    }
+
     entry = listing.entries[next]
     next += 1
     if entry.stamp.kind != :folder or skipped.has(entry.identity) { continue }
@@ -95,16 +153,38 @@ pub fn list(top: io.Folder, skipped: Set<Identity> = Set()) -> Listing {
   listing
 }
 
+spec fn extends(later: Listing, earlier: Listing) -> Bool {
+  earlier.entries.size <= later.entries.size
+    and later.entries[..earlier.entries.size] == earlier.entries
+    and earlier.unreadable.size <= later.unreadable.size
+}
+
 fn Listing.add_contents(edit self, top: io.Folder, path: Str) fails io.Error {
-  if path.is_empty() {
-    for name in top.list_names() { @add(top, name, name) }
-  } else {
-    folder = top.subfolder(path)
-    for name in folder.list_names() { @add(folder, name, "{path}/{name}") }
+  claim extends(self, old self)
+  claim if succeeds and @unreadable.is_empty() { has_contents(@entries, top, path) }
+
+  if path.is_empty() { @add_names(top, "") } else { @add_names(top.subfolder(path), "{path}/") }
+}
+
+fn Listing.add_names(edit self, folder: io.Folder, prefix: Str) fails io.Error {
+  claim extends(self, old self)
+  claim if succeeds and @unreadable.is_empty() { has_names(@entries, folder, prefix.bytes) }
+
+  names = folder.list_names()
+  for at, name in names {
+    invariant extends(self, old self)
+    invariant if @unreadable.is_empty() {
+      every done in names[..at] { has_entry(@entries, folder, done, prefix.bytes + done.bytes) }
+    }
+
+    @add(folder, name, "{prefix}{name}")
   }
 }
 
 fn Listing.add(edit self, folder: io.Folder, name: Str, path: Str) {
+  claim extends(self, old self)
+  claim if @unreadable.is_empty() { has_entry(@entries, folder, name, path.bytes) }
+
   found = look_up(folder, name) catch e {
     @unreadable.push(Unreadable { path, reason: e.reason })
     return
