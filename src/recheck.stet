@@ -4,47 +4,135 @@ import ./reading { Fault, Folders, Match, Side }
 import ./search { Findings }
 import ./watching { LostTrack, Sighting, Watches }
 
+spec fn had_no_writer(folders: Folders, pair: Match) -> Bool {
+  any Folders.check_no_writer(asked, original, found) returned _ {
+    asked == folders and original == pair.original and found == pair.found
+  }
+}
+
+spec fn matched_again(pair: Match) -> Bool {
+  any compare_again(_, compared, _, _) returned _ { compared == pair }
+}
+
+spec fn neither_is(sighting: Sighting, pair: Match, watches: Watches) -> Bool {
+  watches.sighting(:card, pair.original.path) != sighting
+    and watches.sighting(:archive, pair.found.path) != sighting
+}
+
 // Returns what's wrong with each whole match that can no longer be relied on, by its card path.
 pub fn find_faults(folders: Folders, edit findings: Findings) -> Map<Text, Fault> fails LostTrack {
-  pairs = findings.matches.values().filter(pair => pair.is_whole())
-  var faults = Map<Text, Fault>()
-
-  // Without a watch, a write after the second comparison goes unseen. So the slow ones go first.
-  for pair in pairs.sorted_by(pair => -pair.original.stamp.size) {
-    suspect = side_that_is(:unwatched, pair, findings.watches) else continue
-    compare_again(folders, pair, suspect, edit findings) catch fault {
-      faults[pair.original.path] = fault
+  claim identical(findings.matches, old findings.matches)
+  claim if succeeds {
+    Watches.catch_up returned _ and every _, pair in findings.matches {
+      if pair.found.stamp.size == pair.original.stamp.size and not result.has(pair.original.path) {
+        had_no_writer(folders, pair)
+          and neither_is(:disturbed, pair, findings.watches)
+          and (neither_is(:unwatched, pair, old findings.watches) or matched_again(pair))
+      }
     }
   }
 
   // A writer either still has the file, or has let go of it and been reported. The reports come
   // last, so that none can slip between the two.
-  for pair in pairs {
+  claim before Folders.check_no_writer(_, _, _) { Watches.catch_up never called }
+  claim before compare_again(_, _, _, _) { Folders.check_no_writer never called }
+
+  pairs = findings.matches.values().filter(pair => pair.is_whole())
+  var faults = Map<Text, Fault>()
+  compare_unwatched(folders, pairs, edit findings, edit faults)
+  look_for_writers(folders, pairs, edit faults)
+  findings.watches.catch_up()
+  note_disturbed(pairs, findings.watches, edit faults)
+  faults
+}
+
+spec fn keeps_all(later: Map<Text, Fault>, earlier: Map<Text, Fault>) -> Bool {
+  every path: Text { later.has(path) or not earlier.has(path) }
+}
+
+fn compare_unwatched(
+  folders: Folders,
+  pairs: [Match],
+  edit findings: Findings,
+  edit faults: Map<Text, Fault>,
+) {
+  claim identical(findings.matches, old findings.matches)
+  claim every pair in pairs {
+    faults.has(pair.original.path)
+      or neither_is(:unwatched, pair, old findings.watches)
+      or matched_again(pair)
+  }
+
+  // Without a watch, a write after the second comparison goes unseen. So the slow ones go first.
+  largest_first = pairs.sorted_by(pair => -pair.original.stamp.size)
+  for at, pair in largest_first {
+    invariant identical(findings.watches, old findings.watches)
+    invariant every done in largest_first[..at] {
+      faults.has(done.original.path)
+        or neither_is(:unwatched, done, old findings.watches)
+        or matched_again(done)
+    }
+
+    suspect = side_that_is(:unwatched, pair, findings.watches) else continue
+    compare_again(folders, pair, suspect, edit findings.archive_bytes_read) catch fault {
+      faults[pair.original.path] = fault
+    }
+  }
+}
+
+fn look_for_writers(folders: Folders, pairs: [Match], edit faults: Map<Text, Fault>) {
+  claim keeps_all(faults, old faults)
+  claim every pair in pairs {
+    faults.has(pair.original.path) or had_no_writer(folders, pair)
+  }
+
+  for at, pair in pairs {
+    invariant keeps_all(faults, old faults)
+    invariant every done in pairs[..at] {
+      faults.has(done.original.path) or had_no_writer(folders, done)
+    }
+
     folders.check_no_writer(pair.original, pair.found) catch fault {
       faults[pair.original.path] = fault
     }
   }
+}
 
-  findings.watches.catch_up()
-  for pair in pairs {
-    side = side_that_is(:disturbed, pair, findings.watches) else continue
-    _ = faults.get_or_insert(pair.original.path, changed(pair, side))
+fn note_disturbed(pairs: [Match], watches: Watches, edit faults: Map<Text, Fault>) {
+  claim keeps_all(faults, old faults)
+  claim every pair in pairs {
+    faults.has(pair.original.path) or neither_is(:disturbed, pair, watches)
   }
 
-  faults
+  for at, pair in pairs {
+    invariant keeps_all(faults, old faults)
+    invariant every done in pairs[..at] {
+      faults.has(done.original.path) or neither_is(:disturbed, done, watches)
+    }
+
+    side = side_that_is(:disturbed, pair, watches) else continue
+    _ = faults.get_or_insert(pair.original.path, changed(pair, side))
+  }
 }
 
 // Returns the card's side if both are.
 fn side_that_is(sighting: Sighting, pair: Match, watches: Watches) -> Side? {
+  claim (result is none) == neither_is(sighting, pair, watches)
+
   Side.all.first_where(side => watches.sighting(side, pair.path_on(side)) == sighting)
 }
 
 // A difference doesn't say which file was written, so it's put down to `suspect`.
-fn compare_again(folders: Folders, pair: Match, suspect: Side, edit findings: Findings)
-    fails Fault {
+fn compare_again(folders: Folders, pair: Match, suspect: Side, edit bytes_read: Int) fails Fault {
+  claim if succeeds {
+    any reading.compare(_, _) returned :same(again) {
+      again.original.path == pair.original.path and again.found.path == pair.found.path
+    }
+  }
+
   var original = folders.open(:card, pair.original), found = folders.open(:archive, pair.found)
   comparison = reading.compare(edit original, edit found)
-  findings.archive_bytes_read += found.bytes_read
+  bytes_read += found.bytes_read
   if comparison is :differs(_) { fail changed(pair, suspect) }
 }
 
