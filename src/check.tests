@@ -161,3 +161,31 @@ test "there's no verdict if reports of writes were lost" {
   Watch.read.answer_next(:failed(:other))
   expect statuses() fails Refusal.lost_track
 }
+
+test "a copy counts on a disk that can't say who has a file open" {
+  for path in ["card/a", "archive/x"] { Fs.write_file(path, "one") }
+  for _ in 0..4 { FileInfo.has_writer_in.answer_next(:unknown) }
+  expect statuses() == [:held("x")]
+}
+
+test "a card file that can't be opened is unreadable, even if nothing has its size" {
+  Fs.write_file("card/a", "one")
+  Fs.write_file("archive/x", "longer")
+  file_details.chmod("card/a", 0)
+  expect run("card", "archive", is_quick: true).lines
+    == [Line { path: "a", status: :unreadable(:denied) }]
+}
+
+test "a card whose only file can't be looked at isn't taken for empty" {
+  for path in ["card/a", "archive/x"] { Fs.write_file(path, "one") }
+  Fs.denied = ["card/a"]
+  expect statuses() == [:unreadable(:denied), :unreadable(:denied)]  // one for each listing
+}
+
+test "one copy on the card's own file system is enough for the caution" {
+  for path in ["card/a", "archive/near/x"] { Fs.write_file(path, "one") }
+  for path in ["card/b", "archive/far/y"] { Fs.write_file(path, "two") }
+  Fs.mount("archive/far")
+  outcome = run("card", "archive", is_quick: false)
+  expect verdict.is_safe(outcome.lines) and outcome.shares_disk
+}

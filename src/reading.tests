@@ -68,3 +68,24 @@ test "only a file that has just changed is waited for" {
   seconds = each(Int.min_value(), 0, 997, 1003, 4_000_000_000, Int.max_value())
   expect time_to_settle(FileTime.from_seconds(seconds), now) is none
 }
+
+test "a file is waited for by when it changed, even if its modified time was set back" {
+  Fs.write_file("card", "abc")
+  _ = tasks.sleep(1m + 500ms)
+  long_ago = FileTime.from_seconds(1000)
+  file_details.set_times("card", long_ago, long_ago)
+  top = io.Folder.open_to_read(".")
+  entry = listing.look_up(top, "card")
+  _ = Source.open(top, :card, entry)
+  expect Clock.now() - entry.stamp.changed.moment() >= 50ms
+}
+
+test "a file that has gone since it was listed has changed" {
+  source = source_of(:card, "abc")
+  entry = source.entry
+  io.remove("card")
+  expect Source.open(io.Folder.open_to_read("."), :card, entry) fails Fault {
+    problem: :changed,
+    ..,
+  }
+}

@@ -5,7 +5,7 @@ import ./listing
 
 with Fs, Disk, Disks, FileInfo, FileControl = FakeDisk.new(), Watch = FakeWatch.new()
 
-// Searches for the copy of one file. The card's file gets the first watch, and its copy the second.
+// Searches for the copy of card/a, and of any other file there. The card's files are watched first.
 fn searched(max_watches: Int) -> (Folders, Findings) {
   for path in ["card/a", "archive/x"] { Fs.write_file(path, "one") }
   Fs.max_watches = max_watches
@@ -65,4 +65,11 @@ test "the files are compared again if the system gives no watcher at all" {
   Watch.open.answer_next(:failed(:too_many))
   var (folders, findings) = searched(2)
   expect find_faults(folders, edit findings).is_empty() and findings.archive_bytes_read == 6
+}
+
+test "the largest unwatched file is compared again first" {
+  for top in ["card", "archive"] { Fs.write_file("{top}/movie", "much longer") }
+  var (folders, findings) = searched(0)
+  Disk.read_at.answer_next(:failed(:other))
+  expect find_faults(folders, edit findings).keys() == ["movie"]
 }

@@ -1,6 +1,7 @@
 import file_details
 import io
 import system { Disks, FakeDisk, FileTime }
+import tasks
 import unix { FakeWatch }
 
 with Fs, Disk, Disks, FileInfo, FileControl = FakeDisk.new(), Watch = FakeWatch.new()
@@ -91,11 +92,22 @@ test "a copy that kept its name or its time is tried first, and ends the search"
   expect findings.pairs() == ["m={name}"] and findings.archive_files_opened.size == 1
 }
 
+test "the newest lookalike is tried first" {
+  Fs.files["card/m"] = photo(0, 1)
+  for name in ["a", "n", "z"] { Fs.files["archive/{name}"] = photo(0, 2) }
+  then = FileTime.from_seconds(1000)
+  file_details.set_times("card/m", then, then)  // So that no candidate has its time.
+  _ = tasks.sleep(1h)
+  io.save("archive/n", photo(0, 1))
+  findings = search_disk()
+  expect findings.pairs() == ["m=n"] and findings.archive_files_opened.size == 1
+}
+
 test "hard links in the archive are tried once" {
   Fs.files["card/a"] = photo(0, 1)
   Fs.files["archive/x"] = photo(0, 2)
   file_details.make_hard_link("archive/x", "archive/y")
-  expect search_disk().archive_files_opened.size == 1
+  expect search_disk().cost() == (1, block_size)
 }
 
 test "identical card files share a copy" {

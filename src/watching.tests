@@ -81,3 +81,12 @@ test "reports that are lost aren't taken for quiet" {
   expect watches.catch_up() fails LostTrack {}
   expect watches.catch_up() fails LostTrack {}
 }
+
+test "a busy writer is reported only until the first report is read" {
+  var watches = watching([(:card, "a")])
+  file = io.open_to_write("card/a")
+  file.add("x")
+  expect watches.latest(:card, "a") == :disturbed
+  file.add("x")
+  expect watches.next_reports() is none
+}
