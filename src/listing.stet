@@ -133,7 +133,6 @@ pub fn list(top: io.Folder, skipped: Set<Identity> = Set()) -> Listing {
   var listing = Listing {}, next = 0
   listing.add(top, "", "")
   while next < listing.entries.size {
-    invariant 0 <= next <= listing.entries.size
     invariant if listing.unreadable.is_empty() {
       has_entry(listing.entries, top, "", []) and every done in listing.entries[..next] {
         done.stamp.kind != :folder
@@ -172,7 +171,6 @@ fn Listing.add_names(edit self, folder: io.Folder, prefix: Str) fails io.Error {
 
   names = folder.list_names()
   for at, name in names {
-    invariant extends(self, old self)
     invariant if @unreadable.is_empty() {
       every done in names[..at] { has_entry(@entries, folder, done, prefix.bytes + done.bytes) }
     }

@@ -66,7 +66,6 @@ fn compare_unwatched(
   // Without a watch, a write after the second comparison goes unseen. So the slow ones go first.
   largest_first = pairs.sorted_by(pair => -pair.original.stamp.size)
   for at, pair in largest_first {
-    invariant identical(findings.watches, old findings.watches)
     invariant every done in largest_first[..at] {
       faults.has(done.original.path)
         or neither_is(:unwatched, done, old findings.watches)
@@ -86,12 +85,7 @@ fn look_for_writers(folders: Folders, pairs: [Match], edit faults: Map<Text, Fau
     faults.has(pair.original.path) or had_no_writer(folders, pair)
   }
 
-  for at, pair in pairs {
-    invariant keeps_all(faults, old faults)
-    invariant every done in pairs[..at] {
-      faults.has(done.original.path) or had_no_writer(folders, done)
-    }
-
+  for pair in pairs {
     folders.check_no_writer(pair.original, pair.found) catch fault {
       faults[pair.original.path] = fault
     }
@@ -104,12 +98,7 @@ fn note_disturbed(pairs: [Match], watches: Watches, edit faults: Map<Text, Fault
     faults.has(pair.original.path) or neither_is(:disturbed, pair, watches)
   }
 
-  for at, pair in pairs {
-    invariant keeps_all(faults, old faults)
-    invariant every done in pairs[..at] {
-      faults.has(done.original.path) or neither_is(:disturbed, done, watches)
-    }
-
+  for pair in pairs {
     side = side_that_is(:disturbed, pair, watches) else continue
     _ = faults.get_or_insert(pair.original.path, changed(pair, side))
   }
