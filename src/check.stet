@@ -53,13 +53,16 @@ pub fn run(card_path: Path, archive_path: Path, is_quick: Bool) -> Outcome
   }
 
   // The last looks come after all the reading.
-  claim before reading.Source.open(_, _, _) {
+  claim before io.File.read_exact(_, _, _) {
     look_at_copies never called and list_again never called
   }
 
-  // The judgment is given just what was seen.
+  // The judgment is given the listing that the search began from, and the real last looks.
   claim before verdict.judge(evidence) {
     was_listed(evidence.card, card_path)
+      and (any search.survey_card(_, originals, _) returned _ {
+        originals == evidence.card.files()
+      })
       and (any list_again(path) returned listed {
         path == card_path and listed == evidence.card_after
       })

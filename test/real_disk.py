@@ -158,6 +158,16 @@ def a_mapping_that_comes_and_goes_after_its_file_was_compared():
                 assert lines[1] == expected, lines
 
 
+def watches_reach_odd_names_and_linked_folders():
+    for top in ["card", "archive"]:
+        os.rename(top, f"real {top}")
+        os.symlink(f"real {top}", top)
+        write(top.encode() + b"/\xff\n", b"one")
+
+    # A file with no watch would be read twice.
+    assert check(0)[1] == "Read 3 B from 1 of the archive's 1 file."
+
+
 def more_lookalikes_than_the_system_queues_reports_for():
     """Each is watched while it's compared, and the end of each watch is reported."""
     with on_tmpfs():
@@ -205,6 +215,7 @@ for case in [
     a_write_after_its_file_was_compared,
     a_mapping_that_stays_open_after_its_file_was_compared,
     a_mapping_that_comes_and_goes_after_its_file_was_compared,
+    watches_reach_odd_names_and_linked_folders,
     more_lookalikes_than_the_system_queues_reports_for,
     many_files_of_one_size,
 ]:
