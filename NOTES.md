@@ -2,6 +2,8 @@
 
 ## Open questions about the spec
 - **Does "anything changed during the check" cover the whole archive?** I took it to mean everything on the card, and each copy that the verdict rests on. Other work in a huge archive doesn't prevent a verdict of safe.
+- **Has a file "changed" if it was only opened for writing?** I took it to have, since Linux doesn't say whether a mapping was written. A program that opens a card file or its copy for writing during the check prevents safe, even if it writes nothing.
+- **May a file that can't be watched be called safe?** Yes, after a second comparison. Refusing would make a full card unsafe on any machine that's short of inotify watches. On tmpfs, a mapped write after that comparison goes unseen.
 - **Is an empty card safe?** A folder with nothing at all in it looks just like a mount point whose card isn't mounted, so it gets no verdict. A card that has only empty folders is safe.
 - **How much may be read to find a copy that's cut short?** Its size and name say nothing, so once a file is missing, each smaller file in the archive costs a sample. I chose the complete answer, and added `--quick` to skip it.
 - **Is "the card" its folder or its whole disk?** Its folder. A copy elsewhere on the same file system counts, and the verdict then warns against formatting.
@@ -24,4 +26,6 @@
 - An empty archive file counts as cut short only if it has the card file's name. Any other start of the file counts, however short.
 - A file that has both a link back and a cut-short copy is listed as link only.
 - Held files are listed first and problems last, each by path. Paths are quoted, with `\xNN` for a byte that isn't safe to print.
+- If Linux loses its reports of writes, there's no verdict.
+- If a second comparison differs, the unwatched file is the one listed as changed, or the card's if neither had a watch.
 - If the report can't be written, the exit code is 2.

@@ -41,27 +41,38 @@ It prints:
 2. **Samples.** It finds where the card's files of that size differ from each other, and reads 4 KiB of a candidate there. That leaves one card file at most, and usually none.
 3. **Every byte** of what's left is compared.
 
-At the end it looks at the whole card and at each copy again.
+Meanwhile it has Linux watch each card file and each copy (by inotify), since on tmpfs a write through a mapping may not change a file's times. If a file can't be watched, as when the system has run out of watches or the path is over 4,095 bytes, it's compared a second time. At the end it looks for writers, and at the whole card and each copy again.
 
 If a file is missing, any smaller file could be its cut-short copy, so each costs a sample. On a slow archive, pass `--quick` to skip that. The verdict is the same, and such files are listed as absent.
 
 A card of 5,000 files (1 GB), against a million files of which 100,000 had the same size, took 4 s and 270 MB with the listings cached. With one file missing it took 17 s, or 4 s with `--quick`.
 
 ## What's proved
-- When the comparison reports a whole match, the two files have the same bytes, provided that neither changed while it was read. A shorter match is the start of the card's file.
-- The program exits with 0 after a check only if the judgment was safe. A judgment is safe only if:
-  - neither listing of the card, before and after, met anything unreadable;
+These hold for every run that doesn't crash, and take the system's answers as true.
+
+- **The verdict is about the folders that you named.** There's one check of CARD against ARCHIVE. Each comparison is of a file opened in the first with one opened in the second.
+- **The last line and the exit code give that verdict.** The report's last line begins with SAFE if the judgment was safe, and with UNSAFE if it wasn't. Once that's written the exit code is 0 or 1 to match. If the check or the writing failed, it's 2. Nothing else goes to standard output but help, which also exits with 0.
+- **A judgment is safe only if:**
+  - neither listing of the card, the one that was searched and the last, met anything unreadable;
   - both have the same names, sizes and times;
   - each thing listed is a folder, or a file with a whole match and no recorded failure;
-  - and each copy is none of the card's listed files, and had the same size and times at the end.
-- It makes no call that changes a file.
+  - each copy differs in device or inode from the file that it was compared with, as they were when opened, and from everything listed on the card;
+  - and each copy had the same size and times at the end.
+- **A whole match means the same bytes,** provided that neither file changed while it was read. A shorter match is the start of the card's file.
+- **A listing leaves out nothing in silence.** Unless it reports something unreadable, it has every name that the system gave for every folder on the card, with the kind, size and times that the system gave.
+- **The last look is fresh.** It comes after all the reading, and opens both folders again by name.
+- **No whole match skips the look for writers.** It counts only if that look passed, the watches then had no report on either file, and both were watched or else matched a second time.
+- **It makes no call that changes a file.**
 
 ## What's only tested
-- That the listings are complete, that failures are recorded, and that the judgment is given the right listings and matches. Tests change a file, or fail the disk, at each file operation of a check.
-- That a copy, a link or a cut-short copy is found when there is one, against a plain model.
-- How much is read, and the report's wording.
+- That the watches start in time and report each writer, and that the look for writers finds one. Tests write a file without changing its times at each file operation up to the last look, and through real mappings on tmpfs.
+- That a change shows in the last look, and that a failed read is recorded. Tests change a file, swap or unmount a disk, or fail the disk, at each file operation of a check.
+- That a card whose files all have copies is called safe, and that a link or a cut-short copy is found when there is one, against a plain model. The proofs would allow a check that finds nothing.
+- That an empty card, or an archive inside the card, gets no verdict.
+- How much is read, and the wording of the report, apart from its last line's first word.
 
 ## What it can't see
-- A change that leaves a file's size and times as they were. It waits out the disk's clock tick, and refuses a file that's open for writing, but Linux only reveals that to the file's owner or root, on a local disk.
+- A change after its last look at a file. For a write that leaves the times alone, that's the look for writers, or the second comparison if the file has no watch.
+- A write that leaves the times alone and that Linux doesn't report: one from another machine, or from a program that still has the file open at the end. Linux reveals such a program only to the file's owner or root, on a local disk.
 - The card shown again as a different file system, as by a network share, FUSE or an overlay. Its files would pass for copies.
 - Whether a fresh copy has reached its disk, since it reads through the system's cache. Run `sync` before you wipe.
