@@ -50,8 +50,8 @@ A card of 5,000 files (1 GB), against a million files of which 100,000 had the s
 ## What's proved
 These hold for every run that doesn't crash, and take the system's answers as true.
 
-- **The verdict is about the folders that you named.** There's one check of CARD against ARCHIVE. Each comparison is of a file opened in the first with one opened in the second.
-- **The last line and the exit code give that verdict.** The report's last line begins with SAFE if the judgment was safe, and with UNSAFE if it wasn't. Once that's written the exit code is 0 or 1 to match. If the check or the writing failed, it's 2. Nothing else goes to standard output but help, which also exits with 0.
+- **The verdict is about the folders that you named.** There's one check of CARD against ARCHIVE. Each match is between a file opened in the first and one opened in the second.
+- **The last line and the exit code give that verdict.** The report's last line begins with SAFE if the judgment was safe, and with UNSAFE if it wasn't. Once that's written the exit code is 0 or 1 to match. If the check or the writing failed, it's 2. Nothing else goes to standard output, apart from `--help`. The exit codes of that (0) and of a refused command line (2) are only tested.
 - **A judgment is safe only if:**
   - neither listing of the card, the one that was searched and the last, met anything unreadable;
   - both have the same names, sizes and times;
@@ -65,8 +65,8 @@ These hold for every run that doesn't crash, and take the system's answers as tr
 - **It makes no call that changes a file.**
 
 ## What's only tested
-- That the watches start in time and report each writer, and that the look for writers finds one. Tests write a file without changing its times at each file operation up to the last look, and through real mappings on tmpfs.
-- That a change shows in the last look, and that a failed read is recorded. Tests change a file, swap or unmount a disk, or fail the disk, at each file operation of a check.
+- That the watches start in time, that each writer is reported and the report kept, and that the look for writers finds one. Tests write a file without changing its times at each file operation up to the last look, and through real mappings on tmpfs.
+- That a change shows in the last look, and that a failed read is recorded. Tests fail the disk at each file operation of a check, and change a file or swap a disk at each one up to the last look. A swap or an unmount is simulated by pointing a link elsewhere.
 - That a card whose files all have copies is called safe, and that a link or a cut-short copy is found when there is one, against a plain model. The proofs would allow a check that finds nothing.
 - That an empty card, or an archive inside the card, gets no verdict.
 - How much is read, and the wording of the report, apart from its last line's first word.
