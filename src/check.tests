@@ -189,3 +189,13 @@ test "one copy on the card's own file system is enough for the caution" {
   outcome = run("card", "archive", is_quick: false)
   expect verdict.is_safe(outcome.lines) and outcome.shares_disk
 }
+
+// A damaged card can list two files under one name, and opening it only ever reaches the first.
+test "a file that's hidden behind its namesake is unreadable" {
+  for path in ["card/a", "archive/x"] { Fs.write_file(path, "one") }
+  for names in ["a a", "x", "a a"] {
+    Fs.list.answer_next(:ok(names.words().map(name => Text(name))))
+  }
+
+  expect statuses() == [:held("x"), :unreadable(:exists), :unreadable(:exists)]
+}
