@@ -97,12 +97,13 @@ spec fn has_entry(entries: [Entry], folder: io.Folder, name: Str, path: [u8]) ->
   }
 }
 
-// The system was asked for the names in `folder`, and each has an entry under `prefix`.
+// The system was asked for the names in `folder`, and each has an entry of its own under `prefix`.
 spec fn has_names(entries: [Entry], folder: io.Folder, prefix: [u8]) -> Bool {
   any io.Folder.list_names(asked, below) returned names {
     asked == folder
       and below == ""
-      and every name in names { has_entry(entries, folder, name, prefix + name.bytes) }
+      and (every name in names { has_entry(entries, folder, name, prefix + name.bytes) })
+      and every at, name in names { not names[..at].has(name) }
   }
 }
 
