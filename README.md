@@ -29,7 +29,7 @@ It prints:
 | absent | No copy was found. |
 | cut short | The archive has only the start of the file. This is the longest. |
 | link only | The archive has only a hard or symbolic link back to the card. |
-| unreadable | The file or folder on the card couldn't be read. |
+| unreadable | The file or folder on the card couldn't be read, or is hidden by another of the same name, as on a damaged card. |
 | changed, appeared | It was changed, removed, added or opened for writing during the check. |
 | copy changed | The copy matched, and then changed, was opened for writing or couldn't be reached. |
 | in use | A program has the card's file open for writing. |
@@ -59,7 +59,7 @@ These hold for every run that doesn't crash, and take the system's answers as tr
   - each copy differs in device or inode from the file that it was compared with, as they were when opened, and from everything listed on the card;
   - and each copy had the same size and times at the end.
 - **A whole match means the same bytes,** provided that neither file changed while it was read. A shorter match is the start of the card's file.
-- **A listing leaves out nothing in silence.** Unless it reports something unreadable, it has every name that the system gave for every folder on the card, with the kind, size and times that the system gave.
+- **A listing leaves out nothing in silence.** Unless it reports something unreadable, it has every name that the system gave for every folder on the card, with the kind, size and times that the system gave, and no folder gave a name twice.
 - **The last look is fresh.** It comes after all the reading, and opens both folders again by name.
 - **No whole match skips the look for writers.** It counts only if that look passed, the watches then had no report on either file, and both were watched or else matched a second time.
 - **It makes no call that changes a file.**

@@ -171,12 +171,21 @@ fn Listing.add_names(edit self, folder: io.Folder, prefix: Str) fails io.Error {
   claim if succeeds and @unreadable.is_empty() { has_names(@entries, folder, prefix.bytes) }
 
   names = folder.list_names()
+  var seen = Set<Text>()
   for at, name in names {
+    invariant every done in names[..at] { seen.has(done) }
     invariant if @unreadable.is_empty() {
-      every done in names[..at] { has_entry(@entries, folder, done, prefix.bytes + done.bytes) }
+      (every done in names[..at] { has_entry(@entries, folder, done, prefix.bytes + done.bytes) })
+        and every before, done in names[..at] { not names[..before].has(done) }
     }
 
-    @add(folder, name, "{prefix}{name}")
+    // A damaged card may list two files under one name, which only ever reaches the first.
+    if seen.has(name) {
+      @unreadable.push(Unreadable { path: "{prefix}{name}", reason: :exists })
+    } else {
+      seen.add(name)
+      @add(folder, name, "{prefix}{name}")
+    }
   }
 }
 

@@ -68,6 +68,7 @@ fn labeled(label: Str, rest: Str) -> Text { "{label.pad_end(13)}{rest}" }
 
 fn explain(problem: Problem) -> Text {
   match problem {
+    :unreadable(:exists) => "its folder lists this name more than once"
     :unreadable(reason) => "{reason}"
     :changed => "it changed during the check"
     :open_for_writing => "a program has it open for writing"
@@ -101,3 +102,5 @@ expect quoted("card/", "é 1.jpg") == `"card/é 1.jpg"`
 
 expect quoted("c", system.decode_file_name(['\n', '\t', 0x1b, 0xff, '"', '\\']))
   == `"c/\x0a\x09\x1b\xff\"\\"`
+
+expect explain(:unreadable(:exists)) == "its folder lists this name more than once"
