@@ -1,6 +1,6 @@
 // Compares the whole check with a plain model, which holds every file in memory.
 import file_details
-import system { At, Disks, FakeDisk, OpenFile }
+import system { At, Disks, FakeDisk, FileTime, OpenFile }
 import unix { FakeWatch, FileInfo }
 import ./verdict { Status }
 
@@ -101,11 +101,17 @@ fn identity_at(path: Str) -> listing.Identity {
   listing.look_up(io.Folder.open_to_read("."), path).identity
 }
 
-// Shows other inode numbers than the disk's own. With a `drift`, a file also gets a new one at each
-// look at its name, as on FAT once it has dropped out of the cache.
-shared type Renumbering { numbers: Map<Int, Int> = Map(), drift: Int = 0, offset: Int = 0 }
+// Describes files as another kind of disk would.
+shared type OddDisk {
+  numbers: Map<Int, Int> = Map(),  // inode numbers to show in place of the disk's own
+  // With this, a file gets a new number at each look at its name, as on FAT once it has dropped out
+  // of the cache.
+  drift: Int = 0,
+  offset: Int = 0,
+  has_one_time: Bool = false,  // FAT gives a file's modified time as its changed time too.
+}
 
-Renumbering is FileInfo {
+OddDisk is FileInfo {
   forward id_of,
     open_parent,
     read_folder,
@@ -124,21 +130,25 @@ Renumbering is FileInfo {
   fn stat(edit self, at: At, follow: Bool) -> FileInfo.stat {
     @offset += @drift
     match FileInfo.stat(at, follow) {
-      :ok(real) => :ok(renumbered(real, @numbers, @offset))
+      :ok(real) => :ok(@shown(real, @offset))
       :failed(reason) => :failed(reason)
     }
   }
 
   fn stat_of(self, file: OpenFile) -> FileInfo.stat_of {
     match FileInfo.stat_of(file) {
-      :ok(real) => :ok(renumbered(real, @numbers, 0))
+      :ok(real) => :ok(@shown(real, 0))
       :failed(reason) => :failed(reason)
     }
   }
 }
 
-fn renumbered(real: unix.Metadata, numbers: Map<Int, Int>, offset: Int) -> unix.Metadata {
-  unix.Metadata { ..real, inode: (numbers.get(real.inode) else real.inode) + offset }
+fn OddDisk.shown(self, real: unix.Metadata, offset: Int) -> unix.Metadata {
+  unix.Metadata {
+    ..real,
+    inode: (@numbers.get(real.inode) else real.inode) + offset,
+    changed: if @has_one_time { real.modified } else { real.changed },
+  }
 }
 
 test "a copy counts even if another disk gives it the inode number of its original" {
@@ -146,14 +156,14 @@ test "a copy counts even if another disk gives it the inode number of its origin
   Fs.mount("card")
   below = each("", "/d", "/d/a")
   numbers = Map.of_pairs([(identity_at("archive{below}").inode, identity_at("card{below}").inode)])
-  with FileInfo = Renumbering { numbers } { expect statuses() == [:held("d/a")] }
+  with FileInfo = OddDisk { numbers } { expect statuses() == [:held("d/a")] }
 }
 
 test "a card file isn't its own copy, even if it was listed under two inode numbers" {
   Fs.write_file("card/a", "one")
   io.make_folders("archive")
   file_details.make_hard_link("card/a", "archive/x")
-  with FileInfo = Renumbering { drift: 1000 } { expect statuses() == [:link_only("x")] }
+  with FileInfo = OddDisk { drift: 1000 } { expect statuses() == [:link_only("x")] }
 }
 
 test "there's no verdict if reports of writes were lost" {
@@ -198,4 +208,22 @@ test "a file that's hidden behind its namesake is unreadable" {
   }
 
   expect statuses() == [:held("x"), :unreadable(:exists), :unreadable(:exists)]
+}
+
+fn write_dated(path: Str, contents: [u8], time: FileTime) {
+  Fs.write_file(path, contents)
+  file_details.set_times(system.any_path(path), time, time)
+}
+
+// FAT keeps the camera's local time, so the day's pictures may be dated now and for hours ahead.
+test "a time-lapse from a camera whose clock is ahead doesn't hold up the check" {
+  io.make_folders("archive")
+  for frame in 0..600 {
+    time = FileTime.from_seconds(Clock.now().seconds() + 2 * frame)
+    write_dated("card/{frame.zero_pad(3)}", "{frame}", time)
+  }
+
+  start = Clock.now()
+  with FileInfo = OddDisk { has_one_time: true } { expect statuses().size == 600 }
+  expect Clock.now() - start < 5s
 }
