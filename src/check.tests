@@ -2,6 +2,7 @@
 import file_details
 import system { At, Disks, FakeDisk, FileTime, OpenFile }
 import unix { FakeWatch, FileInfo }
+import ./reading { Side }
 import ./verdict { Status }
 
 with Fs, Disk, Disks, FileInfo, FileControl = FakeDisk.new(), Watch = FakeWatch.new()
@@ -225,5 +226,22 @@ test "a time-lapse from a camera whose clock is ahead doesn't hold up the check"
 
   start = Clock.now()
   with FileInfo = OddDisk { has_one_time: true } { expect statuses().size == 600 }
+  expect Clock.now() - start < 5s
+}
+
+type Gap = Int where 0 <= it <= 3
+
+// Each file is dated some seconds after the one before, starting a little before now.
+test "the check waits only a few seconds, whatever the files' times" (gaps: List<(Side, Gap)>) {
+  for top in ["card", "archive"] { Fs.write_file("{top}/first", "same") }
+  var seconds = Clock.now().seconds() - 3
+  for number, (side, gap) in gaps {
+    seconds += gap
+    name = number.zero_pad(4)
+    write_dated("{side.name}/{name}", name, FileTime.from_seconds(seconds))
+  }
+
+  start = Clock.now()
+  with FileInfo = OddDisk { has_one_time: true } { expect statuses().has(:held("first")) }
   expect Clock.now() - start < 5s
 }
