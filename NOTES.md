@@ -26,6 +26,7 @@
 - An empty archive file counts as cut short only if it has the card file's name. Any other start of the file counts, however short.
 - A file that has both a link back and a cut-short copy is listed as link only.
 - Held files are listed first and problems last, each by path. Paths are quoted, with `\xNN` for a byte that isn't safe to print.
+- If any file's time is within a tick of now, the check waits once before it reads, for about 4 s at most.
 - If Linux loses its reports of writes, there's no verdict.
 - If a second comparison differs, the unwatched file is the one listed as changed, or the card's if neither had a watch.
 - If the report can't be written, the exit code is 2.

@@ -52,9 +52,9 @@ pub fn run(card_path: Path, archive_path: Path, is_quick: Bool) -> Outcome
     original.side == :card and candidate.side == :archive
   }
 
-  // The last looks come after all the reading.
+  // All the reading comes after the wait for fresh stamps, and before the last looks.
   claim before io.File.read_exact(_, _, _) {
-    look_at_copies never called and list_again never called
+    reading.let_stamps_settle returned _ and look_at_copies never called and list_again never called
   }
 
   // The judgment is given the listing that the search began from, and the real last looks.
@@ -90,6 +90,7 @@ pub fn run(card_path: Path, archive_path: Path, is_quick: Bool) -> Outcome
   candidates = archive.entries.filter(entry => entry.is_file() and not on_card.has(entry.identity))
   var findings = Findings { watches: Watches(card_path, archive_path) }
   originals = card.files()
+  reading.let_stamps_settle(originals, candidates) catch _ { fail Refusal.lost_track }
   search.survey_card(folders, originals, edit findings)
   search.find_copies(folders, findings.unsettled(originals), candidates, edit findings)
 

@@ -245,3 +245,16 @@ test "the check waits only a few seconds, whatever the files' times" (gaps: List
   with FileInfo = OddDisk { has_one_time: true } { expect statuses().has(:held("first")) }
   expect Clock.now() - start < 5s
 }
+
+test "the check waits out the tick of the newest file, on either side" {
+  now = Clock.now().seconds()
+  for top in ["card", "archive"] {
+    for name in ["a", "b", "c"] {
+      write_dated("{top}/{name}", name, FileTime.from_seconds(now - 1))
+    }
+  }
+
+  write_dated("{each(Side.all).name}/b", "b", FileTime.from_seconds(now))
+  with FileInfo = OddDisk { has_one_time: true } { expect statuses().size == 3 }
+  expect Clock.now().seconds() == now + 2
+}

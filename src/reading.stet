@@ -19,6 +19,8 @@ pub type Problem = unreadable(FsError) | changed | open_for_writing
 // Why a file can't be relied on.
 pub data Fault { side: Side, path: Text, problem: Problem }
 
+pub type Interrupted {}
+
 // An open file, which had the stamp that it was listed with when it was opened. The identity in
 // `entry` is that of the file that was really opened.
 pub type Source {
@@ -56,10 +58,6 @@ pub fn Source.open(top: io.Folder, side: Side, entry: Entry) -> Source fails Fau
     }
   }
 
-  if time_to_settle(entry.stamp.changed, Clock.now()) is some(time) and tasks.sleep(time) != :woke {
-    fail Fault { side, path: entry.path, problem: :unreadable(:canceled) }
-  }
-
   file = top.open(entry.path) catch e {
     fail Fault { side, path: entry.path, problem: problem_of(e) }
   }
@@ -69,8 +67,18 @@ pub fn Source.open(top: io.Folder, side: Side, entry: Entry) -> Source fails Fau
   source
 }
 
-// Two writes within one tick of a disk's clock leave the same stamp. So a file that has only just
-// changed isn't read until that tick is over. A time with no fraction suggests FAT's 2 s ticks.
+// Two writes within one tick of a disk's clock leave the same stamp. So files that had only just
+// changed when they were listed aren't read until that tick is over. There's one wait for all of
+// them, since a camera whose clock is ahead can leave a file for every second of the next hour.
+pub fn let_stamps_settle(originals: [Entry], candidates: [Entry]) fails Interrupted {
+  now = Clock.now()
+  times = originals.filter_map(entry => time_to_settle(entry.stamp.changed, now))
+    + candidates.filter_map(entry => time_to_settle(entry.stamp.changed, now))
+
+  if times.max() is some(longest) and tasks.sleep(longest) != :woke { fail Interrupted {} }
+}
+
+// A time with no fraction suggests FAT's 2 s ticks.
 fn time_to_settle(changed: FileTime, now: Moment) -> Duration? {
   tick = if changed.subsecond_nanos == 0 { 2050ms } else { 50ms }
   age = now - changed.moment()

@@ -5,7 +5,9 @@ with Fs, Disk, FileInfo, FileControl = FakeDisk.new()
 fn source_of(side: Side, contents: [u8]) -> Source {
   Fs.write_file(side.name, contents)
   top = io.Folder.open_to_read(".")
-  Source.open(top, side, listing.look_up(top, side.name))
+  entry = listing.look_up(top, side.name)
+  let_stamps_settle([entry], [])
+  Source.open(top, side, entry)
 }
 
 fn compare_bytes(original: [u8], candidate: [u8]) -> Comparison {
@@ -74,9 +76,8 @@ test "a file is waited for by when it changed, even if its modified time was set
   _ = tasks.sleep(1m + 500ms)
   long_ago = FileTime.from_seconds(1000)
   file_details.set_times("card", long_ago, long_ago)
-  top = io.Folder.open_to_read(".")
-  entry = listing.look_up(top, "card")
-  _ = Source.open(top, :card, entry)
+  entry = listing.look_up(io.Folder.open_to_read("."), "card")
+  let_stamps_settle([entry], [])
   expect Clock.now() - entry.stamp.changed.moment() >= 50ms
 }
 
