@@ -112,6 +112,37 @@ def a_write_after_its_file_was_compared():
     assert check_while(write_and_put_time_back)[1] == 'changed      "card/a"'
 
 
+def write_with_one_stamp(contents):
+    """Files that are written within one tick of the disk's clock get the same times."""
+    for _ in range(1000):
+        files = {path: open(path, "wb", buffering=0) for path in contents}
+        for path, file in files.items():
+            file.write(contents[path])
+        for file in files.values():
+            file.close()
+        if len({(stat.st_mtime_ns, stat.st_ctime_ns) for stat in map(os.stat, contents)}) == 1:
+            return
+        for path in contents:
+            os.remove(path)
+        time.sleep(0.01)
+    raise AssertionError("the files never got the same times")
+
+
+def a_copy_whose_folder_is_swapped_after_it_was_compared():
+    with on_tmpfs():
+        os.mkdir("archive/d")
+        os.mkdir("other")
+        write("card/b", b"two")
+        write_with_one_stamp({"archive/d/b": b"two", "other/b": b"TWO"})
+
+        def swap():
+            os.rename("archive/d", "gone")
+            os.rename("other", "archive/d")
+
+        lines = check_while(swap)
+        assert lines[2] == 'copy changed "card/b" at "archive/d/b"', lines
+
+
 @contextlib.contextmanager
 def on_tmpfs():
     """Works in /dev/shm, or where it is on a machine that has none."""
@@ -213,6 +244,7 @@ for case in [
     a_file_that_is_mapped_for_writing,
     one_wrong_byte_beyond_4_gib,
     a_write_after_its_file_was_compared,
+    a_copy_whose_folder_is_swapped_after_it_was_compared,
     a_mapping_that_stays_open_after_its_file_was_compared,
     a_mapping_that_comes_and_goes_after_its_file_was_compared,
     watches_reach_odd_names_and_linked_folders,
