@@ -343,6 +343,56 @@ test "a disk that's swapped or unmounted at any point of the check prevents safe
   })
 }
 
+fn stamps_in(folder: Path) -> List<listing.Stamp> {
+  listing.list(io.Folder.open_to_read(folder)).entries.map(entry => entry.stamp)
+}
+
+// Starts again with a card that's safe, and beside each side a tree that differs only in its bytes.
+fn reset_to_lookalike_trees() {
+  on_disk(() => io.remove_tree("disks"))
+  main_host().edit_disk(
+    disk => for top in ["card", "archive"] {
+      disk.files["disks/{top}/d/a"] = copy "one".bytes
+      disk.files["disks/other {top}/d/a"] = copy "ONE".bytes
+    }
+  )
+
+  for top in ["card", "archive"] {
+    on_disk(() => expect stamps_in("disks/{top}") == stamps_in("disks/other {top}"))
+    attach(top, top)
+  }
+
+  scenarios.wait(5s)
+}
+
+fn swap_for_lookalike(name: Str) {
+  (top, some(below)) = name.cut('/') else return attach(name, "other {name}")
+  on_disk(() => {
+    io.rename("disks/{top}/{below}", "disks/gone", durable: false)
+    io.rename("disks/other {top}/{below}", "disks/{top}/{below}", durable: false)
+  })
+}
+
+test "a folder that's swapped for a lookalike at any point prevents safe" with scenarios {
+  max_watches = each(0, 2)
+
+  // The last operations come after the last look that could tell the two apart.
+  (name, after_last_look) = each(
+    ("card", 8),
+    ("card/d", 3),
+    ("archive", 13),
+    ("archive/d", if max_watches == 0 { 27 } else { 19 }),
+  )
+
+  with_files([], () => {
+    main_host().edit_disk(disk => { disk.max_watches = max_watches })
+    exit_codes =
+      exit_codes_at_each_operation(reset_to_lookalike_trees, () => swap_for_lookalike(name))
+
+    expect exit_codes[..exit_codes.size - after_last_look].all(code => code == 1)
+  })
+}
+
 test "a disk that fails at any point of the check prevents safe" with scenarios {
   with_files([], () => {
     reset_to_two_copies()
