@@ -28,5 +28,6 @@
 - Held files are listed first and problems last, each by path. Paths are quoted, with `\xNN` for a byte that isn't safe to print.
 - If any file's time is within a tick of now, the check waits once before it reads, for about 4 s at most.
 - If Linux loses its reports of writes, there's no verdict.
-- If a second comparison differs, the unwatched file is the one listed as changed, or the card's if neither had a watch.
+- A file whose inode number changes during the check is compared again, since FAT renumbers files. If it still matches, it's held. But CARD and ARCHIVE have to stay the same folders.
+- If a second comparison differs, the file that's listed as changed is the unwatched one, or else the one with a new inode. If that's both, it's the card's.
 - If the report can't be written, the exit code is 2.

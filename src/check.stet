@@ -1,7 +1,7 @@
 // The whole check: list both trees, search, and then look again to see that nothing has changed.
 import io
 import ./links
-import ./listing { Listing, Stamp, Unreadable }
+import ./listing { Identity, Listing, Stamp, Unreadable }
 import ./reading { Fault, Folders, Match }
 import ./recheck
 import ./search { Findings }
@@ -26,6 +26,19 @@ pub data Outcome {
 
 spec fn was_opened(folder: io.Folder, path: Path) -> Bool {
   any io.Folder.open_to_read(named) returned opened { named == path and opened == folder }
+}
+
+spec fn has_identity(folder: io.Folder, identity: Identity) -> Bool {
+  any listing.look_up(asked, path) returned found {
+    asked == folder and path == "" and found.identity == identity
+  }
+}
+
+// `folder` was opened by `path`, and is the same folder as `searched`.
+spec fn was_opened_again(folder: io.Folder, path: Path, searched: io.Folder) -> Bool {
+  was_opened(folder, path) and any listing.look_up(asked, below) returned top {
+    asked == searched and below == "" and has_identity(folder, top.identity)
+  }
 }
 
 // `found` is a listing of the folder at `path`, with nothing skipped.
@@ -63,17 +76,21 @@ pub fn run(card_path: Path, archive_path: Path, is_quick: Bool) -> Outcome
       and (any search.survey_card(_, originals, _) returned _ {
         originals == evidence.card.files()
       })
-      and (any list_again(path) returned listed {
-        path == card_path and listed == evidence.card_after
-      })
-      and (any look_at_copies(path, matches) returned stamps {
-        path == archive_path
-          and identical(matches, evidence.matches)
-          and identical(stamps, evidence.copies_after)
-      })
-      and (any recheck.find_faults(_, findings) returned faults {
-        identical(findings.matches, evidence.matches) and identical(faults, evidence.late_faults)
-      })
+      and any recheck.find_faults(folders, findings) returned faults {
+        was_opened(folders.card, card_path)
+          and was_opened(folders.archive, archive_path)
+          and identical(findings.matches, evidence.matches)
+          and identical(faults, evidence.late_faults)
+          and (any list_again(path, searched) returned listed {
+            path == card_path and searched == folders.card and listed == evidence.card_after
+          })
+          and any look_at_copies(path, searched, matches) returned stamps {
+            path == archive_path
+              and searched == folders.archive
+              and identical(matches, evidence.matches)
+              and identical(stamps, evidence.copies_after)
+          }
+      }
   }
 
   folders = Folders {
@@ -103,9 +120,8 @@ pub fn run(card_path: Path, archive_path: Path, is_quick: Bool) -> Outcome
 
   late_faults = recheck.find_faults(folders, edit findings) catch _ { fail Refusal.lost_track }
 
-  // Both are opened afresh, in case a disk has been unmounted or a folder replaced.
-  copies_after = look_at_copies(archive_path, findings.matches)
-  card_after = list_again(card_path)
+  copies_after = look_at_copies(archive_path, folders.archive, findings.matches)
+  card_after = list_again(card_path, folders.card)
 
   problems = Map.of(findings.faults_on(:card), fault => (fault.path, fault.problem))
   Outcome {
@@ -132,16 +148,33 @@ fn archive_fault(failure: Unreadable) -> Fault {
   Fault { side: :archive, path: failure.path, problem: :unreadable(failure.reason) }
 }
 
+// Opens a folder afresh, and fails if a disk has been unmounted or the folder replaced. `searched`
+// has been open all along, so even FAT hasn't renumbered it.
+fn open_again(path: Path, searched: io.Folder) -> io.Folder fails io.Error {
+  claim if succeeds { was_opened_again(result, path, searched) }
+
+  identity = listing.look_up(searched, "").identity
+  top = io.Folder.open_to_read(path)
+  if listing.look_up(top, "").identity != identity { fail top.error("", :changed) }
+  top
+}
+
 // Leaves out a copy that can't be reached for any reason, so that it doesn't count.
-fn look_at_copies(archive_path: Path, matches: Map<Text, Match>) -> Map<Text, Stamp> {
+fn look_at_copies(
+  archive_path: Path,
+  searched: io.Folder,
+  matches: Map<Text, Match>,
+) -> Map<Text, Stamp> {
   claim every path, stamp in result {
     matches.get(path) is some(pair) and any listing.look_up(top, copy_path) returned now {
-      was_opened(top, archive_path) and copy_path == pair.found.path and now.stamp == stamp
+      was_opened_again(top, archive_path, searched)
+        and copy_path == pair.found.path
+        and now.stamp == stamp
     }
   }
 
   var stamps = Map<Text, Stamp>()
-  archive = io.Folder.open_to_read(archive_path) catch _ { return stamps }
+  archive = open_again(archive_path, searched) catch _ { return stamps }
   for path, matched in matches {
     now = listing.look_up(archive, matched.found.path) catch _ { continue }
     stamps[path] = now.stamp
@@ -150,10 +183,12 @@ fn look_at_copies(archive_path: Path, matches: Map<Text, Match>) -> Map<Text, St
   stamps
 }
 
-fn list_again(card_path: Path) -> Listing {
-  claim was_listed(result, card_path) or not result.unreadable.is_empty()
+fn list_again(card_path: Path, searched: io.Folder) -> Listing {
+  claim not result.unreadable.is_empty() or any listing.list(top, skipped) returned listed {
+    listed == result and skipped.is_empty() and was_opened_again(top, card_path, searched)
+  }
 
-  top = io.Folder.open_to_read(card_path) catch e {
+  top = open_again(card_path, searched) catch e {
     return Listing { unreadable: [Unreadable { path: "", reason: e.reason }] }
   }
 

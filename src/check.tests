@@ -167,6 +167,14 @@ test "a card file isn't its own copy, even if it was listed under two inode numb
   with FileInfo = OddDisk { drift: 1000 } { expect statuses() == [:link_only("x")] }
 }
 
+test "a file that's only renumbered is compared again, and its copy counts" {
+  for path in ["card/a", "archive/x"] { Fs.write_file(path, "one") }
+  with FileInfo = OddDisk { drift: 1000 } {
+    outcome = run("card", "archive", is_quick: false)
+    expect verdict.is_safe(outcome.lines) and outcome.archive_bytes_read == 6
+  }
+}
+
 test "there's no verdict if reports of writes were lost" {
   for path in ["card/a", "archive/x"] { Fs.write_file(path, "one") }
   Watch.read.answer_next(:failed(:other))

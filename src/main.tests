@@ -251,7 +251,7 @@ fn meddle(how: Meddling) {
 // No check can see a change from before its first look at a file, or from after its last. These
 // are the file operations up to the listing of card/a, and from the last look at its copy.
 const opening_operations = 5
-const closing_operations = 10
+const closing_operations = 12
 
 // Runs a check for each of its file operations, with `interfere` just before that one, and returns
 // the exit codes. Left alone, the check has to be safe.
@@ -299,7 +299,7 @@ fn write_unstamped(path: Str) {
 }
 
 // The file operations of the last look at the copies and the card, which only sees stamps.
-const last_look_operations = 13
+const last_look_operations = 17
 
 test "a write that leaves the stamp alone prevents safe" with scenarios {
   path = each("card/a", "archive/x", "card/d/b", "archive/y")
@@ -338,7 +338,7 @@ test "a disk that's swapped or unmounted at any point of the check prevents safe
     // A card that's gone from the start gets no verdict. The last operations come after the folder
     // has been opened for its last look.
     expect exit_codes[0] == if (name, replacement) == ("card", "unmounted") { 2 } else { 1 }
-    after_last_open = if name == "card" { 4 } else { 7 }
+    after_last_open = if name == "card" { 5 } else { 10 }
     expect exit_codes[1..exit_codes.size - after_last_open].all(code => code == 1)
   })
 }

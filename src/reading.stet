@@ -122,6 +122,29 @@ fn check_no_writer(top: io.Folder, side: Side, path: Str) fails Fault {
   if has_writer == true { fail Fault { side, path, problem: :open_for_writing } }
 }
 
+spec fn was_still_there(top: io.Folder, entry: Entry) -> Bool {
+  any listing.look_up(asked, path) returned now {
+    asked == top and path == entry.path and now.identity == entry.identity
+  }
+}
+
+// Returns a side on which the path now leads to another inode than the one that was compared. That
+// may be another file with the same stamp, or the same one on a disk that renumbers its files.
+pub fn Folders.side_with_new_inode(self, pair: Match) -> Side? fails Fault {
+  claim if succeeds and result is none {
+    was_still_there(@card, pair.original) and was_still_there(@archive, pair.found)
+  }
+
+  if identity_at(@card, :card, pair.original.path) != pair.original.identity { return Side.card }
+  if identity_at(@archive, :archive, pair.found.path) != pair.found.identity { return Side.archive }
+  none
+}
+
+fn identity_at(top: io.Folder, side: Side, path: Str) -> Identity fails Fault {
+  now = listing.look_up(top, path) catch e { fail Fault { side, path, problem: problem_of(e) } }
+  now.identity
+}
+
 // Some file systems report a size that's out of date, so this tries to read past it.
 fn Source.check_end(self) fails Fault {
   beyond = @file.read_exact(@size(), 1) catch e { fail @fault(:unreadable(e.reason)) }

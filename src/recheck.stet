@@ -1,5 +1,6 @@
-// Looks for the writes that a stamp doesn't show, once the search is over. On tmpfs, a write
-// through a mapping may leave a file's times as they were.
+// Looks for the changes that a stamp doesn't show, once the search is over. On tmpfs, a write
+// through a mapping may leave a file's times as they were. And renaming a folder may put another
+// file with the same stamp in a file's place.
 import ./reading { Fault, Folders, Match, Side }
 import ./search { Findings }
 import ./watching { LostTrack, Sighting, Watches }
@@ -19,6 +20,14 @@ spec fn neither_is(sighting: Sighting, pair: Match, watches: Watches) -> Bool {
     and watches.sighting(:archive, pair.found.path) != sighting
 }
 
+// Both paths still led to the files that were compared, and both files have been watched.
+spec fn was_followed(folders: Folders, pair: Match, watches: Watches) -> Bool {
+  neither_is(:unwatched, pair, watches)
+    and any Folders.side_with_new_inode(asked, asked_pair) returned none {
+      asked == folders and asked_pair == pair
+    }
+}
+
 // Returns what's wrong with each whole match that can no longer be relied on, by its card path.
 pub fn find_faults(folders: Folders, edit findings: Findings) -> Map<Text, Fault> fails LostTrack {
   claim identical(findings.matches, old findings.matches)
@@ -27,7 +36,7 @@ pub fn find_faults(folders: Folders, edit findings: Findings) -> Map<Text, Fault
       if pair.found.stamp.size == pair.original.stamp.size and not result.has(pair.original.path) {
         had_no_writer(folders, pair)
           and neither_is(:disturbed, pair, findings.watches)
-          and (neither_is(:unwatched, pair, old findings.watches) or matched_again(pair))
+          and (was_followed(folders, pair, old findings.watches) or matched_again(pair))
       }
     }
   }
@@ -39,7 +48,7 @@ pub fn find_faults(folders: Folders, edit findings: Findings) -> Map<Text, Fault
 
   pairs = findings.matches.values().filter(pair => pair.is_whole())
   var faults = Map<Text, Fault>()
-  compare_unwatched(folders, pairs, edit findings, edit faults)
+  compare_doubtful(folders, pairs, edit findings, edit faults)
   look_for_writers(folders, pairs, edit faults)
   findings.watches.catch_up()
   note_disturbed(pairs, findings.watches, edit faults)
@@ -50,7 +59,7 @@ spec fn keeps_all(later: Map<Text, Fault>, earlier: Map<Text, Fault>) -> Bool {
   every path: Text { later.has(path) or not earlier.has(path) }
 }
 
-fn compare_unwatched(
+fn compare_doubtful(
   folders: Folders,
   pairs: [Match],
   edit findings: Findings,
@@ -59,7 +68,7 @@ fn compare_unwatched(
   claim identical(findings.matches, old findings.matches)
   claim every pair in pairs {
     faults.has(pair.original.path)
-      or neither_is(:unwatched, pair, old findings.watches)
+      or was_followed(folders, pair, old findings.watches)
       or matched_again(pair)
   }
 
@@ -68,12 +77,15 @@ fn compare_unwatched(
   for at, pair in largest_first {
     invariant every done in largest_first[..at] {
       faults.has(done.original.path)
-        or neither_is(:unwatched, done, old findings.watches)
+        or was_followed(folders, done, old findings.watches)
         or matched_again(done)
     }
 
-    suspect = side_that_is(:unwatched, pair, findings.watches) else continue
-    compare_again(folders, pair, suspect, edit findings.archive_bytes_read) catch fault {
+    {
+      unwatched = side_that_is(:unwatched, pair, findings.watches)
+      suspect = unwatched else folders.side_with_new_inode(pair) else continue
+      compare_again(folders, pair, suspect, edit findings.archive_bytes_read)
+    } catch fault {
       faults[pair.original.path] = fault
     }
   }
@@ -115,11 +127,14 @@ fn side_that_is(sighting: Sighting, pair: Match, watches: Watches) -> Side? {
 fn compare_again(folders: Folders, pair: Match, suspect: Side, edit bytes_read: Int) fails Fault {
   claim if succeeds {
     any reading.compare(_, _) returned :same(again) {
-      again.original.path == pair.original.path and again.found.path == pair.found.path
+      again.original.path == pair.original.path
+        and again.found.path == pair.found.path
+        and again.found.identity != again.original.identity
     }
   }
 
   var original = folders.open(:card, pair.original), found = folders.open(:archive, pair.found)
+  if found.entry.identity == original.entry.identity { fail changed(pair, :archive) }
   comparison = reading.compare(edit original, edit found)
   bytes_read += found.bytes_read
   if comparison is :differs(_) { fail changed(pair, suspect) }

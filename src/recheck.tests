@@ -73,3 +73,21 @@ test "the largest unwatched file is compared again first" {
   Disk.read_at.answer_next(:failed(:other))
   expect find_faults(folders, edit findings).keys() == ["movie"]
 }
+
+test "a file that takes the place of one with its stamp is compared in its turn" {
+  side = each(Side.all)
+  (replacement, blamed) = each(("different", some(side)), ("same", none))
+  for top in ["card/d", "archive/d", "same"] { Fs.files["{top}/b"] = [1] }
+  Fs.files["different/b"] = [2]
+  var (folders, findings) = searched(4)
+  expect io.Folder.open_to_edit(".").swap("{side.name}/d", replacement)
+  expect find_faults(folders, edit findings).get("d/b")?.side == blamed
+}
+
+test "a copy that gives way to the card's own file doesn't match again" {
+  for top in ["card", "archive"] { Fs.files["{top}/b"] = [1] }
+  var (folders, findings) = searched(each(0, 4))
+  folders.archive = io.Folder.open_to_read("card")
+  expect find_faults(folders, edit findings).get("b")
+    == Fault { side: :archive, path: "b", problem: :changed }
+}
