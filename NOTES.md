@@ -1,10 +1,13 @@
 # Notes
 
 ## Open questions about the spec
+- **Should a copy be forced to its disk before "safe"?** It isn't now. A copy that's still only in memory counts, so pulling the archive's disk or losing power just after a wipe can lose it. Syncing each copy would close that, but the check would then cause writes to the archive.
+- **What if the archive shows the card through a share, FUSE or an overlay?** Those files pass for copies, which breaks rule 2. Refusing copies on such file systems would close that, but would also refuse every archive on a NAS.
+- **What if Linux won't say whether a file is open for writing?** It won't for another user's file or on a network disk. Such a file can be safe, even if a program that still has it mapped has changed it. A second comparison would catch most of that, but would read every copy on a NAS twice.
 - **Does "anything changed during the check" cover the whole archive?** I took it to mean everything on the card, and each copy that the verdict rests on. Other work in a huge archive doesn't prevent a verdict of safe.
 - **Has a file "changed" if it was only opened for writing?** I took it to have, since Linux doesn't say whether a mapping was written. A program that opens a card file or its copy for writing during the check prevents safe, even if it writes nothing.
 - **May a file that can't be watched be called safe?** Yes, after a second comparison. Refusing would make a full card unsafe on any machine that's short of inotify watches. On tmpfs, a mapped write after that comparison goes unseen.
-- **Is an empty card safe?** A folder with nothing at all in it looks just like a mount point whose card isn't mounted, so it gets no verdict. A card that has only empty folders is safe.
+- **Is an empty card safe?** A folder with nothing at all in it looks just like a mount point whose card isn't mounted, so it gets no verdict. A card that has only empty folders is safe, and so is a bare mount point with a stray folder in it.
 - **How much may be read to find a copy that's cut short?** Its size and name say nothing, so once a file is missing, each smaller file in the archive costs a sample. I chose the complete answer, and added `--quick` to skip it.
 - **Is "the card" its folder or its whole disk?** Its folder. A copy elsewhere on the same file system counts, and the verdict then warns against formatting.
 
@@ -15,11 +18,11 @@
 4. If my card or one of its copies changes during the check, I'm not told "safe".
 5. A good copy is found, whatever it's called and however many files look like it.
 6. An archive file is read in full only if its size and its samples can't rule it out.
-7. The check never changes my card or my archive.
+7. The check never changes my card or my archive, though Linux may note when a file was read.
 
 ## Other rules
 - Hidden files and empty files need copies too. Folders, names, times and attributes don't.
-- Identical files on the card may share one copy. A hard link to one of them holds none of them.
+- Identical files on the card may share one copy, which is read once for each of them, usually from the cache. A hard link to one of them holds none of them.
 - Symbolic links in the archive are never searched through, even to another disk. CARD and ARCHIVE themselves may be links.
 - The card may be inside the archive, and is then left out of the search. An archive that's the card, or is inside it, gets no verdict.
 - An archive file that's open for writing, or that changed before it was compared, is listed as not searched. Another copy can still make the card safe.
