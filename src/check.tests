@@ -266,3 +266,21 @@ test "the check waits out the tick of the newest file, on either side" {
   with FileInfo = OddDisk { has_one_time: true } { expect statuses().size == 3 }
   expect Clock.now().seconds() == now + 2
 }
+
+// Writes a file as `cp` does, so that neither it nor its new folders are on the disk yet.
+fn write_unsaved(path: Str, contents: [u8]) {
+  here = io.Folder.open_to_edit(".")
+  here.make_folders(path.cut_last('/').0, durable: false)
+  here.open_to_write(path, durable: false).add(contents)
+}
+
+fn cut_power() { Disk.restart(0) }
+
+test "a fresh copy that's called safe survives a power cut" {
+  Fs.write_file("card/clip", "one")
+  io.make_folders("archive")
+  write_unsaved("archive/new/clip", "one")
+  expect verdict.is_safe(run("card", "archive", is_quick: each(false, true)).lines)
+  cut_power()
+  expect io.read_text("archive/new/clip") == "one"
+}
