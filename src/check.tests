@@ -1,6 +1,6 @@
 // Compares the whole check with a plain model, which holds every file in memory.
 import file_details
-import system { At, Disks, FakeDisk, FileTime, OpenFile }
+import system { At, Disks, FakeDisk, FileTime, FsError, OpenFile }
 import unix { FakeWatch, FileInfo }
 import ./reading { Side }
 import ./verdict { Status }
@@ -283,4 +283,105 @@ test "a fresh copy that's called safe survives a power cut" {
   expect verdict.is_safe(run("card", "archive", is_quick: each(false, true)).lines)
   cut_power()
   expect io.read_text("archive/new/clip") == "one"
+}
+
+// Notes the path of each flush, and fails those in `failures`.
+type FlushLog { failures: Map<Text, FsError> = Map(), paths: List<Text> = [] }
+
+FlushLog is Disk {
+  forward open,
+    open_like,
+    open_to_change,
+    open_above,
+    save_target,
+    draft,
+    draft_in_turn,
+    draft_like,
+    create_to_replace,
+    publish,
+    copy_range,
+    read_at,
+    read_at_yielding,
+    write_at,
+    resize,
+    reserve,
+    truncate_and_reopen,
+    size,
+    stat_file,
+    lock,
+    is_locked,
+    sync_parent,
+    unlink,
+    keep_open,
+    free_space,
+    close,
+    real_path
+
+  fn sync(edit self, file: OpenFile, whole: Bool) -> Disk.sync {
+    if @note(file) is some(reason) { :failed(reason) } else { Disk.sync(file, whole) }
+  }
+
+  fn sync_yielding(edit self, file: OpenFile, whole: Bool) -> Disk.sync_yielding {
+    if @note(file) is some(reason) { :failed(reason) } else { Disk.sync_yielding(file, whole) }
+  }
+}
+
+fn FlushLog.note(edit self, file: OpenFile) -> FsError? {
+  :ok(real) = FileInfo.real_path_of(file) else panic("it has a name")
+  path = real.trim_prefix("/here/")
+  @paths.push(path)
+  @failures.get(path)
+}
+
+type Name = a | b
+type Subfolder = List<Name> where it.size <= 3
+type Kept = whole | cut | damaged | hard_link | nothing
+
+// A card file has one of four contents, so that some share a copy.
+data Shot { contents: Int where 0 <= it <= 3, kept: Kept, folder: Subfolder }
+
+// Puts each shot on the card, and what's kept of it in the archive, where none of it is saved yet.
+fn write_shots(shots: [Shot]) {
+  Fs.write_file("card/first", "no copy")
+  io.make_folders("archive")
+  for number, shot in shots { Fs.write_file("card/{number}", "photo {shot.contents}") }
+  for number, shot in shots {
+    folder = "archive" + shot.folder.map(name => "/{name.name}").join("")
+    io.Folder.open_to_edit(".").make_folders(folder, durable: false)
+    path = "{folder}/{number}"
+    match shot.kept {
+      :whole => write_unsaved(path, "photo {shot.contents}")
+      :cut => write_unsaved(path, "photo")
+      :damaged => write_unsaved(path, "photo ?")
+      :hard_link => file_details.make_hard_link("card/{number}", system.any_path(path))
+      :nothing => {}
+    }
+  }
+}
+
+// The copy's path, and that of each folder from its own up to the archive.
+fn resting_on(copy_path: Str) -> List<Text> {
+  names = "archive/{copy_path}".split('/').map(name => Text(name))
+  List.filled_by(names.size, at => names[..names.size - at].join("/"))
+}
+
+fn held_copy(line: Line) -> Text? {
+  if line.status is :held(path) { path } else { none }
+}
+
+test "what's held survives a power cut, and nothing else is flushed" (
+  shots: List<Shot>,
+  is_quick: Bool,
+) {
+  write_shots(shots)
+  var log = FlushLog {}
+  lines = with Disk = edit log { run("card", "archive", is_quick).lines }
+  needed = Set.of(lines.filter_map(held_copy).flat_map(resting_on))
+  expect log.paths.sorted() == needed.keys().sorted()
+
+  cut_power()
+  for line in lines {
+    path = held_copy(line) else continue
+    expect io.Folder.open_to_read("archive").read(path) == io.read("card/{line.path}")
+  }
 }
