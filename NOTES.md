@@ -1,7 +1,6 @@
 # Notes
 
 ## Open questions about the spec
-- **Should a copy be forced to its disk before "safe"?** It isn't now. A copy that's still only in memory counts, so pulling the archive's disk or losing power just after a wipe can lose it. Syncing each copy would close that, but the check would then cause writes to the archive.
 - **What if the archive shows the card through a share, FUSE or an overlay?** Those files pass for copies, which breaks rule 2. Refusing copies on such file systems would close that, but would also refuse every archive on a NAS.
 - **What if Linux won't say whether a file is open for writing?** It won't for another user's file or on a network disk. Such a file can be safe, even if a program that still has it mapped has changed it. A second comparison would catch most of that, but would read every copy on a NAS twice.
 - **Does "anything changed during the check" cover the whole archive?** I took it to mean everything on the card, and each copy that the verdict rests on. Other work in a huge archive doesn't prevent a verdict of safe.
@@ -18,7 +17,8 @@
 4. If my card or one of its copies changes during the check, I'm not told "safe".
 5. A good copy is found, whatever it's called and however many files look like it.
 6. An archive file is read in full only if its size and its samples can't rule it out.
-7. The check never changes my card or my archive, though Linux may note when a file was read.
+7. The check never creates, writes, renames or removes anything. It may flush, and Linux may note when a file was read.
+8. I'm never told "safe" until each copy, and the folders that lead to it, have been flushed wherever the disk allows.
 
 ## Other rules
 - Hidden files and empty files need copies too. Folders, names, times and attributes don't.
@@ -33,4 +33,7 @@
 - If Linux loses its reports of writes, there's no verdict.
 - A file whose inode number changes during the check is compared again, since FAT renumbers files. If it still matches, it's held. But CARD and ARCHIVE have to stay the same folders.
 - If a second comparison differs, the file that's listed as changed is the unwatched one, or else the one with a new inode. If that's both, it's the card's.
+- A copy is flushed before the last looks, so one that they then find fault with has been flushed too. One that's cut short or a link back never is.
+- A copy or a folder that has a new inode after its flush is flushed again, with the folders above it. Rule 8 outranks flushing only once, since a swap looks just like FAT's renumbering.
+- A copy or a folder that can't be opened for its flush, or looked at after it, is not saved. If several of a copy's flushes fail, the reason given is that of the one nearest the copy.
 - If the report can't be written, the exit code is 2.

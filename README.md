@@ -1,6 +1,6 @@
 # Safe to Wipe
 
-Checks that every file on a memory card is held somewhere in an archive, under any name, and reads as little of the archive as it can. It's for Linux, and changes nothing.
+Checks that every file on a memory card is held somewhere in an archive, under any name, and reads as little of the archive as it can. It's for Linux. It flushes the copies to their disk, and changes nothing.
 
     stet release -o out/safe-to-wipe
     out/safe-to-wipe CARD ARCHIVE
@@ -25,13 +25,14 @@ It prints:
 
 | Line | Meaning |
 |-|-|
-| held | Every byte matches this separate file. |
+| held | Every byte matches this separate file, which has been flushed. |
 | absent | No copy was found. |
 | cut short | The archive has only the start of the file. This is the longest. |
 | link only | The archive has only a hard or symbolic link back to the card. |
 | unreadable | The file or folder on the card couldn't be read, or is hidden by another of the same name, as on a damaged card. |
 | changed, appeared | It was changed, removed, added or opened for writing during the check. |
 | copy changed | The copy matched, and then changed, was opened for writing or couldn't be reached. |
+| not saved | The copy matched, but it or a folder that leads to it couldn't be flushed. No other copy is tried. |
 | in use | A program has the card's file open for writing. |
 | not a file | The card has a symbolic link, a pipe or a device. |
 | not searched | This part of the archive couldn't be used. Only this and `held` allow a verdict of safe. |
@@ -40,6 +41,8 @@ It prints:
 1. **Size.** It lists the archive, and keeps the files that have the size of one on the card. It tries those with a card file's time or name first, and stops when all are found.
 2. **Samples.** It finds where the card's files of that size differ from each other, and reads 4 KiB of a candidate there. That leaves one card file at most, and usually none.
 3. **Every byte** of what's left is compared.
+
+Then, even with `--quick`, it flushes each copy to its disk, and each folder from the copy's up to ARCHIVE, once each.
 
 Meanwhile it has Linux watch each card file and each copy (by inotify), since on tmpfs a write through a mapping may not change a file's times. If a file can't be watched, as when the system has run out of watches or the path is over 4,095 bytes, it's compared a second time. So is one whose path leads to another inode by the end. Last, it looks for writers, and at the whole card and each copy again.
 
@@ -62,7 +65,7 @@ These hold for every run that doesn't crash, and take the system's answers as tr
 - **A listing leaves out nothing in silence.** Unless it reports something unreadable, it has every name that the system gave for every folder on the card, with the kind, size and times that the system gave, and no folder gave a name twice.
 - **The last look is fresh.** It comes after all the reading, and opens both folders again by name. They have to be the very folders that were searched.
 - **No whole match skips the look for writers.** It counts only if that look passed, the watches then had no report on either file, and either both were watched and their paths still led to the files that were compared, or they matched a second time as two separate files.
-- **It makes no call that changes a file.** Linux may still update the access time of what's read, unless the disk is mounted read-only or with `noatime`.
+- **It makes no call that changes a file,** apart from flushing. Linux may still update the access time of what's read, unless the disk is mounted read-only or with `noatime`.
 
 ## What's only tested
 - That the watches start in time, that each writer is reported and the report kept, and that the look for writers finds one. Tests write a file without changing its times at each file operation up to the last look, and through real mappings on tmpfs.
@@ -76,4 +79,6 @@ These hold for every run that doesn't crash, and take the system's answers as tr
 - A write that leaves the times alone and that Linux doesn't report: one from another machine, or from a program that still has the file open at the end. Linux reveals such a program only to the file's owner or root, on a local disk.
 - The card shown again as a different file system, as by a network share, FUSE or an overlay. Its files would pass for copies.
 - A file on a damaged card that no name leads to, unless its folder lists exactly the same name twice.
-- Whether a fresh copy has reached its disk, since it reads through the system's cache. Run `sync` before you wipe.
+- Whether a copy has reached its disk, where the file system answers that it has no flush or is read-only. The copy still counts. So does a copy on tmpfs, which is only ever in memory.
+- A failure to save a copy that Linux has already reported to another program. It reads through the system's cache, where the copy may still look whole.
+- Whether ARCHIVE's own name is on its disk, since nothing above it is flushed. If you've only just made that folder, run `sync`.

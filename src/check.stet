@@ -1,5 +1,7 @@
-// The whole check: list both trees, search, and then look again to see that nothing has changed.
+// The whole check: list both trees, search, flush the copies, and then look again to see that
+// nothing has changed.
 import io
+import ./flushing
 import ./links
 import ./listing { Identity, Listing, Stamp, Unreadable }
 import ./reading { Fault, Folders, Match }
@@ -118,6 +120,10 @@ pub fn run(card_path: Path, archive_path: Path, is_quick: Bool) -> Outcome
     search.find_cut_short(folders, unexplained, candidates, edit findings)
   }
 
+  // The flushes come before the looks for changes, which then cover them too.
+  copies =
+    findings.matches.values().filter(pair => pair.is_whole() and not verdict.is_link(pair, on_card))
+  findings.flushes = flushing.flush(folders.archive, copies.map(pair => pair.found.path))
   late_faults = recheck.find_faults(folders, edit findings) catch _ { fail Refusal.lost_track }
 
   copies_after = look_at_copies(archive_path, folders.archive, findings.matches)
@@ -132,6 +138,7 @@ pub fn run(card_path: Path, archive_path: Path, is_quick: Bool) -> Outcome
       copies_after,
       problems,
       late_faults,
+      unsaved: findings.flushes.unsaved(),
       links: links_back,
     }),
     skipped: archive.unreadable.map(archive_fault) + findings.faults_on(:archive),

@@ -285,8 +285,15 @@ test "a fresh copy that's called safe survives a power cut" {
   expect io.read_text("archive/new/clip") == "one"
 }
 
-// Notes the path of each flush, and fails those in `failures`.
-type FlushLog { failures: Map<Text, FsError> = Map(), paths: List<Text> = [] }
+type Meddling = write_unstamped(Text) | replace(Text, Text)
+
+// Notes the path of each flush, and fails those in `failures`. Any meddling comes as the archive
+// itself is first flushed.
+type FlushLog {
+  failures: Map<Text, FsError> = Map(),
+  meddling: Meddling? = none,
+  paths: List<Text> = [],
+}
 
 FlushLog is Disk {
   forward open,
@@ -330,7 +337,25 @@ fn FlushLog.note(edit self, file: OpenFile) -> FsError? {
   :ok(real) = FileInfo.real_path_of(file) else panic("it has a name")
   path = real.trim_prefix("/here/")
   @paths.push(path)
+  if path == "archive" and @meddling.take() is some(how) {
+    meddle(how) catch e { panic("{e}") }
+  }
+
   @failures.get(path)
+}
+
+fn meddle(how: Meddling) {
+  here = io.Folder.open_to_edit(".")
+  match how {
+    :write_unstamped(path) => {
+      file = here.open_to_write(path, create: false, durable: false)
+      Fs.files[path][0] ^= 1
+      file.close()
+    }
+    :replace(path, replacement) => for (from, to) in [(path, "gone"), (replacement, path)] {
+      expect Fs.rename(here.handle.below(from), here.handle.below(to)) is :done
+    }
+  }
 }
 
 type Name = a | b
@@ -384,4 +409,76 @@ test "what's held survives a power cut, and nothing else is flushed" (
     path = held_copy(line) else continue
     expect io.Folder.open_to_read("archive").read(path) == io.read("card/{line.path}")
   }
+}
+
+test "a flush that fails is a problem for just the files that rest on it" {
+  for path in ["card/a", "card/a twin", "archive/d/e/x"] { Fs.write_file(path, "one") }
+  for path in ["card/b", "archive/d/ee"] { Fs.write_file(path, "two") }
+  for path in ["card/c", "archive/dd/z"] { Fs.write_file(path, "six") }
+  copies = ["d/e/x", "d/e/x", "d/ee", "dd/z"]
+  failing = each(Set.of(copies.flat_map(resting_on)).keys())
+  reason = each(FsError.other, FsError.full, FsError.denied, FsError.missing)
+
+  var log = FlushLog { failures: Map.of_pairs([(failing, reason)]) }
+  expected = copies.map(path => if resting_on(path).has(failing) {
+    Status.not_saved(path, reason)
+  } else {
+    Status.held(path)
+  })
+
+  with Disk = edit log { expect statuses() == expected }
+  expect log.paths.count(path => path == failing) == 1
+}
+
+test "a copy counts where there's no such thing as a flush, and the rest is still flushed" {
+  for path in ["card/a", "archive/d/x"] { Fs.write_file(path, "one") }
+  way = resting_on("d/x")
+  reason = each(FsError.invalid, FsError.unsupported, FsError.read_only, FsError.other)
+  if reason == :other {
+    FileInfo.take_cause.answer_next(unix.SystemError { number: 38 })
+  }
+
+  var log = FlushLog { failures: Map.of_pairs([(each(way), reason)]) }
+  with Disk = edit log { expect statuses() == [:held("d/x")] }
+  expect log.paths == way
+}
+
+test "the card's own file isn't flushed, even if it was listed under two inode numbers" {
+  Fs.write_file("card/a", "one")
+  io.make_folders("archive")
+  file_details.make_hard_link("card/a", "archive/x")
+  var log = FlushLog {}
+  with FileInfo = OddDisk { drift: 1000 } {
+    with Disk = edit log { expect statuses() == [:link_only("x")] }
+  }
+
+  expect log.paths.is_empty()
+}
+
+test "a write during the flushing is found, with or without watches" {
+  for path in ["card/a", "archive/x"] { Fs.write_file(path, "one") }
+  Fs.max_watches = each(0, 2)
+  var log = FlushLog { meddling: :write_unstamped(each("card/a", "archive/x")) }
+  with Disk = edit log { expect statuses() is [:changed | :copy_changed("x")] }
+}
+
+test "a folder that's swapped in during the flushing is compared and flushed too" {
+  Fs.files["card/a"] = [1]
+  Fs.files["archive/d/x"] = [1]
+  (byte, expected) = each((u8(1), Status.held("d/x")), (u8(2), Status.copy_changed("d/x")))
+  Fs.files["other/x"] = [byte]
+
+  var log = FlushLog { meddling: :replace("archive/d", "other") }
+  with Disk = edit log { expect statuses() == [expected] }
+  expect log.paths == resting_on("d/x") + resting_on("d/x")
+}
+
+test "a folder that's swapped in is flushed, even if it leads to the very same copy" {
+  for path in ["card/a", "archive/d/x"] { Fs.write_file(path, "one") }
+  io.make_folders("other")
+  file_details.make_hard_link("archive/d/x", "other/x")
+
+  var log = FlushLog { meddling: :replace("archive/d", "other") }
+  with Disk = edit log { expect statuses() == [:held("d/x")] }
+  expect log.paths == ["archive/d/x", "archive/d", "archive", "archive/d", "archive"]
 }

@@ -1,12 +1,13 @@
 // safe-to-wipe CARD ARCHIVE
 import cli
 import io
+import system { Disk }
 import ./check
 import ./report
 import ./verdict
 
-// The check changes nothing.
-claim never uses files except [files.read]
+// The check may flush, and changes nothing.
+claim never uses files except [files.read, Disk.sync]
 
 // There's one check, of the folders that the user named.
 claim before check.run(card, archive, is_quick) {

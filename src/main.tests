@@ -185,6 +185,14 @@ test "what can't be read in the archive is listed, and doesn't prevent safe" wit
   })
 }
 
+test "a copy that can't be flushed isn't saved, and no other is tried" with scenarios {
+  with_files([("card/a.jpg", "one"), ("archive/w.jpg", "one"), ("archive/x.jpg", "one")], () => {
+    expect_report(0, [`held         "card/a.jpg" at "archive/w.jpg"`])
+    main_host().edit_disk(disk => { disk.failing_syncs = 1 })
+    expect_report(1, [`not saved    "card/a.jpg" at "archive/w.jpg": the system reported an error`])
+  })
+}
+
 fn refused(message: Str) -> CommandResult {
   CommandResult { exit_code: 2, stderr: "safe-to-wipe: {message}\n" }
 }
@@ -381,7 +389,7 @@ test "a folder that's swapped for a lookalike at any point prevents safe" with s
     ("card", 8),
     ("card/d", 3),
     ("archive", 13),
-    ("archive/d", if max_watches == 0 { 27 } else { 19 }),
+    ("archive/d", if max_watches == 0 { 30 } else { 22 }),
   )
 
   with_files([], () => {

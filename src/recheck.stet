@@ -49,6 +49,7 @@ pub fn find_faults(folders: Folders, edit findings: Findings) -> Map<Text, Fault
   pairs = findings.matches.values().filter(pair => pair.is_whole())
   var faults = Map<Text, Fault>()
   compare_doubtful(folders, pairs, edit findings, edit faults)
+  findings.flushes.flush_replaced(folders.archive)
   look_for_writers(folders, pairs, edit faults)
   findings.watches.catch_up()
   note_disturbed(pairs, findings.watches, edit faults)

@@ -56,6 +56,9 @@ fn row(line: Line, names: Names) -> Text {
     }
     :link_only(path) => labeled("link only", "{file} at {quoted(names.archive, path)}")
     :copy_changed(path) => labeled("copy changed", "{file} at {quoted(names.archive, path)}")
+    :not_saved(path, reason) => {
+      labeled("not saved", "{file} at {quoted(names.archive, path)}: {reason}")
+    }
     :unreadable(reason) => labeled("unreadable", "{file}: {explain(:unreadable(reason))}")
     :changed => labeled("changed", file)
     :open_for_writing => labeled("in use", "{file}: {explain(:open_for_writing)}")

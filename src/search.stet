@@ -1,4 +1,5 @@
 // Looks for copies of the card's files, by size, then by samples, and then in full.
+import ./flushing { Flushes }
 import ./index { Difference, FileNumber, Index }
 import ./listing { Entry, Identity }
 import ./reading { Fault, Folders, Match, Side, Source, block_size }
@@ -12,6 +13,7 @@ const max_telling_spots = 8
 
 pub data Findings {
   watches: Watches,
+  flushes: Flushes = Flushes(),
   matches: Map<Text, Match> = Map(),  // by the card file's path
   faults: List<Fault> = [],
   archive_files_opened: Set<Identity> = Set(),

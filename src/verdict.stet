@@ -3,7 +3,7 @@ import system { FsError }
 import ./listing { Entry, Identity, Listing, Stamp }
 import ./reading { Fault, Match, Problem }
 
-// The maps are by the path of a card file.
+// The maps are by the path of a card file, apart from `unsaved`.
 pub data Evidence {
   card: Listing,        // from before any file was read
   card_after: Listing,  // from after the last read
@@ -11,6 +11,7 @@ pub data Evidence {
   copies_after: Map<Text, Stamp> = Map(),  // each match's archive file, after the last read
   problems: Map<Text, Problem> = Map(),
   late_faults: Map<Text, Fault> = Map(),  // of either file in a match, since it was compared
+  unsaved: Map<Text, FsError> = Map(),    // why a copy may not be on its disk, by its own path
   links: Map<Text, Text> = Map(),
 }
 
@@ -21,6 +22,7 @@ pub type Status =
   | cut_short(Text, kept: Size, whole: Size)
   | link_only(Text)
   | copy_changed(Text)
+  | not_saved(Text, FsError)
   | unreadable(FsError)
   | changed
   | open_for_writing
@@ -35,8 +37,8 @@ pub fn is_safe(lines: [Line]) -> Bool {
   lines.all(line => line.status is :held(_))
 }
 
-// The file was read without trouble, and all of it matched a file that's none of the card's and
-// that hasn't changed since.
+// The file was read without trouble, and all of it matched a file that's none of the card's, that
+// hasn't changed since, and that rests on no failed flush.
 spec fn has_copy(entry: Entry, evidence: Evidence) -> Bool {
   entry.stamp.kind == :file
     and not evidence.problems.has(entry.path)
@@ -46,6 +48,7 @@ spec fn has_copy(entry: Entry, evidence: Evidence) -> Bool {
     and pair.original.stamp == entry.stamp
     and pair.found.stamp.size == entry.stamp.size
     and evidence.copies_after.get(entry.path) == pair.found.stamp
+    and not evidence.unsaved.has(pair.found.path)
     and pair.found.identity != pair.original.identity
     and every other in evidence.card.entries { other.identity != pair.found.identity }
 }
@@ -114,7 +117,7 @@ fn status_of(entry: Entry, evidence: Evidence, on_card: Set<Identity>) -> Status
   (original, found) = (matched.original, matched.found)
   if original.path != entry.path or original.stamp != entry.stamp {
     :changed
-  } else if found.identity == original.identity or on_card.has(found.identity) {
+  } else if is_link(matched, on_card) {
     :link_only(found.path)
   } else if evidence.late_faults.get(entry.path) is some(fault) {
     if fault.side == :card { status_for(fault.problem) } else { :copy_changed(found.path) }
@@ -122,9 +125,16 @@ fn status_of(entry: Entry, evidence: Evidence, on_card: Set<Identity>) -> Status
     :copy_changed(found.path)
   } else if not matched.is_whole() {
     :cut_short(found.path, found.stamp.size, entry.stamp.size)
+  } else if evidence.unsaved.get(found.path) is some(reason) {
+    :not_saved(found.path, reason)
   } else {
     :held(found.path)
   }
+}
+
+// Whether what was found is one of the card's own files.
+pub fn is_link(pair: Match, on_card: Set<Identity>) -> Bool {
+  pair.found.identity == pair.original.identity or on_card.has(pair.found.identity)
 }
 
 table status_for(problem: Problem) -> Status {

@@ -41,6 +41,18 @@ test "a card that renumbers its files, as FAT does, is judged the same" {
   expect statuses(evidence) == [expected]
 }
 
+test "a failed flush is reported only if there's no other problem" {
+  unsaved: Map<Text, FsError> = Map.of_pairs([("x", :full)])
+  evidence = Evidence { ..evidence_with("x", "abc"), unsaved }
+  expect statuses(evidence) == [:not_saved("x", :full)]
+  expect statuses(Evidence { ..evidence, copies_after: Map() }) == [:copy_changed("x")]
+  expect statuses(Evidence { ..evidence, card_after: Listing {} }) == [:changed, :changed]
+
+  fault = Fault { side: :card, path: "a", problem: :open_for_writing }
+  expect statuses(Evidence { ..evidence, late_faults: Map.of_pairs([("a", fault)]) })
+    == [:open_for_writing]
+}
+
 test "a match doesn't outweigh a change or a failure" {
   good = evidence_with("x", "abc")
   expect statuses(Evidence { ..good, matches: Map() }) == [:absent]
