@@ -60,22 +60,24 @@ These hold for every run that doesn't crash, and take the system's answers as tr
   - both have the same names, sizes and times;
   - each thing listed is a folder, or a file with a whole match and no recorded failure;
   - each copy differs in device or inode from the file that it was compared with, as they were when opened, and from everything listed on the card;
-  - and each copy had the same size and times at the end.
+  - each copy had the same size and times at the end;
+  - and each copy, and each folder from its own up to ARCHIVE, was opened by its path and flushed, unless the system answered that it has no such operation or is read-only.
 - **A whole match means the same bytes,** provided that neither file changed while it was read. A shorter match is the start of the card's file. That's proved of the comparison, which is the only code that makes a match, though no proof would stop a second maker being added beside it.
 - **A listing leaves out nothing in silence.** Unless it reports something unreadable, it has every name that the system gave for every folder on the card, with the kind, size and times that the system gave, and no folder gave a name twice.
-- **The last look is fresh.** It comes after all the reading, and opens both folders again by name. They have to be the very folders that were searched.
+- **The last look is fresh.** It comes after all the reading and flushing, and opens both folders again by name. They have to be the very folders that were searched.
 - **No whole match skips the look for writers.** It counts only if that look passed, the watches then had no report on either file, and either both were watched and their paths still led to the files that were compared, or they matched a second time as two separate files.
 - **It makes no call that changes a file,** apart from flushing. Linux may still update the access time of what's read, unless the disk is mounted read-only or with `noatime`.
 
 ## What's only tested
 - That the watches start in time, that each writer is reported and the report kept, and that the look for writers finds one. Tests write a file without changing its times at each file operation up to the last look, and through real mappings on tmpfs.
 - That a change shows in the last look, and that a failed read is recorded. Tests fail the disk at each file operation of a check, and change a file or swap a disk or a folder at each one up to the last look. A swap or an unmount is simulated by pointing a link elsewhere.
+- That nothing else is flushed, and nothing twice; that a failed flush is a problem only for the files that rest on it; that the second comparisons come after the flushes; and that what's swapped in meanwhile is flushed too. Tests cut the power on a simulated disk, and watch and fail the built program's calls with strace.
 - That a card whose files all have copies is called safe, and that a link or a cut-short copy is found when there is one, against a plain model. The proofs would allow a check that finds nothing.
 - That an empty card, or an archive inside the card, gets no verdict.
 - How much is read, how long the check waits for a file that has just changed, and the wording of the report, apart from its last line's first word.
 
 ## What it can't see
-- A change after its last look at a file. For a write that leaves the times alone, that's the look for writers, or the second comparison if the file has no watch. For a swap of a folder in the archive that brings in a file of the same name, size and times, it's the look at the inode or the second comparison.
+- A change after its last look at a file. For a write that leaves the times alone, that's the look for writers, or the second comparison if the file has no watch. For a swap of a folder in the archive that brings in a file of the same name, size and times, it's the look at the inode or the second comparison. A folder that's moved away and back after its flush, or made again with the same inode number, isn't flushed again.
 - A write that leaves the times alone and that Linux doesn't report: one from another machine, or from a program that still has the file open at the end. Linux reveals such a program only to the file's owner or root, on a local disk.
 - The card shown again as a different file system, as by a network share, FUSE or an overlay. Its files would pass for copies.
 - A file on a damaged card that no name leads to, unless its folder lists exactly the same name twice.

@@ -1,7 +1,8 @@
 // The whole check: list both trees, search, flush the copies, and then look again to see that
 // nothing has changed.
 import io
-import ./flushing
+import system { Disk }
+import ./flushing { Flushes }
 import ./links
 import ./listing { Identity, Listing, Stamp, Unreadable }
 import ./reading { Fault, Folders, Match }
@@ -50,6 +51,13 @@ spec fn was_listed(found: Listing, path: Path) -> Bool {
   }
 }
 
+// What was found is whole, and is none of the card's files.
+spec fn is_copy(pair: Match, card: Listing) -> Bool {
+  pair.found.stamp.size == pair.original.stamp.size
+    and pair.found.identity != pair.original.identity
+    and every entry in card.entries { entry.identity != pair.found.identity }
+}
+
 // A quick check doesn't look for copies that are cut short.
 pub fn run(card_path: Path, archive_path: Path, is_quick: Bool) -> Outcome
     fails io.Error | Refusal {
@@ -70,6 +78,25 @@ pub fn run(card_path: Path, archive_path: Path, is_quick: Bool) -> Outcome
   // All the reading comes after the wait for fresh stamps, and before the last looks.
   claim before io.File.read_exact(_, _, _) {
     reading.let_stamps_settle returned _ and look_at_copies never called and list_again never called
+  }
+
+  // Each copy has been flushed, with the folders that lead to it, or is judged as not saved.
+  claim before verdict.judge(evidence) {
+    any flush_copies(archive, _, _) returned _ {
+      was_opened(archive, archive_path) and every _, pair in evidence.matches {
+        not is_copy(pair, evidence.card)
+          or evidence.unsaved.has(pair.found.path)
+          or flushing.was_saved(archive, pair.found.path)
+      }
+    }
+  }
+
+  // The last looks come after all the flushing.
+  claim before Disk.sync(_, _) {
+    recheck.look_for_writers never called
+      and Watches.catch_up never called
+      and look_at_copies never called
+      and list_again never called
   }
 
   // The judgment is given the listing that the search began from, and the real last looks.
@@ -121,9 +148,7 @@ pub fn run(card_path: Path, archive_path: Path, is_quick: Bool) -> Outcome
   }
 
   // The flushes come before the looks for changes, which then cover them too.
-  copies =
-    findings.matches.values().filter(pair => pair.is_whole() and not verdict.is_link(pair, on_card))
-  findings.flushes = flushing.flush(folders.archive, copies.map(pair => pair.found.path))
+  findings.flushes = flush_copies(folders.archive, findings.matches, card)
   late_faults = recheck.find_faults(folders, edit findings) catch _ { fail Refusal.lost_track }
 
   copies_after = look_at_copies(archive_path, folders.archive, findings.matches)
@@ -149,6 +174,16 @@ pub fn run(card_path: Path, archive_path: Path, is_quick: Bool) -> Outcome
     archive_files_opened: findings.archive_files_opened.size,
     archive_bytes_read: findings.archive_bytes_read,
   }
+}
+
+fn flush_copies(archive: io.Folder, matches: Map<Text, Match>, card: Listing) -> Flushes {
+  claim every _, pair in matches {
+    not is_copy(pair, card) or result.accounts_for(archive, pair.found.path)
+  }
+
+  on_card = card.identities()
+  copies = matches.values().filter(pair => pair.is_whole() and not verdict.is_link(pair, on_card))
+  flushing.flush(archive, copies.map(pair => pair.found.path))
 }
 
 fn archive_fault(failure: Unreadable) -> Fault {

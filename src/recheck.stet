@@ -31,6 +31,7 @@ spec fn was_followed(folders: Folders, pair: Match, watches: Watches) -> Bool {
 // Returns what's wrong with each whole match that can no longer be relied on, by its card path.
 pub fn find_faults(folders: Folders, edit findings: Findings) -> Map<Text, Fault> fails LostTrack {
   claim identical(findings.matches, old findings.matches)
+  claim findings.flushes.extends(old findings.flushes)
   claim if succeeds {
     Watches.catch_up returned _ and every _, pair in findings.matches {
       if pair.found.stamp.size == pair.original.stamp.size and not result.has(pair.original.path) {
@@ -67,6 +68,7 @@ fn compare_doubtful(
   edit faults: Map<Text, Fault>,
 ) {
   claim identical(findings.matches, old findings.matches)
+  claim identical(findings.flushes, old findings.flushes)
   claim every pair in pairs {
     faults.has(pair.original.path)
       or was_followed(folders, pair, old findings.watches)
