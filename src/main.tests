@@ -210,6 +210,14 @@ test "wrong folders get no verdict" with scenarios {
   })
 }
 
+test "a card with nothing but folders gets no verdict" with scenarios {
+  with_files([("archive/x", "one")], () => {
+    on_disk(() => io.make_folders("card/DCIM/100"))
+    expect run_command("card archive")
+      == refused("there are no files in the card folder. Is the card mounted?")
+  })
+}
+
 test "a report that's lost isn't safe" with scenarios {
   with_files([("card/a", "one"), ("archive/x", "one")], () => {
     process = start_command("card archive")
