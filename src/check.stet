@@ -66,6 +66,13 @@ pub fn run(card_path: Path, archive_path: Path, is_quick: Bool) -> Outcome
     any verdict.judge(_) returned lines { result.lines == lines }
   }
 
+  // Safe means that at least one file was checked.
+  claim if succeeds and verdict.is_safe(result.lines) {
+    any verdict.judge(evidence) returned _ {
+      any entry in evidence.card.entries { entry.stamp.kind == :file }
+    }
+  }
+
   // Each original is read from the card, and each copy from the archive.
   claim before reading.Source.open(top, side, _) {
     was_opened(top, if side == :card { card_path } else { archive_path })
