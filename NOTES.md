@@ -6,12 +6,11 @@
 - **Does "anything changed during the check" cover the whole archive?** I took it to mean everything on the card, and each copy that the verdict rests on. Other work in a huge archive doesn't prevent a verdict of safe.
 - **Has a file "changed" if it was only opened for writing?** I took it to have, since Linux doesn't say whether a mapping was written. A program that opens a card file or its copy for writing during the check prevents safe, even if it writes nothing.
 - **May a file that can't be watched be called safe?** Yes, after a second comparison. Refusing would make a full card unsafe on any machine that's short of inotify watches. On tmpfs, a mapped write after that comparison goes unseen.
-- **Is an empty card safe?** A folder with nothing at all in it looks just like a mount point whose card isn't mounted, so it gets no verdict. A card that has only empty folders is safe, and so is a bare mount point with a stray folder in it.
 - **How much may be read to find a copy that's cut short?** Its size and name say nothing, so once a file is missing, each smaller file in the archive costs a sample. I chose the complete answer, and added `--quick` to skip it.
 - **Is "the card" its folder or its whole disk?** Its folder. A copy elsewhere on the same file system counts, and the verdict then warns against formatting.
 
 ## Rules that must always hold
-1. I'm never told "safe" unless every byte of every file on my card matched a file in the archive.
+1. I'm never told "safe" unless my card has at least one file, and every byte of every file on it matched a file in the archive.
 2. A link back to the card, or the card itself seen through the archive, never counts as a copy.
 3. If anything on my card can't be read, I'm not told "safe".
 4. If my card or one of its copies changes during the check, I'm not told "safe".

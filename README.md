@@ -5,7 +5,7 @@ Checks that every file on a memory card is held somewhere in an archive, under a
     stet release -o out/safe-to-wipe
     out/safe-to-wipe CARD ARCHIVE
 
-It exits with 0 if it's safe to wipe the card, 1 if it isn't, and 2 if there's no verdict. To try it:
+It exits with 0 if it's safe to wipe the card, 1 if it isn't, and 2 if there's no verdict. A card with nothing but folders gets none, since it may be a mount point whose card isn't mounted. To try it:
 
     mkdir -p /tmp/demo/card /tmp/demo/archive
     for name in a b c d; do echo "photo $name" > /tmp/demo/card/$name.jpg; done
@@ -58,7 +58,7 @@ These hold for every run that doesn't crash, and take the system's answers as tr
 - **A judgment is safe only if:**
   - neither listing of the card, the one that was searched and the last, met anything unreadable;
   - both have the same names, sizes and times;
-  - each thing listed is a folder, or a file with a whole match and no recorded failure;
+  - at least one file was listed, and each thing listed is a folder, or a file with a whole match and no recorded failure;
   - each copy differs in device or inode from the file that it was compared with, as they were when opened, and from everything listed on the card;
   - each copy had the same size and times at the end;
   - and each copy, and each folder from its own up to ARCHIVE, was opened by its path and flushed, unless the system answered that it has no such operation or is read-only.
@@ -73,12 +73,13 @@ These hold for every run that doesn't crash, and take the system's answers as tr
 - That a change shows in the last look, and that a failed read is recorded. Tests fail the disk at each file operation of a check, and change a file or swap a disk or a folder at each one up to the last look. A swap or an unmount is simulated by pointing a link elsewhere.
 - That nothing else is flushed, and nothing twice; that a failed flush is a problem only for the files that rest on it; that the second comparisons come after the flushes; and that what's swapped in meanwhile is flushed too. Tests cut the power on a simulated disk, and watch and fail the built program's calls with strace.
 - That a card whose files all have copies is called safe, and that a link or a cut-short copy is found when there is one, against a plain model. The proofs would allow a check that finds nothing.
-- That an empty card, or an archive inside the card, gets no verdict.
+- That a card with nothing but folders, or an archive inside the card, gets no verdict.
 - How much is read, how long the check waits for a file that has just changed, and the wording of the report, apart from its last line's first word.
 
 ## What it can't see
 - A change after its last look at a file. For a write that leaves the times alone, that's the look for writers, or the second comparison if the file has no watch. For a swap of a folder in the archive that brings in a file of the same name, size and times, it's the look at the inode or the second comparison. A folder that's moved away and back after its flush, or made again with the same inode number, isn't flushed again.
 - A write that leaves the times alone and that Linux doesn't report: one from another machine, or from a program that still has the file open at the end. Linux reveals such a program only to the file's owner or root, on a local disk.
+- That the card isn't mounted, if its mount point has a stray file. That file is checked as if it were the card.
 - The card shown again as a different file system, as by a network share, FUSE or an overlay. Its files would pass for copies.
 - A file on a damaged card that no name leads to, unless its folder lists exactly the same name twice.
 - Whether a copy has reached its disk, where the file system answers that it has no flush or is read-only. The copy still counts. So does a copy on tmpfs, which is only ever in memory.

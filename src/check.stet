@@ -13,7 +13,7 @@ import ./watching { Watches }
 
 // Why there's no verdict.
 pub table Refusal | message: LogLine {
-  empty_card      | "there's nothing at all in the card folder. Is the card mounted?"
+  no_files        | "there are no files in the card folder. Is the card mounted?"
   archive_on_card | "the archive is the card folder, or is inside it"
   lost_track      | "couldn't tell whether files were written during the check. Run it again"
 }
@@ -135,7 +135,7 @@ pub fn run(card_path: Path, archive_path: Path, is_quick: Bool) -> Outcome
   }
 
   card = listing.list(folders.card)
-  if card.entries.size == 1 and card.unreadable.is_empty() { fail Refusal.empty_card }
+  if card.has_only_folders() { fail Refusal.no_files }
   on_card = card.identities()
   if on_card.has(listing.look_up(folders.archive, "").identity) { fail Refusal.archive_on_card }
 

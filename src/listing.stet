@@ -63,6 +63,11 @@ pub fn Entry.name(self) -> Str {
 
 pub fn Listing.files(self) -> List<Entry> { @entries.filter(entry => entry.is_file()) }
 
+// What couldn't be read may have been a file, or have held one.
+pub fn Listing.has_only_folders(self) -> Bool {
+  @unreadable.is_empty() and @entries.all(entry => entry.stamp.kind == :folder)
+}
+
 pub fn Listing.identities(self) -> Set<Identity> { Set.of(@entries.map(entry => entry.identity)) }
 
 // Describes what's now at `path`, or the folder itself if that's empty.

@@ -205,7 +205,7 @@ test "wrong folders get no verdict" with scenarios {
     expect run_command("card {each("card", "card/d", "archive/../card")}")
       == refused("the archive is the card folder, or is inside it")
     expect run_command("empty archive")
-      == refused("there's nothing at all in the card folder. Is the card mounted?")
+      == refused("there are no files in the card folder. Is the card mounted?")
     expect run_command("card").exit_code == 2
   })
 }
@@ -215,6 +215,52 @@ test "a card with nothing but folders gets no verdict" with scenarios {
     on_disk(() => io.make_folders("card/DCIM/100"))
     expect run_command("card archive")
       == refused("there are no files in the card folder. Is the card mounted?")
+  })
+}
+
+test "anything but a readable folder is enough for a verdict" with scenarios {
+  with_files([("archive/x", "one")], () => {
+    (thing, row) = each(
+      ("link", `not a file   "card/DCIM/x"`),
+      ("pipe", `not a file   "card/DCIM/x"`),
+      ("closed folder", `unreadable   "card/DCIM/x": access is denied`),
+    )
+
+    on_disk(() => {
+      io.make_folders("card/DCIM")
+      match thing {
+        "link" => file_details.make_symlink("..", "card/DCIM/x")
+        "pipe" => file_details.make_pipe("card/DCIM/x", 0o600)
+        else => file_details.make_folder("card/DCIM/x", 0)
+      }
+    })
+
+    expect_report(1, [row])
+  })
+}
+
+const caution = "But don't format the card's disk: it holds copies too."
+
+// Expects this exit code and exactly these lines.
+fn expect_output(exit_code: u8, lines: [Str], arguments: Str = "card archive") {
+  expect run_command(arguments) == CommandResult { exit_code, stdout: "{lines.join("\n")}\n" }
+}
+
+test "a card whose only file is empty gets a verdict" with scenarios {
+  with_files([("card/DCIM/100/.keep", ""), ("archive/x.jpg", "photo a\n")], () => {
+    expect_output(1, [
+      `absent       "card/DCIM/100/.keep"`,
+      "Read 0 B from 0 of the archive's 1 file.",
+      "UNSAFE to wipe: 0 files held, 1 problem.",
+    ])
+
+    remove_file("archive/x.jpg")
+    write_file("archive/empty", "")
+    expect_output(0, [
+      `held         "card/DCIM/100/.keep" at "archive/empty"`,
+      "Read 0 B from 1 of the archive's 1 file.",
+      "SAFE to wipe: 1 file held. {caution}",
+    ])
   })
 }
 
