@@ -482,3 +482,16 @@ test "a folder that's swapped in is flushed, even if it leads to the very same c
   with Disk = edit log { expect statuses() == [:held("d/x")] }
   expect log.paths == ["archive/d/x", "archive/d", "archive", "archive/d", "archive"]
 }
+
+// FAT ignores case, so both names open whichever file the card lists first.
+test "a file that's hidden behind its namesake in another case is unreadable" {
+  Fs.ignores_case = true
+  for path in ["card/a.jpg", "archive/x"] { Fs.write_file(path, "one") }
+  for names in ["A.JPG a.jpg", "x", "A.JPG a.jpg"] {
+    Fs.list.answer_next(:ok(names.words().map(name => Text(name))))
+  }
+
+  hidden = Line { path: "A.JPG", status: :unreadable(:exists) }
+  expect run("card", "archive", is_quick: false).lines
+    == [Line { path: "a.jpg", status: :held("x") }, hidden, hidden]
+}
