@@ -47,3 +47,41 @@ test "whichever call fails, nothing is left out in silence" {
   listing = list(top)
   expect listing == whole or not listing.unreadable.is_empty()
 }
+
+// Two files, a folder, and a file that has a real hard link.
+type Thing = photo | clip | folder | linked
+
+// The names in a damaged folder, in the disk's order. The disk ignores their case.
+data Listed { thing: Thing, is_upper: Bool }
+
+fn Listed.name(self) -> Text {
+  if @is_upper { @thing.name.upper_ascii() } else { @thing.name }
+}
+
+test "of the names that lead to one thing, only the first is taken for it" (listed: List<Listed>) {
+  Fs.ignores_case = true
+  for name in ["photo", "clip", "folder/inside", "linked"] { Fs.write_file("card/{name}", "abc") }
+  file_details.make_hard_link("card/linked", "other/link")
+  Fs.list.answer_next(:ok(listed.map(each => each.name()).sorted()))
+  FileInfo.read_folder.answer_next(:ok(listed.map(each => unix.Entry {
+    name: copy each.name().bytes,
+    kind: :unknown,
+  })))
+
+  var reached: List<Text> = [""], hidden = List<Text>()
+  for at, item in listed {
+    if listed[..at].any(
+      earlier => earlier == item or (earlier.thing == item.thing and item.thing != :linked)
+    ) {
+      hidden.push(item.name())
+    } else {
+      reached.push(item.name())
+      if item.thing == :folder { reached.push("{item.name()}/inside") }
+    }
+  }
+
+  listing = list(io.Folder.open_to_read("card"))
+  expect listing.paths().sorted() == reached.sorted()
+  expect listing.unreadable.sorted_by(failure => failure.path[..])
+    == hidden.sorted().map(path => Unreadable { path, reason: :exists })
+}
