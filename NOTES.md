@@ -22,6 +22,7 @@
 ## Other rules
 - Hidden files and empty files need copies too. Folders, names, times and attributes don't.
 - Identical files on the card may share one copy, which is read once for each of them, usually from the cache. A hard link to one of them holds none of them.
+- Of two namesakes on the card, the unreadable one is the later in the disk's own order, which isn't the report's. If it's a folder, it isn't entered. In the archive, only a name that's repeated exactly is left out.
 - Symbolic links in the archive are never searched through, even to another disk. CARD and ARCHIVE themselves may be links.
 - The card may be inside the archive, and is then left out of the search. An archive that's the card, or is inside it, gets no verdict.
 - An archive file that's open for writing, or that changed before it was compared, is listed as not searched. Another copy can still make the card safe.

@@ -29,7 +29,7 @@ It prints:
 | absent | No copy was found. |
 | cut short | The archive has only the start of the file. This is the longest. |
 | link only | The archive has only a hard or symbolic link back to the card. |
-| unreadable | The file or folder on the card couldn't be read, or is hidden by another of the same name, as on a damaged card. |
+| unreadable | The file or folder on the card couldn't be read, or is hidden by a namesake, as on a damaged card: its folder lists the name twice, or lists an earlier one that leads to the same folder, or to the same file with a link count of 1. |
 | changed, appeared | It was changed, removed, added or opened for writing during the check. |
 | copy changed | The copy matched, and then changed, was opened for writing or couldn't be reached. |
 | not saved | The copy matched, but it or a folder that leads to it couldn't be flushed. No other copy is tried. |
@@ -81,7 +81,7 @@ These hold for every run that doesn't crash, and take the system's answers as tr
 - A write that leaves the times alone and that Linux doesn't report: one from another machine, or from a program that still has the file open at the end. Linux reveals such a program only to the file's owner or root, on a local disk.
 - That the card isn't mounted, if its mount point has a stray file. That file is checked as if it were the card.
 - The card shown again as a different file system, as by a network share, FUSE or an overlay. Its files would pass for copies.
-- A file on a damaged card that no name leads to, unless its folder lists exactly the same name twice.
+- A file on a damaged card that its folder doesn't list, or whose name leads to a file in another folder. Nor one that's hidden by a namesake in another case, if the system gives the two names different inode numbers (as FUSE and network drivers may, or FAT if it renumbers the file between the two looks), or gives the file a link count other than 1.
 - Whether a copy has reached its disk, where the file system answers that it has no flush or is read-only. The copy still counts. So does a copy on tmpfs, which is only ever in memory.
 - A failure to save a copy that Linux has already reported to another program. It reads through the system's cache, where the copy may still look whole.
 - Whether ARCHIVE's own name is on its disk, since nothing above it is flushed. If you've only just made that folder, run `sync`.

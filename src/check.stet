@@ -139,7 +139,7 @@ pub fn run(card_path: Path, archive_path: Path, is_quick: Bool) -> Outcome
   on_card = card.identities()
   if on_card.has(listing.look_up(folders.archive, "").identity) { fail Refusal.archive_on_card }
 
-  archive = listing.list(folders.archive, skipped: on_card)
+  archive = listing.list(folders.archive, skipped: on_card, allows_namesakes: true)
   candidates = archive.entries.filter(entry => entry.is_file() and not on_card.has(entry.identity))
   var findings = Findings { watches: Watches(card_path, archive_path) }
   originals = card.files()

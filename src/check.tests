@@ -495,3 +495,20 @@ test "a file that's hidden behind its namesake in another case is unreadable" {
   expect run("card", "archive", is_quick: false).lines
     == [Line { path: "a.jpg", status: :held("x") }, hidden, hidden]
 }
+
+test "namesakes in the archive are searched like any other files" {
+  Fs.ignores_case = true
+  for path in ["card/a", "archive/x"] { Fs.write_file(path, "one") }
+  for names in ["a", "X x"] {
+    Fs.list.answer_next(:ok(names.words().map(name => Text(name))))
+  }
+
+  outcome = run("card", "archive", is_quick: false)
+  expect verdict.is_safe(outcome.lines) and outcome.skipped.is_empty()
+}
+
+test "real hard links in one of the card's folders are each held" {
+  for path in ["card/a.jpg", "archive/x"] { Fs.write_file(path, "one") }
+  file_details.make_hard_link("card/a.jpg", "card/A.JPG")
+  expect statuses() == [:held("x"), :held("x")]
+}

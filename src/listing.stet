@@ -2,7 +2,7 @@
 import file_details
 import io
 import system { FileKind, FileTime, FsError }
-import unix { Metadata }
+import unix { FileInfo, Metadata }
 
 // Says which file or folder this is, whatever name it was reached by.
 pub data Identity { device: Int, inode: Int }
@@ -15,7 +15,7 @@ pub data Identity { device: Int, inode: Int }
 pub data Stamp { kind: FileKind, size: Size, modified: FileTime, changed: FileTime, device: Int }
 
 // `path` is relative to the top of the tree, and is empty for the top itself.
-pub data Entry { path: Text, identity: Identity, stamp: Stamp }
+pub data Entry { path: Text, identity: Identity, stamp: Stamp, links: Int }
 
 pub data Unreadable { path: Text, reason: FsError }
 
@@ -37,6 +37,7 @@ pub spec fn describes(entry: Entry, metadata: Metadata) -> Bool {
     and entry.stamp.modified == metadata.modified
     and entry.stamp.changed == metadata.changed
     and entry.stamp.device == metadata.device
+    and entry.links == metadata.links
 }
 
 // Returns none if the size is impossible, as it may be on a damaged disk.
@@ -51,7 +52,7 @@ pub fn Entry.of(path: Str, metadata: Metadata) -> Entry? {
     device: metadata.device,
   }
 
-  Entry { path, identity: Identity.of(metadata), stamp }
+  Entry { path, identity: Identity.of(metadata), stamp, links: metadata.links }
 }
 
 pub fn Entry.is_file(self) -> Bool { @stamp.kind == :file }
@@ -125,8 +126,13 @@ spec fn has_contents(entries: [Entry], top: io.Folder, path: Str) -> Bool {
 // Lists `top` and all that's below it, apart from what's inside the folders in `skipped`.
 //
 // The library's walks pass over a name that's listed and then can't be found. A damaged card can
-// have such names, so this one reports them.
-pub fn list(top: io.Folder, skipped: Set<Identity> = Set()) -> Listing {
+// have such names, so this one reports them. It also reports a second name in one folder for
+// something that can have only one, unless it `allows_namesakes`.
+pub fn list(
+  top: io.Folder,
+  skipped: Set<Identity> = Set(),
+  allows_namesakes: Bool = false,
+) -> Listing {
   // Nothing is left out in silence.
   claim if result.unreadable.is_empty() {
     has_entry(result.entries, top, "", []) and every entry in result.entries {
@@ -150,7 +156,7 @@ pub fn list(top: io.Folder, skipped: Set<Identity> = Set()) -> Listing {
     entry = listing.entries[next]
     next += 1
     if entry.stamp.kind != :folder or skipped.has(entry.identity) { continue }
-    listing.add_contents(top, entry.path) catch e {
+    listing.add_contents(top, entry.path, allows_namesakes) catch e {
       listing.unreadable.push(Unreadable { path: entry.path, reason: e.reason })
     }
   }
@@ -164,18 +170,25 @@ spec fn extends(later: Listing, earlier: Listing) -> Bool {
     and earlier.unreadable.size <= later.unreadable.size
 }
 
-fn Listing.add_contents(edit self, top: io.Folder, path: Str) fails io.Error {
+fn Listing.add_contents(edit self, top: io.Folder, path: Str, allows_namesakes: Bool)
+    fails io.Error {
   claim extends(self, old self)
   claim if succeeds and @unreadable.is_empty() { has_contents(@entries, top, path) }
 
-  if path.is_empty() { @add_names(top, "") } else { @add_names(top.subfolder(path), "{path}/") }
+  if path.is_empty() {
+    @add_names(top, "", allows_namesakes)
+  } else {
+    @add_names(top.subfolder(path), "{path}/", allows_namesakes)
+  }
 }
 
-fn Listing.add_names(edit self, folder: io.Folder, prefix: Str) fails io.Error {
+fn Listing.add_names(edit self, folder: io.Folder, prefix: Str, allows_namesakes: Bool)
+    fails io.Error {
   claim extends(self, old self)
   claim if succeeds and @unreadable.is_empty() { has_names(@entries, folder, prefix.bytes) }
 
   names = folder.list_names()
+  first = @entries.size
   var seen = Set<Text>()
   for at, name in names {
     invariant every done in names[..at] { seen.has(done) }
@@ -192,6 +205,43 @@ fn Listing.add_names(edit self, folder: io.Folder, prefix: Str) fails io.Error {
       @add(folder, name, "{prefix}{name}")
     }
   }
+
+  if not allows_namesakes { @set_aside_namesakes(folder, first) }
+}
+
+// A disk that ignores case takes a.jpg and A.JPG for one name, so if a damaged folder lists both,
+// they both reach the first. The entries of `folder` are those from `first` on.
+fn Listing.set_aside_namesakes(edit self, folder: io.Folder, first: Size) fails io.Error {
+  require first <= @entries.size
+
+  if repeats(@entries[first..]).is_empty() { return }
+  hidden = repeats(in_disk_order(@entries[first..], folder))
+  for path in hidden { @unreadable.push(Unreadable { path, reason: :exists }) }
+  reached = @entries.split_off(first).filter(entry => not hidden.has(entry.path))
+  @entries.append(reached)
+}
+
+// Returns the path of each entry that leads to the same thing as an earlier one, hard links aside.
+fn repeats(entries: [Entry]) -> Set<Text> {
+  var seen = Set<Identity>(), paths = Set<Text>()
+  for entry in entries {
+    has_one_name = entry.stamp.kind == :folder or (entry.is_file() and entry.links == 1)
+    if has_one_name and not seen.add(entry.identity) { paths.add(entry.path) }
+  }
+
+  paths
+}
+
+// The library's lists of names are sorted. A name that has gone since comes last.
+fn in_disk_order(entries: [Entry], folder: io.Folder) -> List<Entry> fails io.Error {
+  listed = match FileInfo.read_folder(folder.handle) {
+    :ok(names) => names
+    :failed(reason) => fail folder.error("", reason)
+  }
+
+  var places = Map<Text, Int>()
+  for at, name in listed { _ = places.get_or_insert(name.text(), at) }
+  entries.sorted_by(entry => places.get(entry.name()) else listed.size)
 }
 
 fn Listing.add(edit self, folder: io.Folder, name: Str, path: Str) {

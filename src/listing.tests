@@ -85,3 +85,22 @@ test "of the names that lead to one thing, only the first is taken for it" (list
   expect listing.unreadable.sorted_by(failure => failure.path[..])
     == hidden.sorted().map(path => Unreadable { path, reason: :exists })
 }
+
+test "namesakes are found in a subfolder too, by their inode and not their spelling" {
+  Fs.ignores_case = true
+  Fs.write_file("card/d/é", "abc")
+  for names in ["d", "É é"] {
+    Fs.list.answer_next(:ok(names.words().map(name => Text(name))))
+  }
+
+  listing = list(io.Folder.open_to_read("card"))
+  expect listing.paths() == ["", "d", "d/é"]
+  expect listing.unreadable == [Unreadable { path: "d/É", reason: :exists }]
+}
+
+test "a folder with namesakes is unreadable if their order can't be read" {
+  Fs.ignores_case = true
+  Fs.list.answer_next(:ok(["A", "a"]))
+  FileInfo.read_folder.answer_next(:failed(:other))
+  expect list(io.Folder.open_to_read("top")).unreadable == [Unreadable { path: "", reason: :other }]
+}

@@ -264,6 +264,41 @@ test "a card whose only file is empty gets a verdict" with scenarios {
   })
 }
 
+test "separate files whose names differ in case are each held" with scenarios {
+  files: List<(Str, [u8])> = [
+    ("card/a.jpg", "photo a\n"),
+    ("card/A.JPG", "photo A, longer\n"),
+    ("archive/x", "photo a\n"),
+    ("archive/y", "photo A, longer\n"),
+  ]
+
+  with_files(files, () => {
+    expect_output(0, [
+      `held         "card/A.JPG" at "archive/y"`,
+      `held         "card/a.jpg" at "archive/x"`,
+      "Read 24 B from 2 of the archive's 2 files.",
+      "SAFE to wipe: 2 files held. {caution}",
+    ])
+  })
+}
+
+test "separate folders whose names differ in case are each checked" with scenarios {
+  files: List<(Str, [u8])> = [
+    ("card/DCIM/a.jpg", "photo a\n"),
+    ("card/dcim/a.jpg", "photo b\n"),
+    ("archive/x", "photo a\n"),
+  ]
+
+  with_files(files, () => {
+    expect_output(1, [
+      `held         "card/DCIM/a.jpg" at "archive/x"`,
+      `absent       "card/dcim/a.jpg"`,
+      "Read 16 B from 1 of the archive's 1 file.",
+      "UNSAFE to wipe: 1 file held, 1 problem.",
+    ])
+  })
+}
+
 test "a report that's lost isn't safe" with scenarios {
   with_files([("card/a", "one"), ("archive/x", "one")], () => {
     process = start_command("card archive")
