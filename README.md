@@ -63,7 +63,7 @@ These hold for every run that doesn't crash, and take the system's answers as tr
   - each copy had the same size and times at the end;
   - and each copy, and each folder from its own up to ARCHIVE, was opened by its path and flushed, unless the system answered that it has no such operation or is read-only.
 - **A whole match means the same bytes,** provided that neither file changed while it was read. A shorter match is the start of the card's file. That's proved of the comparison, which is the only code that makes a match, though no proof would stop a second maker being added beside it.
-- **A listing leaves out nothing in silence.** Unless it reports something unreadable, it has every name that the system gave for every folder on the card, with the kind, size and times that the system gave, and no folder gave a name twice.
+- **A listing leaves out nothing in silence.** Unless it reports something unreadable, it has every name that the system gave for every folder on the card, with the kind, size and times that the system gave. No folder gave a name twice, or two names with the device and inode of one folder, or of one file whose link count is 1.
 - **The last look is fresh.** It comes after all the reading and flushing, and opens both folders again by name. They have to be the very folders that were searched.
 - **No whole match skips the look for writers.** It counts only if that look passed, the watches then had no report on either file, and either both were watched and their paths still led to the files that were compared, or they matched a second time as two separate files.
 - **It makes no call that changes a file,** apart from flushing. Linux may still update the access time of what's read, unless the disk is mounted read-only or with `noatime`.
@@ -73,6 +73,7 @@ These hold for every run that doesn't crash, and take the system's answers as tr
 - That a change shows in the last look, and that a failed read is recorded. Tests fail the disk at each file operation of a check, and change a file or swap a disk or a folder at each one up to the last look. A swap or an unmount is simulated by pointing a link elsewhere.
 - That nothing else is flushed, and nothing twice; that a failed flush is a problem only for the files that rest on it; that the second comparisons come after the flushes; and that what's swapped in meanwhile is flushed too. Tests cut the power on a simulated disk, and watch and fail the built program's calls with strace.
 - That a card whose files all have copies is called safe, and that a link or a cut-short copy is found when there is one, against a plain model. The proofs would allow a check that finds nothing.
+- Which of two namesakes is listed as unreadable, and that real hard links aren't. No real FAT disk has been tried.
 - That a card with nothing but folders, or an archive inside the card, gets no verdict.
 - How much is read, how long the check waits for a file that has just changed, and the wording of the report, apart from its last line's first word.
 

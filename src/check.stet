@@ -44,10 +44,10 @@ spec fn was_opened_again(folder: io.Folder, path: Path, searched: io.Folder) -> 
   }
 }
 
-// `found` is a listing of the folder at `path`, with nothing skipped.
+// `found` is a listing of the folder at `path`, with nothing skipped or let off.
 spec fn was_listed(found: Listing, path: Path) -> Bool {
-  any listing.list(top, skipped) returned listed {
-    listed == found and skipped.is_empty() and was_opened(top, path)
+  any listing.list(top, skipped, allows_namesakes) returned listed {
+    listed == found and skipped.is_empty() and not allows_namesakes and was_opened(top, path)
   }
 }
 
@@ -233,9 +233,13 @@ fn look_at_copies(
 }
 
 fn list_again(card_path: Path, searched: io.Folder) -> Listing {
-  claim not result.unreadable.is_empty() or any listing.list(top, skipped) returned listed {
-    listed == result and skipped.is_empty() and was_opened_again(top, card_path, searched)
-  }
+  claim not result.unreadable.is_empty()
+    or any listing.list(top, skipped, allows_namesakes) returned listed {
+      listed == result
+        and skipped.is_empty()
+        and not allows_namesakes
+        and was_opened_again(top, card_path, searched)
+    }
 
   top = open_again(card_path, searched) catch e {
     return Listing { unreadable: [Unreadable { path: "", reason: e.reason }] }

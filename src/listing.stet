@@ -14,7 +14,8 @@ pub data Identity { device: Int, inode: Int }
 // new number whenever it drops out of the cache.
 pub data Stamp { kind: FileKind, size: Size, modified: FileTime, changed: FileTime, device: Int }
 
-// `path` is relative to the top of the tree, and is empty for the top itself.
+// `path` is relative to the top of the tree, and is empty for the top itself. `links` is the link
+// count when it was listed.
 pub data Entry { path: Text, identity: Identity, stamp: Stamp, links: Int }
 
 pub data Unreadable { path: Text, reason: FsError }
@@ -37,12 +38,13 @@ pub spec fn describes(entry: Entry, metadata: Metadata) -> Bool {
     and entry.stamp.modified == metadata.modified
     and entry.stamp.changed == metadata.changed
     and entry.stamp.device == metadata.device
-    and entry.links == metadata.links
 }
 
 // Returns none if the size is impossible, as it may be on a damaged disk.
 pub fn Entry.of(path: Str, metadata: Metadata) -> Entry? {
-  claim if result is some(entry) { entry.path == path and describes(entry, metadata) }
+  claim if result is some(entry) {
+    entry.path == path and describes(entry, metadata) and entry.links == metadata.links
+  }
 
   stamp = Stamp {
     kind: metadata.kind,
@@ -80,7 +82,10 @@ pub fn look_up(folder: io.Folder, path: Str) -> Entry fails io.Error {
       }
     } else {
       any file_details.metadata_in(asked, name) returned some(metadata) {
-        asked == folder and name == path and describes(result, metadata)
+        asked == folder
+          and name == path
+          and describes(result, metadata)
+          and result.links == metadata.links
       }
     }
   }
@@ -98,27 +103,60 @@ pub fn look_up(folder: io.Folder, path: Str) -> Entry fails io.Error {
 spec fn has_entry(entries: [Entry], folder: io.Folder, name: Str, path: [u8]) -> Bool {
   any look_up(asked, asked_name) returned found {
     asked == folder and asked_name == name and any entry in entries {
-      entry.path.bytes == path and entry.identity == found.identity and entry.stamp == found.stamp
+      entry.path.bytes == path
+        and entry.identity == found.identity
+        and entry.stamp == found.stamp
+        and entry.links == found.links
     }
   }
 }
 
+// Two entries are for one folder, or for one file that has no hard link.
+spec fn are_namesakes(one: Entry, other: Entry) -> Bool {
+  one.identity == other.identity
+    and one.stamp.kind == other.stamp.kind
+    and (one.stamp.kind == :folder
+      or (one.stamp.kind == :file and one.links == 1 and other.links == 1))
+}
+
+spec fn has_no_namesakes(entries: [Entry]) -> Bool {
+  every one in entries {
+    every other in entries { one.path == other.path or not are_namesakes(one, other) }
+  }
+}
+
+// The names in `folder` were looked at, and no two led to the same thing.
+spec fn were_told_apart(names: [Text], folder: io.Folder, prefix: [u8]) -> Bool {
+  any hidden_among(siblings, _) returned _ {
+    has_no_namesakes(siblings)
+      and every name in names { has_entry(siblings, folder, name, prefix + name.bytes) }
+  }
+}
+
 // The system was asked for the names in `folder`, and each has an entry of its own under `prefix`.
-spec fn has_names(entries: [Entry], folder: io.Folder, prefix: [u8]) -> Bool {
+spec fn has_names(
+  entries: [Entry],
+  folder: io.Folder,
+  prefix: [u8],
+  allows_namesakes: Bool,
+) -> Bool {
   any io.Folder.list_names(asked, below) returned names {
     asked == folder
       and below == ""
       and (every name in names { has_entry(entries, folder, name, prefix + name.bytes) })
-      and every at, name in names { not names[..at].has(name) }
+      and (every at, name in names { not names[..at].has(name) })
+      and (allows_namesakes or were_told_apart(names, folder, prefix))
   }
 }
 
-spec fn has_contents(entries: [Entry], top: io.Folder, path: Str) -> Bool {
+spec fn has_contents(entries: [Entry], top: io.Folder, path: Str, allows_namesakes: Bool) -> Bool {
   if path.is_empty() {
-    has_names(entries, top, [])
+    has_names(entries, top, [], allows_namesakes)
   } else {
     any io.Folder.subfolder(above, below) returned folder {
-      above == top and below == path and has_names(entries, folder, path.bytes + ['/'])
+      above == top
+        and below == path
+        and has_names(entries, folder, path.bytes + ['/'], allows_namesakes)
     }
   }
 }
@@ -138,7 +176,7 @@ pub fn list(
     has_entry(result.entries, top, "", []) and every entry in result.entries {
       entry.stamp.kind != :folder
         or skipped.has(entry.identity)
-        or has_contents(result.entries, top, entry.path)
+        or has_contents(result.entries, top, entry.path, allows_namesakes)
     }
   }
 
@@ -149,7 +187,7 @@ pub fn list(
       has_entry(listing.entries, top, "", []) and every done in listing.entries[..next] {
         done.stamp.kind != :folder
           or skipped.has(done.identity)
-          or has_contents(listing.entries, top, done.path)
+          or has_contents(listing.entries, top, done.path, allows_namesakes)
       }
     }
 
@@ -173,7 +211,9 @@ spec fn extends(later: Listing, earlier: Listing) -> Bool {
 fn Listing.add_contents(edit self, top: io.Folder, path: Str, allows_namesakes: Bool)
     fails io.Error {
   claim extends(self, old self)
-  claim if succeeds and @unreadable.is_empty() { has_contents(@entries, top, path) }
+  claim if succeeds and @unreadable.is_empty() {
+    has_contents(@entries, top, path, allows_namesakes)
+  }
 
   if path.is_empty() {
     @add_names(top, "", allows_namesakes)
@@ -185,16 +225,20 @@ fn Listing.add_contents(edit self, top: io.Folder, path: Str, allows_namesakes: 
 fn Listing.add_names(edit self, folder: io.Folder, prefix: Str, allows_namesakes: Bool)
     fails io.Error {
   claim extends(self, old self)
-  claim if succeeds and @unreadable.is_empty() { has_names(@entries, folder, prefix.bytes) }
+  claim if succeeds and @unreadable.is_empty() {
+    has_names(@entries, folder, prefix.bytes, allows_namesakes)
+  }
 
   names = folder.list_names()
   first = @entries.size
   var seen = Set<Text>()
   for at, name in names {
+    invariant extends(self, old self)
     invariant every done in names[..at] { seen.has(done) }
     invariant if @unreadable.is_empty() {
-      (every done in names[..at] { has_entry(@entries, folder, done, prefix.bytes + done.bytes) })
-        and every before, done in names[..at] { not names[..before].has(done) }
+      (every done in names[..at] {
+        has_entry(@entries[first..], folder, done, prefix.bytes + done.bytes)
+      }) and every before, done in names[..at] { not names[..before].has(done) }
     }
 
     // A damaged card may list two files under one name, which only ever reaches the first.
@@ -206,25 +250,34 @@ fn Listing.add_names(edit self, folder: io.Folder, prefix: Str, allows_namesakes
     }
   }
 
-  if not allows_namesakes { @set_aside_namesakes(folder, first) }
-}
-
-// A disk that ignores case takes a.jpg and A.JPG for one name, so if a damaged folder lists both,
-// they both reach the first. The entries of `folder` are those from `first` on.
-fn Listing.set_aside_namesakes(edit self, folder: io.Folder, first: Size) fails io.Error {
-  require first <= @entries.size
-
-  if repeats(@entries[first..]).is_empty() { return }
-  hidden = repeats(in_disk_order(@entries[first..], folder))
+  if allows_namesakes { return }
+  hidden = hidden_among(@entries[first..], folder)
+  if hidden.is_empty() { return }
   for path in hidden { @unreadable.push(Unreadable { path, reason: :exists }) }
   reached = @entries.split_off(first).filter(entry => not hidden.has(entry.path))
   @entries.append(reached)
 }
 
+// A disk that ignores case takes a.jpg and A.JPG for one name, so if a damaged folder lists both,
+// they both reach the first. Returns the paths of the later ones.
+fn hidden_among(siblings: [Entry], folder: io.Folder) -> Set<Text> fails io.Error {
+  claim if succeeds and result.is_empty() { has_no_namesakes(siblings) }
+
+  if repeats(siblings).is_empty() { Set() } else { repeats(in_disk_order(siblings, folder)) }
+}
+
 // Returns the path of each entry that leads to the same thing as an earlier one, hard links aside.
 fn repeats(entries: [Entry]) -> Set<Text> {
+  claim if result.is_empty() { has_no_namesakes(entries) }
+
   var seen = Set<Identity>(), paths = Set<Text>()
-  for entry in entries {
+  for at, entry in entries {
+    invariant every done in entries[..at] {
+      seen.has(done.identity) or not are_namesakes(done, done)
+    }
+
+    invariant if paths.is_empty() { has_no_namesakes(entries[..at]) }
+
     has_one_name = entry.stamp.kind == :folder or (entry.is_file() and entry.links == 1)
     if has_one_name and not seen.add(entry.identity) { paths.add(entry.path) }
   }
@@ -234,6 +287,10 @@ fn repeats(entries: [Entry]) -> Set<Text> {
 
 // The library's lists of names are sorted. A name that has gone since comes last.
 fn in_disk_order(entries: [Entry], folder: io.Folder) -> List<Entry> fails io.Error {
+  claim if succeeds {
+    every entry in entries { result.has(entry) }
+  }
+
   listed = match FileInfo.read_folder(folder.handle) {
     :ok(names) => names
     :failed(reason) => fail folder.error("", reason)
@@ -246,7 +303,9 @@ fn in_disk_order(entries: [Entry], folder: io.Folder) -> List<Entry> fails io.Er
 
 fn Listing.add(edit self, folder: io.Folder, name: Str, path: Str) {
   claim extends(self, old self)
-  claim if @unreadable.is_empty() { has_entry(@entries, folder, name, path.bytes) }
+  claim if @unreadable.is_empty() {
+    has_entry(@entries[old @entries.size..], folder, name, path.bytes)
+  }
 
   found = look_up(folder, name) catch e {
     @unreadable.push(Unreadable { path, reason: e.reason })
