@@ -299,6 +299,64 @@ test "separate folders whose names differ in case are each checked" with scenari
   })
 }
 
+test "a namesake with the same size and time is absent if one unsampled byte differs"
+    with scenarios {
+  (size, at, amount) = each((12_289, 10_000, "20.5 kB"), (200_000, 50_000, "77.1 kB"))
+  original = List.filled(size, u8('x'))
+  var lookalike = copy original
+  lookalike[at] = 'y'
+  with_files([("card/a.raw", original), ("archive/a.raw", lookalike)], () => {
+    then = system.FileTime.from_seconds(1000)
+    on_disk(
+      () => for top in ["card", "archive"] { file_details.set_times("./{top}/a.raw", then, then) }
+    )
+    expect_output(1, [
+      `absent       "card/a.raw"`,
+      "Read {amount} from 1 of the archive's 1 file.",
+      "UNSAFE to wipe: 0 files held, 1 problem.",
+    ])
+  })
+}
+
+test "copies at any depth of the archive are safe" with scenarios {
+  files: List<(Str, [u8])> = [
+    ("card/DCIM/100/a.jpg", "photo a\n"),
+    ("card/DCIM/100/b.jpg", "photo b, longer\n"),
+    ("archive/2027/01/08/beach.jpg", "photo a\n"),
+    ("archive/top.jpg", "photo b, longer\n"),
+  ]
+
+  with_files(files, () => {
+    expect_output(0, [
+      `held         "card/DCIM/100/a.jpg" at "archive/2027/01/08/beach.jpg"`,
+      `held         "card/DCIM/100/b.jpg" at "archive/top.jpg"`,
+      "Read 24 B from 2 of the archive's 2 files.",
+      "SAFE to wipe: 2 files held. {caution}",
+    ])
+  })
+}
+
+test "a quick check lists the copy that it has, and the file that has none" with scenarios {
+  files: List<(Str, [u8])> = [
+    ("card/a.jpg", "photo a\n"),
+    ("card/b.jpg", "photo b, longer\n"),
+    ("archive/new/x.jpg", "photo a\n"),
+  ]
+
+  with_files(files, () => {
+    expect_output(
+      1,
+      [
+        `held         "card/a.jpg" at "archive/new/x.jpg"`,
+        `absent       "card/b.jpg"`,
+        "Read 8 B from 1 of the archive's 1 file.",
+        "UNSAFE to wipe: 1 file held, 1 problem.",
+      ],
+      "--quick card archive",
+    )
+  })
+}
+
 test "a report that's lost isn't safe" with scenarios {
   with_files([("card/a", "one"), ("archive/x", "one")], () => {
     process = start_command("card archive")
