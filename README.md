@@ -62,7 +62,7 @@ These hold for every run that doesn't crash, and take the system's answers as tr
   - each copy differs in device or inode from the file that it was compared with, as they were when opened, and from everything listed on the card;
   - each copy had the same size and times at the end;
   - and each copy, and each folder from its own up to ARCHIVE, was opened by its path and flushed, unless the system answered that it has no such operation or is read-only.
-- **A whole match means the same bytes,** provided that neither file changed while it was read. A shorter match is the start of the card's file. That's proved of the comparison, which is the only code that makes a match, though no proof would stop a second maker being added beside it.
+- **A whole match means the same bytes,** provided that neither file changed while it was read. A shorter match is the start of the card's file. That's proved of the full comparison, and every match that's judged is proved to have come from it.
 - **A listing leaves out nothing in silence.** Unless it reports something unreadable, it has every name that the system gave for every folder on the card, with the kind, size and times that the system gave. No folder gave a name twice, or two names with the device and inode of one folder, or of one file whose link count is 1.
 - **The last look is fresh.** It comes after all the reading and flushing, and opens both folders again by name. They have to be the very folders that were searched.
 - **No whole match skips the look for writers.** It counts only if that look passed, the watches then had no report on either file, and either both were watched and their paths still led to the files that were compared, or they matched a second time as two separate files.

@@ -87,6 +87,11 @@ pub fn run(card_path: Path, archive_path: Path, is_quick: Bool) -> Outcome
     reading.let_stamps_settle returned _ and look_at_copies never called and list_again never called
   }
 
+  // Nothing is judged a match unless it was compared in full.
+  claim before verdict.judge(evidence) {
+    every _, pair in evidence.matches { reading.was_compared(pair) }
+  }
+
   // Each copy has been flushed, with the folders that lead to it, or is judged as not saved.
   claim before verdict.judge(evidence) {
     any flush_copies(archive, _, _) returned _ {

@@ -251,6 +251,11 @@ pub fn compare(edit original: Source, edit candidate: Source) -> Comparison fail
   :same(Match { original: original.entry, found: candidate.entry })
 }
 
+// The match was made by a full comparison, and not in some other way.
+pub spec fn was_compared(pair: Match) -> Bool {
+  any compare(_, _) returned :same(made) { made == pair }
+}
+
 pub fn Match.is_whole(self) -> Bool { @found.stamp.size == @original.stamp.size }
 
 pub fn Match.path_on(self, side: Side) -> Str {

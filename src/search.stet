@@ -30,6 +30,10 @@ type Search {
   tried: Set<Identity> = Set(),
 }
 
+spec fn adds_only_compared(later: Map<Text, Match>, earlier: Map<Text, Match>) -> Bool {
+  every path, pair in later { reading.was_compared(pair) or earlier.get(path) == pair }
+}
+
 // Returns those of `originals` that have neither a match nor a fault.
 pub fn Findings.unsettled(self, originals: [Entry]) -> List<Entry> {
   faulty = Set.of(@faults_on(:card).map(fault => fault.path))
@@ -57,6 +61,8 @@ pub fn find_copies(
   candidates: [Entry],
   edit findings: Findings,
 ) {
+  claim adds_only_compared(findings.matches, old findings.matches)
+
   by_size = originals.group_by(original => original.stamp.size)
   candidates_by_size = candidates
     .filter(candidate => by_size.has(candidate.stamp.size))
@@ -80,6 +86,8 @@ pub fn find_cut_short(
   candidates: [Entry],
   edit findings: Findings,
 ) {
+  claim adds_only_compared(findings.matches, old findings.matches)
+
   if originals.is_empty() { return }
 
   // A card file joins the search once the candidates are shorter than it is.
@@ -110,6 +118,8 @@ fn find_emptied(
   candidates: [Entry],
   edit findings: Findings,
 ) {
+  claim adds_only_compared(findings.matches, old findings.matches)
+
   empty = candidates.filter(candidate => candidate.stamp.size == 0)
   by_name = Map.of(empty, candidate => (Text(candidate.name()), candidate))
   for original in originals {
@@ -183,6 +193,8 @@ fn Search.give_up(edit self, file: FileNumber, take fault: Fault, edit findings:
 }
 
 fn Search.try_candidate(edit self, folders: Folders, entry: Entry, edit findings: Findings) {
+  claim adds_only_compared(findings.matches, old findings.matches)
+
   if @index.is_empty() or @tried.has(entry.identity) { return }
 
   var candidate = folders.open(:archive, entry) catch fault {
@@ -199,6 +211,8 @@ fn Search.try_candidate(edit self, folders: Folders, entry: Entry, edit findings
 // Records each wanted file that the candidate matches. Fails if the candidate is at fault.
 fn Search.match_all(edit self, folders: Folders, edit candidate: Source, edit findings: Findings)
     fails Fault {
+  claim adds_only_compared(findings.matches, old findings.matches)
+
   while @index.suspect(candidate.size(), at => candidate.byte_at(at)) is some(file) {
     outcome = @confirm(folders, file, edit candidate, edit findings.watches) catch fault {
       if fault.side == :archive { fail fault }
@@ -219,6 +233,8 @@ fn Search.confirm(
   edit candidate: Source,
   edit watches: Watches,
 ) -> Match? fails Fault {
+  claim if succeeds and result is some(pair) { reading.was_compared(pair) }
+
   var original = folders.open(:card, @originals[file])
   if not reading.samples_agree(edit original, edit candidate, @spots(candidate.size())) {
     return none
