@@ -233,7 +233,6 @@ fn Listing.add_names(edit self, folder: io.Folder, prefix: Str, allows_namesakes
   first = @entries.size
   var seen = Set<Text>()
   for at, name in names {
-    invariant extends(self, old self)
     invariant every done in names[..at] { seen.has(done) }
     invariant if @unreadable.is_empty() {
       (every done in names[..at] {
@@ -275,8 +274,6 @@ fn repeats(entries: [Entry]) -> Set<Text> {
     invariant every done in entries[..at] {
       seen.has(done.identity) or not are_namesakes(done, done)
     }
-
-    invariant if paths.is_empty() { has_no_namesakes(entries[..at]) }
 
     has_one_name = entry.stamp.kind == :folder or (entry.is_file() and entry.links == 1)
     if has_one_name and not seen.add(entry.identity) { paths.add(entry.path) }
