@@ -1,15 +1,11 @@
 # Notes
 
 ## Open questions about the spec
-- **What if the archive shows the card through a share, FUSE or an overlay?** Those files pass for copies, which breaks rule 2. Refusing copies on such file systems would close that, but would also refuse every archive on a NAS.
-- **What if Linux won't say whether a file is open for writing?** It won't for another user's file or on a network disk. Such a file can be safe, even if a program that still has it mapped has changed it. A second comparison would catch most of that, but would read every copy on a NAS twice.
-- **Does "anything changed during the check" cover the whole archive?** I took it to mean everything on the card, and each copy that the verdict rests on. Other work in a huge archive doesn't prevent a verdict of safe.
-- **Has a file "changed" if it was only opened for writing?** I took it to have, since Linux doesn't say whether a mapping was written. A program that opens a card file or its copy for writing during the check prevents safe, even if it writes nothing.
-- **May a file that can't be watched be called safe?** Yes, after a second comparison. Refusing would make a full card unsafe on any machine that's short of inotify watches. On tmpfs, a mapped write after that comparison goes unseen.
-- **How much may be read to find a copy that's cut short?** Its size and name say nothing, so once a file is missing, each smaller file in the archive costs a sample. I chose the complete answer, and added `--quick` to skip it.
-- **Is "the card" its folder or its whole disk?** Its folder. A copy elsewhere on the same file system counts, and the verdict then warns against formatting.
+None.
 
 ## Rules that must always hold
+Their limits are in README.md, under "What it can't see".
+
 1. I'm never told "safe" unless my card has at least one file, and every byte of every file on it matched a file in the archive.
 2. A link back to the card, or the card itself seen through the archive, never counts as a copy.
 3. If anything on my card can't be read, I'm not told "safe".
@@ -20,6 +16,10 @@
 8. I'm never told "safe" until each copy, and the folders that lead to it, have been flushed wherever the disk allows.
 
 ## Other rules
+- A change during the check is one to anything on the card, or to a copy that the verdict rests on. Other work in the archive doesn't prevent safe.
+- A card file or a copy that's opened for writing during the check has changed, even if nothing is written, since Linux doesn't say whether a mapping was.
+- A file that can't be watched may be safe, after a second comparison. So may one whose writers Linux won't reveal, and that alone doesn't call for a second comparison.
+- The card is its folder, and not its whole disk. A copy elsewhere on the same file system counts, and the verdict then warns against formatting.
 - Hidden files and empty files need copies too. Folders, names, times and attributes don't.
 - Identical files on the card may share one copy, which is read once for each of them, usually from the cache. A hard link to one of them holds none of them.
 - Of two namesakes on the card, the unreadable one is the later in the disk's own order, which isn't the report's. If it's a folder, it isn't entered. In the archive, only a name that's repeated exactly is left out.

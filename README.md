@@ -81,7 +81,7 @@ These hold for every run that doesn't crash, and take the system's answers as tr
 - A change after its last look at a file. For a write that leaves the times alone, that's the look for writers, or the second comparison if the file has no watch. For a swap of a folder in the archive that brings in a file of the same name, size and times, it's the look at the inode or the second comparison. A folder that's moved away and back after its flush, or made again with the same inode number, isn't flushed again.
 - A write that leaves the times alone and that Linux doesn't report: one from another machine, or from a program that still has the file open at the end. Linux reveals such a program only to the file's owner or root, on a local disk.
 - That the card isn't mounted, if its mount point has a stray file. That file is checked as if it were the card.
-- The card shown again as a different file system, as by a network share, FUSE or an overlay. Its files would pass for copies.
+- The card shown again as a different file system, as by a network share, FUSE or an overlay. Its files would pass for copies, since refusing such file systems would refuse every archive on a NAS.
 - A file on a damaged card that its folder doesn't list, or whose name leads to a file in another folder. Nor one that's hidden by a namesake in another case, if the system gives the two names different inode numbers (as FUSE and network drivers may, or FAT if it renumbers the file between the two looks), or gives the file a link count other than 1.
 - Whether a copy has reached its disk, where the file system answers that it has no flush or is read-only. The copy still counts. So does a copy on tmpfs, which is only ever in memory.
 - A failure to save a copy that Linux has already reported to another program. It reads through the system's cache, where the copy may still look whole.
