@@ -48,7 +48,7 @@ Meanwhile it has Linux watch each card file and each copy (by inotify), since on
 
 If a file is missing, any smaller file could be its cut-short copy, so each costs a sample. On a slow archive, pass `--quick` to skip that. The verdict is the same, and such files are listed as absent.
 
-A card of 5,000 files (1 GB), against a million files of which 100,000 had the same size, took 4 s and 270 MB with the listings cached. With one file missing it took 17 s, or 4 s with `--quick`.
+A card of 5,000 files (1 GB), against a million files of which 100,000 had the same size, took 4 s and 270 MB with the listings cached. With one file missing it took 17 s, or 4 s with `--quick`. The flushes come on top of that: 0.3 s for 5,000 copies that were already on a fast disk, and for fresh ones as long as they take to write.
 
 ## What's proved
 These hold for every run that doesn't crash, and take the system's answers as true.
@@ -71,7 +71,7 @@ These hold for every run that doesn't crash, and take the system's answers as tr
 ## What's only tested
 - That the watches start in time, that each writer is reported and the report kept, and that the look for writers finds one. Tests write a file without changing its times at each file operation up to the last look, and through real mappings on tmpfs.
 - That a change shows in the last look, and that a failed read is recorded. Tests fail the disk at each file operation of a check, and change a file or swap a disk or a folder at each one up to the last look. A swap or an unmount is simulated by pointing a link elsewhere.
-- That nothing else is flushed, and nothing twice; that a failed flush is a problem only for the files that rest on it; that the second comparisons come after the flushes; and that what's swapped in meanwhile is flushed too. Tests cut the power on a simulated disk, and watch and fail the built program's calls with strace.
+- That nothing else is flushed, and nothing twice; that a failed flush is a problem only for the files that rest on it; that a write during the flushing is found, even without a watch; and that what's swapped in meanwhile is flushed too. Tests cut the power on a simulated disk, and watch and fail the built program's calls with strace.
 - That a card whose files all have copies is called safe, and that a link or a cut-short copy is found when there is one, against a plain model. The proofs would allow a check that finds nothing.
 - Which of two namesakes is listed as unreadable, and that real hard links aren't. No real FAT disk has been tried.
 - That a card with nothing but folders, or an archive inside the card, gets no verdict.

@@ -50,6 +50,8 @@ pub fn find_faults(folders: Folders, edit findings: Findings) -> Map<Text, Fault
   pairs = findings.matches.values().filter(pair => pair.is_whole())
   var faults = Map<Text, Fault>()
   compare_doubtful(folders, pairs, edit findings, edit faults)
+
+  // A file that was swapped in may just have matched, and it has to be on its disk too.
   findings.flushes.flush_replaced(folders.archive)
   look_for_writers(folders, pairs, edit faults)
   findings.watches.catch_up()
