@@ -1,0 +1,95 @@
+// The patterns that name what to ignore. The library's globs aren't used, since they give a meaning
+// to `?`, `[`, `\` and `**`.
+
+pub table Flaw | message: LogLine {
+  negated      | "it begins with !"
+  bad_name     | "one of its names is empty, . or .."
+}
+
+pub data BadPattern { text: Text, flaw: Flaw }
+
+pub type Pattern {
+  pub readonly text: Text,  // as it was written
+  names: Text,              // in lower case, and without a slash at either end
+  is_anchored: Bool,
+  is_for_folders: Bool,
+}
+
+pub fn parse(text: Str) -> Pattern fails BadPattern {
+  if text.starts_with("!") { fail BadPattern { text, flaw: :negated } }
+
+  names = text.trim_prefix("/").trim_suffix("/")
+  if names.split('/').any(name => name is "" | "." | "..") {
+    fail BadPattern { text, flaw: :bad_name }
+  }
+
+  Pattern {
+    text,
+    names: names.lower_ascii(),
+    is_anchored: text.starts_with("/"),
+    is_for_folders: text.ends_with("/"),
+  }
+}
+
+// Returns the first pattern that matches the file at `path`, or a folder between it and the card.
+pub fn first_to_cover(patterns: [Pattern], path: Str) -> read Pattern? {
+  lower = path.lower_ascii()
+  patterns.first_where(pattern => pattern.covers(lower))
+}
+
+// Returns the first pattern that matches the file at `path` itself, and spells out its ending.
+pub fn first_to_spell_out(patterns: [Pattern], path: Str) -> read Pattern? {
+  lower = path.lower_ascii()
+  patterns.first_where(pattern => pattern.has_ending() and pattern.matches_file(lower))
+}
+
+// Whether the last name has a dot that no star follows.
+fn Pattern.has_ending(self) -> Bool {
+  (_, some(ending)) = @names.cut_last('.') else return false
+  not ending.has('*') and not ending.has('/')
+}
+
+// From here on, a path is in lower case.
+fn Pattern.covers(self, path: Str) -> Bool {
+  if @matches_file(path) { return true }
+
+  var below = path
+  while below.cut_last('/') is (folder, some(_)) {
+    if @matches(folder) { return true }
+    below = folder
+  }
+
+  false
+}
+
+fn Pattern.matches_file(self, path: Str) -> Bool { not @is_for_folders and @matches(path) }
+
+fn Pattern.matches(self, path: Str) -> Bool {
+  var wanted = @names.bytes, rest = path.bytes
+  loop {
+    (wanted_above, wanted_name) = cut_last_name(wanted)
+    (above, name) = cut_last_name(rest)
+    if not name_fits(name, wanted_name) { return false }
+    wanted = wanted_above else return above is none or not @is_anchored
+    rest = above else return false
+  }
+}
+
+// Returns what's above the last name, if anything is, and that name.
+fn cut_last_name(path: [u8]) -> ([u8]?, [u8]) {
+  (above, some(name)) = path.cut_last('/') else return (none, path)
+  (above, name)
+}
+
+// Each piece between two stars takes its earliest place, which leaves the most room for the rest.
+fn name_fits(name: [u8], wanted: [u8]) -> Bool {
+  (starred, some(last)) = wanted.cut_last('*') else return name == wanted
+  (first, middle) = starred.cut('*')
+  var rest = name.strip_suffix(last)?.strip_prefix(first) else return false
+  for piece in (middle else return true).split('*') {
+    at = rest.find_bytes(piece) else return false
+    rest = rest[at + piece.size..]
+  }
+
+  true
+}
