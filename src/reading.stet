@@ -1,6 +1,7 @@
 // Reads and compares files. Only this module can make a Match.
 import file_details
 import io
+import sha256 { Sha256 }
 import system { FileTime, FsError }
 import tasks
 import ./listing { Entry, Identity }
@@ -35,6 +36,8 @@ pub type Source {
 pub type Match { pub readonly original: Entry, pub readonly found: Entry }
 
 pub type Comparison = same(Match) | differs(at: Size)
+
+pub type Digest = [u8; 32]
 
 pub fn Folders.open(self, side: Side, entry: Entry) -> Source fails Fault {
   match side {
@@ -114,6 +117,10 @@ pub fn Folders.check_no_writer(self, original: Entry, found: Entry) fails Fault 
   check_no_writer(@archive, :archive, found.path)
 }
 
+pub fn Folders.check_no_writer_on_card(self, path: Str) fails Fault {
+  check_no_writer(@card, :card, path)
+}
+
 fn check_no_writer(top: io.Folder, side: Side, path: Str) fails Fault {
   has_writer = top.is_open_for_writing(path) catch e {
     fail Fault { side, path, problem: problem_of(e) }
@@ -156,6 +163,25 @@ fn Source.read(edit self, at: Size, count: Size) -> List<u8> fails Fault {
   bytes = got else fail @fault(:changed)
   @bytes_read += count
   bytes
+}
+
+// Returns the first `count` bytes, or all of a shorter file.
+pub fn Source.read_start(edit self, count: Size) -> List<u8> fails Fault {
+  @read(0, min(count, @size()))
+}
+
+// Reads on from `start` to the end, and returns a digest of both. The start isn't read again, so
+// that the digest is of the very bytes that the caller has seen.
+pub fn Source.read_rest(edit self, start: [u8]) -> Digest fails Fault {
+  var hash = Sha256.new()
+  hash.add(start)
+  for at in start.size..@size() by max_chunk_size {
+    hash.add(@read(at, min(max_chunk_size, @size() - at)))
+  }
+
+  _ = @unchanged_identity()
+  @check_end()
+  hash.digest()
 }
 
 // Returns the block that holds this offset, which is read only once.

@@ -90,3 +90,21 @@ test "a file that has gone since it was listed has changed" {
     ..,
   }
 }
+
+test "a digest is of the whole file, wherever its start ends" {
+  bytes = List.filled_by(each(0, 1, 197, 198, max_chunk_size + 198), at => u8(at % 251))
+  var source = source_of(:card, bytes)
+  start = source.read_start(each(0, 197))
+  expect source.read_rest(start) == sha256.sha256(bytes) and source.bytes_read == bytes.size
+}
+
+test "a file that's written while it's open, or goes on past its size, has no digest" {
+  var source = source_of(:card, "")
+  if each(false, true) {
+    io.open_to_write("card").add("a")
+  } else {
+    Disk.read_at.answer_next(:ok(1))
+  }
+
+  expect source.read_rest([]) fails Fault { problem: :changed, .. }
+}
