@@ -44,3 +44,9 @@ pub fn rule_on(folders: Folders, entry: Entry, rules: [Pattern]) -> Ruling fails
   digest = file.read_rest(start)
   :ignored(Ignored { entry: file.entry, pattern: pattern.text, digest })
 }
+
+// Fails unless the file that's now at this path has the bytes that were ruled on.
+pub fn Ignored.read_again(self, folders: Folders) fails Fault {
+  var file = folders.open(:card, @entry)
+  if file.read_rest([]) != @digest { fail file.fault(:changed) }
+}

@@ -147,6 +147,13 @@ pub fn Folders.side_with_new_inode(self, pair: Match) -> Side? fails Fault {
   none
 }
 
+// The same, for a card file that has no copy.
+pub fn Folders.has_new_inode(self, original: Entry) -> Bool fails Fault {
+  claim if succeeds and not result { was_still_there(@card, original) }
+
+  identity_at(@card, :card, original.path) != original.identity
+}
+
 fn identity_at(top: io.Folder, side: Side, path: Str) -> Identity fails Fault {
   now = listing.look_up(top, path) catch e { fail Fault { side, path, problem: problem_of(e) } }
   now.identity

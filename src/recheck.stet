@@ -1,6 +1,7 @@
 // Looks for the changes that a stamp doesn't show, once the search is over. On tmpfs, a write
 // through a mapping may leave a file's times as they were. And renaming a folder may put another
 // file with the same stamp in a file's place.
+import ./ignoring { Ignored }
 import ./reading { Fault, Folders, Match, Side }
 import ./search { Findings }
 import ./watching { LostTrack, Sighting, Watches }
@@ -28,7 +29,8 @@ spec fn was_followed(folders: Folders, pair: Match, watches: Watches) -> Bool {
     }
 }
 
-// Returns what's wrong with each whole match that can no longer be relied on, by its card path.
+// Returns what's wrong with each whole match or ignored file that can no longer be relied on, by
+// its card path.
 pub fn find_faults(folders: Folders, edit findings: Findings) -> Map<Text, Fault> fails LostTrack {
   claim identical(findings.matches, old findings.matches)
   claim findings.flushes.extends(old findings.flushes)
@@ -48,19 +50,39 @@ pub fn find_faults(folders: Folders, edit findings: Findings) -> Map<Text, Fault
   claim before compare_again(_, _, _, _) { Folders.check_no_writer never called }
 
   pairs = findings.matches.values().filter(pair => pair.is_whole())
+  ignored = findings.ignored.values()
   var faults = Map<Text, Fault>()
+
+  // The second comparisons come later, which leaves less time for an unseen write to what's held.
+  read_doubtful(folders, ignored, findings.watches, edit faults)
   compare_doubtful(folders, pairs, edit findings, edit faults)
 
   // A file that was swapped in may just have matched, and it has to be on its disk too.
   findings.flushes.flush_replaced(folders.archive)
-  look_for_writers(folders, pairs, edit faults)
+  look_for_writers(folders, pairs, ignored, edit faults)
   findings.watches.catch_up()
-  note_disturbed(pairs, findings.watches, edit faults)
+  note_disturbed(pairs, ignored, findings.watches, edit faults)
   faults
 }
 
 spec fn keeps_all(later: Map<Text, Fault>, earlier: Map<Text, Fault>) -> Bool {
   every path: Text { later.has(path) or not earlier.has(path) }
+}
+
+fn read_doubtful(
+  folders: Folders,
+  ignored: [Ignored],
+  watches: Watches,
+  edit faults: Map<Text, Fault>,
+) {
+  for file in ignored.sorted_by(file => -file.entry.stamp.size) {
+    {
+      is_unwatched = watches.sighting(:card, file.entry.path) == :unwatched
+      if is_unwatched or folders.has_new_inode(file.entry) { file.read_again(folders) }
+    } catch fault {
+      faults[file.entry.path] = fault
+    }
+  }
 }
 
 fn compare_doubtful(
@@ -96,10 +118,19 @@ fn compare_doubtful(
   }
 }
 
-fn look_for_writers(folders: Folders, pairs: [Match], edit faults: Map<Text, Fault>) {
+fn look_for_writers(
+  folders: Folders,
+  pairs: [Match],
+  ignored: [Ignored],
+  edit faults: Map<Text, Fault>,
+) {
   claim keeps_all(faults, old faults)
   claim every pair in pairs {
     faults.has(pair.original.path) or had_no_writer(folders, pair)
+  }
+
+  for file in ignored {
+    folders.check_no_writer_on_card(file.entry.path) catch fault { faults[file.entry.path] = fault }
   }
 
   for pair in pairs {
@@ -109,10 +140,21 @@ fn look_for_writers(folders: Folders, pairs: [Match], edit faults: Map<Text, Fau
   }
 }
 
-fn note_disturbed(pairs: [Match], watches: Watches, edit faults: Map<Text, Fault>) {
+fn note_disturbed(
+  pairs: [Match],
+  ignored: [Ignored],
+  watches: Watches,
+  edit faults: Map<Text, Fault>,
+) {
   claim keeps_all(faults, old faults)
   claim every pair in pairs {
     faults.has(pair.original.path) or neither_is(:disturbed, pair, watches)
+  }
+
+  for file in ignored {
+    path = file.entry.path
+    if watches.sighting(:card, path) != :disturbed { continue }
+    _ = faults.get_or_insert(path, Fault { side: :card, path, problem: :changed })
   }
 
   for pair in pairs {

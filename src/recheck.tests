@@ -2,10 +2,13 @@ import io
 import system { Disks, FakeDisk }
 import unix { FakeWatch }
 import ./listing
+import ./patterns
+import ./reading { Problem }
 
 with Fs, Disk, Disks, FileInfo, FileControl = FakeDisk.new(), Watch = FakeWatch.new()
 
-// Searches for the copy of card/a, and of any other file there. The card's files are watched first.
+// Searches for the copy of card/a, and of any other file there but a log. The card's files are
+// watched first.
 fn searched(max_watches: Int) -> (Folders, Findings) {
   for path in ["card/a", "archive/x"] { Fs.write_file(path, "one") }
   Fs.max_watches = max_watches
@@ -17,7 +20,9 @@ fn searched(max_watches: Int) -> (Folders, Findings) {
   originals = listing.list(folders.card).files()
   var findings = Findings { watches: Watches("card", "archive") }
   search.survey_card(folders, originals, edit findings)
-  search.find_copies(folders, originals, listing.list(folders.archive).files(), edit findings)
+  search.set_aside(folders, originals, [patterns.parse("*.log")], edit findings)
+  candidates = listing.list(folders.archive).files()
+  search.find_copies(folders, findings.unsettled(originals), candidates, edit findings)
   (folders, findings)
 }
 
@@ -90,4 +95,37 @@ test "a copy that gives way to the card's own file doesn't match again" {
   folders.archive = io.Folder.open_to_read("card")
   expect find_faults(folders, edit findings).get("b")
     == Fault { side: :archive, path: "b", problem: :changed }
+}
+
+fn problem_with(path: Str, folders: Folders, edit findings: Findings) -> Problem? {
+  find_faults(folders, edit findings).get(path)?.problem
+}
+
+test "an ignored file is read again only if it has no watch" {
+  (max_watches, expected) = each((0, some(Problem.unreadable(:other))), (3, none))
+  Fs.write_file("card/0.log", "log")
+  var (folders, findings) = searched(max_watches)
+  expect find_faults(folders, edit findings).is_empty()
+  Disk.read_at.answer_next(:failed(:other))
+  expect problem_with("0.log", folders, edit findings) == expected
+}
+
+test "a write to an ignored file that leaves the stamp alone is found, with or without watches" {
+  Fs.write_file("card/0.log", List.filled(5000, u8(0)))
+  var (folders, findings) = searched(each(0, 3))
+  file = io.open_to_write("card/0.log")
+  at = each(0, 4999)
+  Fs.files["card/0.log"][at] ^= 1
+  expect problem_with("0.log", folders, edit findings) == :open_for_writing
+  file.close()
+  expect problem_with("0.log", folders, edit findings) == :changed
+}
+
+test "a file that takes the place of an ignored one with its stamp is read in its turn" {
+  (replacement, expected) = each(("different", some(Problem.changed)), ("same", none))
+  for top in ["card/d", "same"] { Fs.files["{top}/0.log"] = copy "no".bytes }
+  Fs.files["different/0.log"] = copy "II".bytes
+  var (folders, findings) = searched(3)
+  expect io.Folder.open_to_edit(".").swap("card/d", replacement)
+  expect problem_with("d/0.log", folders, edit findings) == expected
 }

@@ -1,7 +1,9 @@
 // Looks for copies of the card's files, by size, then by samples, and then in full.
 import ./flushing { Flushes }
+import ./ignoring { Ignored }
 import ./index { Difference, FileNumber, Index }
 import ./listing { Entry, Identity }
+import ./patterns { Pattern }
 import ./reading { Fault, Folders, Match, Side, Source, block_size }
 import ./watching { Watches }
 
@@ -14,7 +16,9 @@ const max_telling_spots = 8
 pub data Findings {
   watches: Watches,
   flushes: Flushes = Flushes(),
-  matches: Map<Text, Match> = Map(),  // by the card file's path
+  matches: Map<Text, Match> = Map(),    // by the card file's path
+  ignored: Map<Text, Ignored> = Map(),  // likewise
+  covered_shots: Set<Text> = Set(),     // the card files that a pattern covers, and doesn't excuse
   faults: List<Fault> = [],
   archive_files_opened: Set<Identity> = Set(),
   archive_bytes_read: Int = 0,
@@ -34,10 +38,14 @@ spec fn adds_only_compared(later: Map<Text, Match>, earlier: Map<Text, Match>) -
   every path, pair in later { reading.was_compared(pair) or earlier.get(path) == pair }
 }
 
-// Returns those of `originals` that have neither a match nor a fault.
+// Returns those of `originals` that aren't ignored, and have neither a match nor a fault.
 pub fn Findings.unsettled(self, originals: [Entry]) -> List<Entry> {
   faulty = Set.of(@faults_on(:card).map(fault => fault.path))
-  originals.filter(original => not @matches.has(original.path) and not faulty.has(original.path))
+  originals.filter(
+    original => not (@matches.has(original.path)
+      or @ignored.has(original.path)
+      or faulty.has(original.path))
+  )
 }
 
 pub fn Findings.faults_on(self, side: Side) -> List<Fault> {
@@ -51,6 +59,22 @@ pub fn survey_card(folders: Folders, originals: [Entry], edit findings: Findings
     findings.watches.try_out(:card, original.path)
     findings.watches.keep()
     _ = folders.open(:card, original) catch fault { findings.faults.push(fault) }
+  }
+}
+
+// Takes the files that `rules` excuse out of the search. This reads only the card.
+pub fn set_aside(folders: Folders, originals: [Entry], rules: [Pattern], edit findings: Findings) {
+  for original in originals {
+    ruling = ignoring.rule_on(folders, original, rules) catch fault {
+      findings.faults.push(fault)
+      continue
+    }
+
+    match ruling {
+      :uncovered => {}
+      :shot => findings.covered_shots.add(original.path)
+      :ignored(file) => findings.ignored[original.path] = file
+    }
   }
 }
 
