@@ -5,6 +5,7 @@ import system { Disk }
 import ./flushing { Flushes }
 import ./links
 import ./listing { Identity, Listing, Stamp, Unreadable }
+import ./patterns { Pattern }
 import ./reading { Fault, Folders, Match }
 import ./recheck
 import ./search { Findings }
@@ -14,6 +15,7 @@ import ./watching { Watches }
 // Why there's no verdict.
 pub table Refusal | message: LogLine {
   no_files        | "there are no files in the card folder. Is the card mounted?"
+  all_ignored     | "every file on the card is ignored, so nothing was checked"
   archive_on_card | "the archive is the card folder, or is inside it"
   lost_track      | "couldn't tell whether files were written during the check. Run it again"
 }
@@ -59,7 +61,7 @@ spec fn is_copy(pair: Match, card: Listing) -> Bool {
 }
 
 // A quick check doesn't look for copies that are cut short.
-pub fn run(card_path: Path, archive_path: Path, is_quick: Bool) -> Outcome
+pub fn run(card_path: Path, archive_path: Path, is_quick: Bool, rules: [Pattern] = []) -> Outcome
     fails io.Error | Refusal {
   claim verdict.judge.calls.size <= 1
   claim if succeeds {
@@ -150,6 +152,7 @@ pub fn run(card_path: Path, archive_path: Path, is_quick: Bool) -> Outcome
   originals = card.files()
   reading.let_stamps_settle(originals, candidates) catch _ { fail Refusal.lost_track }
   search.survey_card(folders, originals, edit findings)
+  search.set_aside(folders, findings.unsettled(originals), rules, edit findings)
   search.find_copies(folders, findings.unsettled(originals), candidates, edit findings)
 
   missing = findings.unsettled(originals)
@@ -167,17 +170,22 @@ pub fn run(card_path: Path, archive_path: Path, is_quick: Bool) -> Outcome
   card_after = list_again(card_path, folders.card)
 
   problems = Map.of(findings.faults_on(:card), fault => (fault.path, fault.problem))
+  lines = verdict.judge(Evidence {
+    card,
+    card_after,
+    matches: findings.matches,
+    copies_after,
+    ignored: findings.ignored,
+    covered_shots: findings.covered_shots,
+    problems,
+    late_faults,
+    unsaved: findings.flushes.unsaved(),
+    links: links_back,
+  })
+
+  if lines.all(line => line.status is :ignored(_)) { fail Refusal.all_ignored }
   Outcome {
-    lines: verdict.judge(Evidence {
-      card,
-      card_after,
-      matches: findings.matches,
-      copies_after,
-      problems,
-      late_faults,
-      unsaved: findings.flushes.unsaved(),
-      links: links_back,
-    }),
+    lines,
     skipped: archive.unreadable.map(archive_fault) + findings.faults_on(:archive),
     shares_disk: findings.matches.any(
       (_, pair) => pair.found.stamp.device == pair.original.stamp.device

@@ -2,6 +2,7 @@
 import file_details
 import system { At, Disks, FakeDisk, FileTime, FsError, OpenFile }
 import unix { FakeWatch, FileInfo }
+import ./patterns
 import ./reading { Side }
 import ./verdict { Status }
 
@@ -511,4 +512,91 @@ test "real hard links in one of the card's folders are each held" {
   for path in ["card/a.jpg", "archive/x"] { Fs.write_file(path, "one") }
   file_details.make_hard_link("card/a.jpg", "card/A.JPG")
   expect statuses() == [:held("x"), :held("x")]
+}
+
+fn statuses_ignoring(text: Str) -> List<Status> {
+  run("card", "archive", is_quick: false, [patterns.parse(text)]).lines.map(line => line.status)
+}
+
+data Covered { contents: Contents, is_shot: Bool, is_covered: Bool }
+type CoveredCard = List<Covered> where 1 <= it.size <= 8
+
+test "matches the plain model, and ignores just the covered files that aren't shots" (
+  card: CoveredCard,
+  archive: List<Archived>,
+) {
+  var originals = List<List<u8>>(), rules = List<Pattern>()
+  for number, file in card {
+    originals.push(concat([if file.is_shot { "II" } else { "" }, bytes_of(file.contents)]))
+    Fs.write_file("card/{number}", originals[number])
+    if file.is_covered { rules.push(patterns.parse("{number}")) }
+  }
+
+  io.make_folders("archive")
+  var model = Model {}
+  for number, item in archive { model.add("x{number}", item, originals) }
+  for name, bytes in model.files { Fs.write_file("archive/{name}", bytes) }
+
+  if card.all(file => file.is_covered and not file.is_shot) {
+    expect run("card", "archive", is_quick: false, rules) fails Refusal.all_ignored
+    return
+  }
+
+  lines = run("card", "archive", is_quick: false, rules).lines
+  expect lines.size == card.size
+  var has_every_copy = true
+  for number, file in card {
+    status = lines[number].status
+    if file.is_covered and not file.is_shot {
+      expect status == :ignored("{number}")
+      continue
+    }
+
+    if status is :absent | :absent_shot { expect (status == :absent_shot) == file.is_covered }
+    expect model.allows(
+      if status == :absent_shot { :absent } else { status },
+      number,
+      originals[number],
+    )
+    if not model.files.values().has(originals[number]) { has_every_copy = false }
+  }
+
+  expect verdict.is_safe(lines) == has_every_copy
+}
+
+test "nothing in the archive is opened or flushed for an ignored file" {
+  for path in ["card/a", "archive/x"] { Fs.write_file(path, "one") }
+  Fs.write_file("card/log", "notes")
+  Fs.write_file("archive/d/log", each("notes", "note", ""))
+  var log = FlushLog {}
+  outcome = with Disk = edit log {
+    run("card", "archive", is_quick: false, [patterns.parse("log")])
+  }
+
+  expect outcome.lines.map(line => line.status) == [:held("x"), :ignored("log")]
+  expect outcome.archive_files_opened == 1 and log.paths == resting_on("x")
+}
+
+test "a link to an ignored file isn't a copy of its twin" {
+  for path in ["card/a", "card/trash"] { Fs.write_file(path, "one") }
+  io.make_folders("archive")
+  file_details.make_hard_link("card/trash", "archive/x")
+  file_details.make_symlink("../card/trash", "archive/y")
+  expect statuses_ignoring("trash") == [:absent, :ignored("trash")]
+}
+
+test "an ignored file that's only renumbered is still ignored" {
+  for path in ["card/a", "archive/x"] { Fs.write_file(path, "one") }
+  Fs.write_file("card/log", "notes")
+  with FileInfo = OddDisk { drift: 1000 } {
+    expect statuses_ignoring("log") == [:held("x"), :ignored("log")]
+  }
+}
+
+test "a write to an ignored file during the flushing is found, with or without watches" {
+  for path in ["card/a", "archive/x"] { Fs.write_file(path, "one") }
+  Fs.write_file("card/log", "notes")
+  Fs.max_watches = each(0, 3)
+  var log = FlushLog { meddling: :write_unstamped("card/log") }
+  with Disk = edit log { expect statuses_ignoring("log") == [:held("x"), :changed] }
 }

@@ -22,17 +22,20 @@ pub fn text(outcome: Outcome, names: Names) -> Text {
   claim last_line_begins(result, "UNSAFE") == not verdict.is_safe(outcome.lines)
 
   // What needs attention comes last, where it won't scroll away.
-  lines = outcome.lines.sorted_by(line => (line.status is not :held(_), line.path[..]))
+  lines = outcome.lines.sorted_by(line => (section_of(line.status), line.path[..]))
   var rows = lines.map(line => row(line, names))
   rows.dedup()  // Both listings of the card may have met the same failure.
 
   held = lines.count(line => line.status is :held(_))
+  ignored = lines.count(line => line.status is :ignored(_))
+  ignored_count = if ignored == 0 { "" } else { ", {ignored.with_commas()} ignored" }
+  counts = "{held.with_noun("file", "files")} held{ignored_count}"
   ending = if verdict.is_safe(outcome.lines) {
     caution = if outcome.shares_disk { shared_disk_caution } else { "" }
-    "SAFE to wipe: {held.with_noun("file", "files")} held.{caution}"
+    "SAFE to wipe: {counts}.{caution}"
   } else {
-    problems = (rows.size - held).with_noun("problem", "problems")
-    "UNSAFE to wipe: {held.with_noun("file", "files")} held, {problems}."
+    problems = (rows.size - held - ignored).with_noun("problem", "problems")
+    "UNSAFE to wipe: {counts}, {problems}."
   }
 
   for fault in Set.of(outcome.skipped) {
@@ -45,11 +48,19 @@ pub fn text(outcome: Outcome, names: Names) -> Text {
   "{rows.join("\n")}\n{ending}\n"
 }
 
+table section_of(status: Status) -> Int {
+  :held(_)    => 0
+  :ignored(_) => 1
+  else        => 2
+}
+
 fn row(line: Line, names: Names) -> Text {
   file = quoted(names.card, line.path)
   match line.status {
     :held(path) => labeled("held", "{file} at {quoted(names.archive, path)}")
+    :ignored(pattern) => labeled("ignored", "{file} by {quote(pattern)}")
     :absent => labeled("absent", file)
+    :absent_shot => labeled("absent", "{file}: a shot, so not ignored")
     :cut_short(path, kept, whole) => {
       amount = "{kept.with_commas()} of {whole.with_commas()} bytes"
       labeled("cut short", "{file} at {quoted(names.archive, path)}: {amount}")
@@ -84,11 +95,15 @@ fn cost(outcome: Outcome) -> Text {
   "Read {amount} from {outcome.archive_files_opened.with_commas()} of the archive's {files}."
 }
 
-// Quotes a path so that no name can pass for another, or for a line of the report.
 fn quoted(folder: Str, path: Str) -> Text {
   separator = if path.is_empty() or folder.ends_with("/") { "" } else { "/" }
+  quote("{folder}{separator}{path}")
+}
+
+// Quotes a path or a pattern so that no name can pass for another, or for a line of the report.
+fn quote(written: Str) -> Text {
   var out = "\""
-  for char in "{folder}{separator}{path}".chars {
+  for char in written.chars {
     if char is '"' | '\\' {
       out.add("\\{char}")
     } else if char.is_unsafe_to_print() or system.has_escapes("{char}") {

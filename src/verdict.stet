@@ -1,24 +1,29 @@
 // Decides from what the check saw. It reads nothing itself, and doesn't trust the search.
 import system { FsError }
+import ./ignoring { Ignored }
 import ./listing { Entry, Identity, Listing, Stamp }
 import ./reading { Fault, Match, Problem }
 
-// The maps are by the path of a card file, apart from `unsaved`.
+// The maps and the set are by the path of a card file, apart from `unsaved`.
 pub data Evidence {
   card: Listing,        // from before any file was read
   card_after: Listing,  // from after the last read
   matches: Map<Text, Match> = Map(),
   copies_after: Map<Text, Stamp> = Map(),  // each match's archive file, after the last read
+  ignored: Map<Text, Ignored> = Map(),
+  covered_shots: Set<Text> = Set(),
   problems: Map<Text, Problem> = Map(),
-  late_faults: Map<Text, Fault> = Map(),  // of either file in a match, since it was compared
+  late_faults: Map<Text, Fault> = Map(),  // of a match or an ignored file, since it was read
   unsaved: Map<Text, FsError> = Map(),    // why a copy may not be on its disk, by its own path
   links: Map<Text, Text> = Map(),
 }
 
-// A Text here is a path in the archive.
+// A Text with no label is a path in the archive.
 pub type Status =
   | held(Text)
+  | ignored(pattern: Text)
   | absent
+  | absent_shot
   | cut_short(Text, kept: Size, whole: Size)
   | link_only(Text)
   | copy_changed(Text)
@@ -32,9 +37,12 @@ pub type Status =
 pub data Line { path: Text, status: Status }
 
 pub fn is_safe(lines: [Line]) -> Bool {
-  claim result == every line in lines { line.status is :held(_) }
+  claim result
+    == ((any line in lines { line.status is :held(_) })
+      and every line in lines { line.status is :held(_) | :ignored(_) })
 
-  lines.all(line => line.status is :held(_))
+  lines.any(line => line.status is :held(_))
+    and lines.all(line => line.status is :held(_) | :ignored(_))
 }
 
 // The file was read without trouble, and all of it matched a file that's none of the card's, that
@@ -51,6 +59,19 @@ spec fn has_copy(entry: Entry, evidence: Evidence) -> Bool {
     and not evidence.unsaved.has(pair.found.path)
     and pair.found.identity != pair.original.identity
     and every other in evidence.card.entries { other.identity != pair.found.identity }
+}
+
+// The file was read without trouble, hasn't changed since, and has a line that says it's ignored.
+spec fn is_listed_as_ignored(entry: Entry, evidence: Evidence, lines: [Line]) -> Bool {
+  entry.stamp.kind == :file
+    and not evidence.problems.has(entry.path)
+    and not evidence.late_faults.has(entry.path)
+    and evidence.ignored.get(entry.path) is some(file)
+    and file.entry.path == entry.path
+    and file.entry.stamp == entry.stamp
+    and any line in lines {
+      line.path == entry.path and line.status == :ignored(file.pattern)
+    }
 }
 
 // Returns a line for each file on the card, and for anything else there that's in doubt.
@@ -75,11 +96,18 @@ pub fn judge(evidence: Evidence) -> List<Line> {
     }
   }
 
-  // Wiping the card loses nothing but folders.
+  // Wiping the card loses nothing but folders, and the files that are listed as ignored.
   claim if is_safe(result) {
     every entry in evidence.card.entries {
-      entry.stamp.kind == :folder or has_copy(entry, evidence)
+      entry.stamp.kind == :folder
+        or has_copy(entry, evidence)
+        or is_listed_as_ignored(entry, evidence, result)
     }
+  }
+
+  // At least one file is held.
+  claim if is_safe(result) {
+    any entry in evidence.card.entries { has_copy(entry, evidence) }
   }
 
   on_card = evidence.card.identities()
@@ -110,8 +138,15 @@ fn status_of(entry: Entry, evidence: Evidence, on_card: Set<Identity>) -> Status
   if not entry.is_file() { return :not_a_file }
   if evidence.problems.get(entry.path) is some(problem) { return status_for(problem) }
 
+  if evidence.ignored.get(entry.path) is some(file) {
+    if file.entry.path != entry.path or file.entry.stamp != entry.stamp { return :changed }
+    if evidence.late_faults.get(entry.path) is some(fault) { return status_for(fault.problem) }
+    return :ignored(file.pattern)
+  }
+
   matched = evidence.matches.get(entry.path) else {
-    return if evidence.links.get(entry.path) is some(link) { :link_only(link) } else { :absent }
+    if evidence.links.get(entry.path) is some(link) { return :link_only(link) }
+    return if evidence.covered_shots.has(entry.path) { :absent_shot } else { :absent }
   }
 
   (original, found) = (matched.original, matched.found)

@@ -71,3 +71,10 @@ test "a match doesn't outweigh a change or a failure" {
   failed.card_after.unreadable.push(Unreadable { path: "d", reason: :denied })
   expect statuses(failed) == [:unreadable(:other), :unreadable(:denied)]
 }
+
+test "safe takes a held file, and nothing else but ignored ones" {
+  held = Line { path: "a", status: :held("x") }
+  ignored = Line { path: "b", status: :ignored("b") }
+  expect is_safe([held, ignored]) and not is_safe([ignored]) and not is_safe([])
+  expect not is_safe([held, ignored, Line { path: "c", status: :absent_shot }])
+}
