@@ -3,6 +3,7 @@
 import io
 import system { Disk }
 import ./flushing { Flushes }
+import ./ignoring { Ignored }
 import ./links
 import ./listing { Identity, Listing, Stamp, Unreadable }
 import ./patterns { Pattern }
@@ -54,10 +55,11 @@ spec fn was_listed(found: Listing, path: Path) -> Bool {
 }
 
 // What was found is whole, and is none of the card's files.
-spec fn is_copy(pair: Match, card: Listing) -> Bool {
+spec fn is_copy(pair: Match, card: Listing, ignored: Map<Text, Ignored>) -> Bool {
   pair.found.stamp.size == pair.original.stamp.size
     and pair.found.identity != pair.original.identity
     and every entry in card.entries { entry.identity != pair.found.identity }
+    and every _, file in ignored { file.entry.identity != pair.found.identity }
 }
 
 // A quick check doesn't look for copies that are cut short.
@@ -96,9 +98,9 @@ pub fn run(card_path: Path, archive_path: Path, is_quick: Bool, rules: [Pattern]
 
   // Each copy has been flushed, with the folders that lead to it, or is judged as not saved.
   claim before verdict.judge(evidence) {
-    any flush_copies(archive, _, _) returned _ {
+    any flush_copies(archive, _, _, _) returned _ {
       was_opened(archive, archive_path) and every _, pair in evidence.matches {
-        not is_copy(pair, evidence.card)
+        not is_copy(pair, evidence.card, evidence.ignored)
           or evidence.unsaved.has(pair.found.path)
           or flushing.was_saved(archive, pair.found.path)
       }
@@ -163,7 +165,7 @@ pub fn run(card_path: Path, archive_path: Path, is_quick: Bool, rules: [Pattern]
   }
 
   // The flushes come before the looks for changes, which then cover them too.
-  findings.flushes = flush_copies(folders.archive, findings.matches, card)
+  findings.flushes = flush_copies(folders.archive, findings.matches, card, findings.ignored)
   late_faults = recheck.find_faults(folders, edit findings) catch _ { fail Refusal.lost_track }
 
   copies_after = look_at_copies(archive_path, folders.archive, findings.matches)
@@ -196,12 +198,17 @@ pub fn run(card_path: Path, archive_path: Path, is_quick: Bool, rules: [Pattern]
   }
 }
 
-fn flush_copies(archive: io.Folder, matches: Map<Text, Match>, card: Listing) -> Flushes {
+fn flush_copies(
+  archive: io.Folder,
+  matches: Map<Text, Match>,
+  card: Listing,
+  ignored: Map<Text, Ignored>,
+) -> Flushes {
   claim every _, pair in matches {
-    not is_copy(pair, card) or result.accounts_for(archive, pair.found.path)
+    not is_copy(pair, card, ignored) or result.accounts_for(archive, pair.found.path)
   }
 
-  on_card = card.identities()
+  on_card = verdict.identities_on(card, ignored)
   copies = matches.values().filter(pair => pair.is_whole() and not verdict.is_link(pair, on_card))
   flushing.flush(archive, copies.map(pair => pair.found.path))
 }

@@ -600,3 +600,17 @@ test "a write to an ignored file during the flushing is found, with or without w
   var log = FlushLog { meddling: :write_unstamped("card/log") }
   with Disk = edit log { expect statuses_ignoring("log") == [:held("x"), :changed] }
 }
+
+test "an ignored file isn't its twin's copy, even if it was listed under two inode numbers" {
+  for path in ["card/a", "card/trash"] { Fs.write_file(path, "one") }
+  io.make_folders("archive")
+  file_details.make_hard_link("card/trash", "archive/x")
+  var log = FlushLog {}
+  with FileInfo = OddDisk { drift: 1000 } {
+    with Disk = edit log {
+      expect statuses_ignoring("trash") == [:link_only("x"), :ignored("trash")]
+    }
+  }
+
+  expect log.paths.is_empty()
+}

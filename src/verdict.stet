@@ -59,6 +59,7 @@ spec fn has_copy(entry: Entry, evidence: Evidence) -> Bool {
     and not evidence.unsaved.has(pair.found.path)
     and pair.found.identity != pair.original.identity
     and every other in evidence.card.entries { other.identity != pair.found.identity }
+    and every _, file in evidence.ignored { file.entry.identity != pair.found.identity }
 }
 
 // The file was read without trouble, hasn't changed since, and has a line that says it's ignored.
@@ -110,7 +111,7 @@ pub fn judge(evidence: Evidence) -> List<Line> {
     any entry in evidence.card.entries { has_copy(entry, evidence) }
   }
 
-  on_card = evidence.card.identities()
+  on_card = identities_on(evidence.card, evidence.ignored)
   listed = Set.of(evidence.card.entries.map(entry => entry.path))
   stamps_after = Map.of(evidence.card_after.entries, entry => (entry.path, entry.stamp))
 
@@ -165,6 +166,14 @@ fn status_of(entry: Entry, evidence: Evidence, on_card: Set<Identity>) -> Status
   } else {
     :held(found.path)
   }
+}
+
+// FAT may have renumbered a file since it was listed. Any other file gives that away by matching
+// itself, but an ignored one isn't compared, so the identity that it was opened with counts too.
+pub fn identities_on(card: Listing, ignored: Map<Text, Ignored>) -> Set<Identity> {
+  var identities = card.identities()
+  for _, file in ignored { identities.add(file.entry.identity) }
+  identities
 }
 
 // Whether what was found is one of the card's own files.
