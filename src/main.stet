@@ -3,6 +3,7 @@ import cli
 import io
 import system { Disk }
 import ./check
+import ./patterns { BadPattern, Pattern }
 import ./report
 import ./verdict
 
@@ -10,7 +11,7 @@ import ./verdict
 claim never uses files except [files.read, Disk.sync]
 
 // There's one check, of the folders that the user named.
-claim before check.run(card, archive, is_quick) {
+claim before check.run(card, archive, is_quick, _) {
   check.run never called and any cli.read<Options> returned options {
     card == options.card.path() and archive == options.archive.path() and is_quick == options.quick
   }
@@ -35,12 +36,21 @@ data Options {
   card: cli.File,
   archive: cli.File,
   quick: Bool,  // don't look for copies that are cut short, and list their files as absent
+  // what this covers needs no copy, but a shot's ending has to be spelled out
+  ignore: List<cli.AnyText>,
 }
 
-Options is cli.Cli { card as "CARD", archive as "ARCHIVE" }
+Options is cli.Cli {
+  card as "CARD", archive as "ARCHIVE", ignore as "--ignore PATTERN"
+}
+
+fn patterns_in(options: Options) -> List<Pattern> fails BadPattern {
+  options.ignore.map(given => patterns.parse(given.text()))
+}
 
 fn check_card(options: Options) -> u8 {
-  outcome = check.run(options.card.path(), options.archive.path(), options.quick) catch e {
+  rules = patterns_in(options) catch e { return io.report(exit_no_verdict, "safe-to-wipe: {e}") }
+  outcome = check.run(options.card.path(), options.archive.path(), options.quick, rules) catch e {
     return match e {
       check.Refusal(refusal) => io.report(exit_no_verdict, "safe-to-wipe: {refusal.message}")
       io.Error(failure) => io.report(exit_no_verdict, "safe-to-wipe: {failure}")
@@ -64,7 +74,10 @@ fn main() -> u8 {
     })
 
   claim if result == 2 {
-    cli.read<Options> failed _ or check.run failed _ or io.write_stdout failed _
+    cli.read<Options> failed _
+      or patterns_in failed _
+      or check.run failed _
+      or io.write_stdout failed _
   }
 
   options = cli.read<Options>("safe-to-wipe") catch e { return cli.report(e) }

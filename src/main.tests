@@ -566,3 +566,168 @@ test "a disk that fails at any point of the check prevents safe" with scenarios 
     expect undisturbed.exit_code == 0 and call > 50 and recovered == 2
   })
 }
+
+test "a careless pattern ignores no shot" with scenarios {
+  packet = ".".repeat(191)
+  files: List<(Str, [u8])> = [
+    ("card/DCIM/lost.arw", "II*\0 lost"),
+    ("card/PRIVATE/AVCHD/00000.MTS", "\0\0\0\0G{packet}G..."),
+    ("card/PRIVATE/AVCHD/INDEX.BDM", "\0\0\0\0G{packet}"),
+    ("card/PRIVATE/CLIP/C0001.MP4", "\0\0\0\u{0018}ftypXAVC clip 1"),
+    ("card/PRIVATE/CLIP/C0001.XML", "<a ftyp/>"),
+    ("card/PRIVATE/FILE0001.CHK", "FUJIFILMCCD-RAW"),
+    ("card/PRIVATE/memo", "RIFF"),
+    ("archive/other", "x"),
+  ]
+
+  with_files(files, () => {
+    expect_output(
+      1,
+      [
+        `ignored      "card/PRIVATE/AVCHD/INDEX.BDM" by "PRIVATE"`,
+        `ignored      "card/PRIVATE/CLIP/C0001.XML" by "PRIVATE"`,
+        `absent       "card/DCIM/lost.arw"`,
+        `absent       "card/PRIVATE/AVCHD/00000.MTS": a shot, so not ignored`,
+        `absent       "card/PRIVATE/CLIP/C0001.MP4": a shot, so not ignored`,
+        `absent       "card/PRIVATE/FILE0001.CHK": a shot, so not ignored`,
+        `absent       "card/PRIVATE/memo": a shot, so not ignored`,
+        "Read 0 B from 0 of the archive's 1 file.",
+        "UNSAFE to wipe: 0 files held, 2 ignored, 5 problems.",
+      ],
+      "--quick --ignore PRIVATE --ignore C0001.* card archive",
+    )
+  })
+}
+
+test "a pattern matches the end of a path, or all of it, or only a folder" with scenarios {
+  files: List<(Str, [u8])> = [
+    ("card/MISC/x", "1"),
+    ("card/d/MISC/x", "22"),
+    ("card/tmp", "333"),
+    ("card/d/tmp/x", "4444"),
+    ("card/d/a/.log", "55555"),
+    ("card/a/b/c.log", "666666"),
+    ("card/da/e.log", "7777777"),
+    ("card/?.db", "88888888"),
+    ("card/x.db", "999999999"),
+    ("archive/y", "999999999"),
+  ]
+
+  with_files(files, () => {
+    expect_output(
+      1,
+      [
+        `held         "card/x.db" at "archive/y"`,
+        `ignored      "card/?.db" by "?.db"`,
+        `ignored      "card/MISC/x" by "/MISC"`,
+        `ignored      "card/d/a/.log" by "a/*.log"`,
+        `ignored      "card/d/tmp/x" by "tmp/"`,
+        `absent       "card/a/b/c.log"`,
+        `absent       "card/d/MISC/x"`,
+        `absent       "card/da/e.log"`,
+        `absent       "card/tmp"`,
+        "Read 9 B from 1 of the archive's 1 file.",
+        "UNSAFE to wipe: 1 file held, 4 ignored, 4 problems.",
+      ],
+      "--ignore /MISC --ignore tmp/ --ignore a/*.log --ignore card --ignore ?.db card archive",
+    )
+  })
+}
+
+test "an ignored file inside the archive isn't a copy" with scenarios {
+  files: List<(Str, [u8])> = [
+    ("archive/card/notes.txt", "f/8 is sharpest"),
+    ("archive/card/.Trash-1000/notes.txt", "f/8 is sharpest"),
+    ("archive/long", "something that's longer"),
+  ]
+
+  with_files(files, () => {
+    expect_output(
+      1,
+      [
+        `ignored      "archive/card/.Trash-1000/notes.txt" by ".Trash*"`,
+        `absent       "archive/card/notes.txt"`,
+        "Read 0 B from 0 of the archive's 1 file.",
+        "UNSAFE to wipe: 0 files held, 1 ignored, 1 problem.",
+      ],
+      "--ignore .Trash* archive/card archive",
+    )
+  })
+}
+
+test "a card whose files are all ignored gets no verdict" with scenarios {
+  files: List<(Str, [u8])> = [
+    ("card/.DS_Store", "view"),
+    ("card/MISC/AUTPRINT.MRK", ""),
+    ("archive/x", "view"),
+  ]
+
+  with_files(files, () => {
+    expect run_command("--ignore * card archive")
+      == refused(`every file on the card is ignored, so nothing was checked`)
+  })
+}
+
+test "a covered shot is held as usual, and then nothing is counted as ignored" with scenarios {
+  files: List<(Str, [u8])> = [
+    ("card/DCIM/a.NEF", "MM\0* a raw photo"),
+    ("archive/b.nef", "MM\0* a raw photo"),
+  ]
+
+  with_files(files, () => {
+    expect_output(
+      0,
+      [
+        `held         "card/DCIM/a.NEF" at "archive/b.nef"`,
+        "Read 16 B from 1 of the archive's 1 file.",
+        "SAFE to wipe: 1 file held. {caution}",
+      ],
+      "--ignore * --ignore *.LRV card archive",
+    )
+  })
+}
+
+test "a bad pattern is refused by name" with scenarios {
+  with_files([("card/a", "one"), ("archive/x", "one")], () => {
+    expect run_command("--ignore a --ignore=../b card archive")
+      == refused("can't use the pattern ../b: one of its names is empty, . or ..")
+    expect run_command("--ignore= card archive")
+      == refused(`can't use the pattern "": one of its names is empty, . or ..`)
+  })
+}
+
+test "a pattern may begin with a dash, and is quoted like a path" with scenarios {
+  with_files([("card/a", "one"), (`card/-\b`, "notes"), ("archive/x", "one")], () => {
+    expect_report(
+      0,
+      [`held         "card/a" at "archive/x"`, `ignored      "card/-\\b" by "-\\B"`],
+      `--ignore '-\B' card archive`,
+    )
+  })
+}
+
+test "no pattern excuses what can't be read, or isn't a file" with scenarios {
+  with_files(
+    [("card/a", "one"), ("card/d/b", "one"), ("card/log", ""), ("archive/x", "one")],
+    () => {
+      on_disk(() => {
+        file_details.chmod("card/a", 0)
+        file_details.chmod("card/d", 0)
+        file_details.make_pipe("card/pipe", 0o600)
+        file_details.make_symlink("../archive/x", "card/link")
+      })
+
+      expect_report(
+        1,
+        [
+          `ignored      "card/log" by "*"`,
+          `unreadable   "card/a": access is denied`,
+          `unreadable   "card/d": access is denied`,
+          `not a file   "card/link"`,
+          `not a file   "card/pipe"`,
+        ],
+        "--ignore * card archive",
+      )
+    },
+  )
+}

@@ -6,7 +6,11 @@ pub table Flaw | message: LogLine {
   bad_name     | "one of its names is empty, . or .."
 }
 
-pub data BadPattern { text: Text, flaw: Flaw }
+pub data BadPattern { written: Text, flaw: Flaw }
+
+pub BadPattern is Shown {
+  fn text(self) -> LogLine { "can't use the pattern {@written}: {@flaw.message}" }
+}
 
 pub type Pattern {
   pub readonly text: Text,  // as it was written
@@ -16,11 +20,11 @@ pub type Pattern {
 }
 
 pub fn parse(text: Str) -> Pattern fails BadPattern {
-  if text.starts_with("!") { fail BadPattern { text, flaw: :negated } }
+  if text.starts_with("!") { fail BadPattern { written: text, flaw: :negated } }
 
   names = text.trim_prefix("/").trim_suffix("/")
   if names.split('/').any(name => name is "" | "." | "..") {
-    fail BadPattern { text, flaw: :bad_name }
+    fail BadPattern { written: text, flaw: :bad_name }
   }
 
   Pattern {

@@ -5,9 +5,9 @@ fn is_spelled_out(path: Str, text: Str) -> Bool {
 }
 
 test "a pattern that's negated, or has an empty or dotted name, is refused" {
-  expect parse("!a") fails BadPattern { text: "!a", flaw: :negated }
+  expect parse("!a") fails BadPattern { written: "!a", flaw: :negated }
   text = each("", "/", "//", "//a", "a//", "a//b", ".", "./a", "a/.", "..", "/../", "a/../b")
-  expect parse(text) fails BadPattern { text, flaw: :bad_name }
+  expect parse(text) fails BadPattern { written: text, flaw: :bad_name }
 }
 
 test "nothing is special but a slash and a star" {
