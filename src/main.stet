@@ -37,15 +37,21 @@ data Options {
   archive: cli.File,
   quick: Bool,  // don't look for copies that are cut short, and list their files as absent
   // what this covers needs no copy, but a shot's ending has to be spelled out
+  ignore_from: List<cli.File>,  // read such patterns from FILE, one on each line
   ignore: List<cli.AnyText>,
 }
 
 Options is cli.Cli {
-  card as "CARD", archive as "ARCHIVE", ignore as "--ignore PATTERN"
+  card as "CARD",
+  archive as "ARCHIVE",
+  ignore as "--ignore PATTERN",
+  ignore_from as "--ignore-from FILE"
 }
 
-fn patterns_in(options: Options) -> List<Pattern> fails BadPattern {
-  options.ignore.map(given => patterns.parse(given.text()))
+fn patterns_in(options: Options) -> List<Pattern> fails BadPattern | io.Error {
+  var rules = options.ignore.map(given => patterns.parse(given.text()))
+  for file in options.ignore_from { rules.append(patterns.read_from(file.path())) }
+  rules
 }
 
 fn check_card(options: Options) -> u8 {

@@ -731,3 +731,110 @@ test "no pattern excuses what can't be read, or isn't a file" with scenarios {
     },
   )
 }
+
+test "housekeeping files are ignored by the patterns in a file" with scenarios {
+  files: List<(Str, [u8])> = [
+    ("junk.txt", "# Sony\r\n/AVF_INFO/\r\n\r\nprivate\n# desktops\n._*\nSystem Volume Information"),
+    ("card/AVF_INFO/AVIN0001.BNP", "index"),
+    ("card/DCIM/100MSDCF/DSC00001.ARW", "II*\0 a raw photo"),
+    ("card/DCIM/100MSDCF/._DSC00001.ARW", "finder"),
+    ("card/PRIVATE/M4ROOT/CLIP/C0001.MP4", "\0\0\0\u{0018}ftypXAVC clip 1"),
+    ("card/PRIVATE/M4ROOT/STATUS.BIN", "status!"),
+    ("card/PRIVATE/SONY/SONYCARD.IND", ""),
+    ("card/System Volume Information/IndexerVolumeGuid", "guid"),
+    ("archive/lens/f2.arw", "II*\0 a raw photo"),
+    ("archive/pan.mp4", "\0\0\0\u{0018}ftypXAVC clip 1"),
+    ("archive/STATUS.BIN", "status!"),
+  ]
+
+  with_files(files, () => {
+    expect_output(
+      0,
+      [
+        `held         "card/DCIM/100MSDCF/DSC00001.ARW" at "archive/lens/f2.arw"`,
+        `held         "card/PRIVATE/M4ROOT/CLIP/C0001.MP4" at "archive/pan.mp4"`,
+        `ignored      "card/AVF_INFO/AVIN0001.BNP" by "/AVF_INFO/"`,
+        `ignored      "card/DCIM/100MSDCF/._DSC00001.ARW" by "._*"`,
+        `ignored      "card/PRIVATE/M4ROOT/STATUS.BIN" by "private"`,
+        `ignored      "card/PRIVATE/SONY/SONYCARD.IND" by "private"`,
+        `ignored      "card/System Volume Information/IndexerVolumeGuid" by "System Volume Information"`,
+        "Read 35 B from 2 of the archive's 3 files.",
+        "SAFE to wipe: 2 files held, 5 ignored. {caution}",
+      ],
+      "--ignore-from junk.txt card archive",
+    )
+  })
+}
+
+test "the first pattern that ignores a file is shown, with each --ignore first" with scenarios {
+  files: List<(Str, [u8])> = [
+    ("junk.txt", "*.txt\n*.lrv\nGL01.LRV\n"),
+    ("card/DCIM/GL01.LRV", "\0\0\0\u{0018}ftypproxy"),
+    ("card/DCIM/version.txt", "v1"),
+    ("card/DCIM/GX01.MP4", "\0\0\0\u{0018}ftypthe whole clip"),
+    ("card/old.LRV/GX02.MP4", "\0\0\0\u{0018}ftyp2"),
+    ("card/old.LRV/log", "log"),
+    ("archive/part.mp4", "\0\0\0\u{0018}ftypthe wh"),
+  ]
+
+  with_files(files, () => {
+    expect_output(
+      1,
+      [
+        `ignored      "card/DCIM/GL01.LRV" by "*.lrv"`,
+        `ignored      "card/DCIM/version.txt" by "DCIM"`,
+        `ignored      "card/old.LRV/log" by "*.lrv"`,
+        `cut short    "card/DCIM/GX01.MP4" at "archive/part.mp4": 14 of 22 bytes`,
+        `absent       "card/old.LRV/GX02.MP4": a shot, so not ignored`,
+        "Read 14 B from 1 of the archive's 1 file.",
+        "UNSAFE to wipe: 0 files held, 3 ignored, 2 problems.",
+      ],
+      "--ignore-from junk.txt --ignore DCIM card archive",
+    )
+  })
+}
+
+test "a bad pattern in a file is refused" with scenarios {
+  files: List<(Str, [u8])> = [
+    ("junk.txt", "MISC\n!MISC/keep.txt\n"),
+    ("card/a.jpg", "photo"),
+    ("archive/a.jpg", "photo"),
+  ]
+
+  with_files(files, () => {
+    expect run_command("--ignore-from junk.txt card archive")
+      == refused(`can't use the pattern "!MISC/keep.txt": it begins with !`)
+  })
+}
+
+test "a file of patterns that can't be read is refused by name" with scenarios {
+  with_files([("card/a", "one"), ("archive/x", "one"), ("closed", "log")], () => {
+    on_disk(() => file_details.chmod("closed", 0))
+    (file, reason) = each(
+      ("nowhere", "no such file or folder"),
+      ("closed", "access is denied"),
+      ("archive", "it's a folder"),
+    )
+
+    expect run_command("--ignore-from {file} card archive") == refused("\"{file}\": {reason}")
+  })
+}
+
+test "files of patterns are taken in order, and may be empty" with scenarios {
+  files: List<(Str, [u8])> = [
+    ("card/a", "one"),
+    ("card/b.log", "notes"),
+    ("archive/x", "one"),
+    ("z", "B.*"),
+    ("y", "*.log"),
+    ("empty", ""),
+  ]
+
+  with_files(files, () => {
+    expect_report(
+      0,
+      [`held         "card/a" at "archive/x"`, `ignored      "card/b.log" by "B.*"`],
+      "--ignore-from empty --ignore-from z --ignore-from y card archive",
+    )
+  })
+}

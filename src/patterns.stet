@@ -1,5 +1,7 @@
 // The patterns that name what to ignore. The library's globs aren't used, since they give a meaning
 // to `?`, `[`, `\` and `**`.
+import io
+import system
 
 pub table Flaw | message: LogLine {
   negated      | "it begins with !"
@@ -33,6 +35,14 @@ pub fn parse(text: Str) -> Pattern fails BadPattern {
     is_anchored: text.starts_with("/"),
     is_for_folders: text.ends_with("/"),
   }
+}
+
+// The file is decoded as names are, so that a pattern can match one that isn't UTF-8.
+pub fn read_from(file: Path) -> List<Pattern> fails BadPattern | io.Error {
+  text = system.decode_file_name(io.read(file))
+  text.lines()
+    .filter(line => not line.is_empty() and not line.starts_with("#"))
+    .map(line => parse(line))
 }
 
 // Returns the first pattern that matches the file at `path`, or a folder between it and the card.

@@ -1,3 +1,7 @@
+import system { FakeDisk }
+
+with Fs, Disk, FileInfo, FileControl = FakeDisk.new()
+
 fn is_covered(path: Str, text: Str) -> Bool { first_to_cover([parse(text)], path) is not none }
 
 fn is_spelled_out(path: Str, text: Str) -> Bool {
@@ -8,6 +12,16 @@ test "a pattern that's negated, or has an empty or dotted name, is refused" {
   expect parse("!a") fails BadPattern { written: "!a", flaw: :negated }
   text = each("", "/", "//", "//a", "a//", "a//b", ".", "./a", "a/.", "..", "/../", "a/../b")
   expect parse(text) fails BadPattern { written: text, flaw: :bad_name }
+}
+
+test "a file's lines are taken as they are, apart from empty ones and comments" {
+  Fs.write_file("junk", concat([
+    "\u{feff}# one\r\n\r\n a \r\n\n #b\n#!c\n \nd\re\n",
+    [0xff],
+    "\nf",
+  ]))
+  expect read_from("junk").map(pattern => system.raw_name_bytes(pattern.text).utf8_lossy())
+    == [" a ", " #b", " ", "d\re", "\u{fffd}", "f"]
 }
 
 test "nothing is special but a slash and a star" {
