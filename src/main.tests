@@ -410,14 +410,18 @@ const closing_operations = 12
 
 // Runs a check for each of its file operations, with `interfere` just before that one, and returns
 // the exit codes. Left alone, the check has to be safe.
-fn exit_codes_at_each_operation(reset: fn(), interfere: concurrent fn()) -> List<Int> {
+fn exit_codes_at_each_operation(
+  reset: fn(),
+  interfere: concurrent fn(),
+  arguments: Str = "card archive",
+) -> List<Int> {
   var exit_codes = List<Int>()
   loop {
     reset()
     (outcome, interfered) = sim.pause_at_file_operation(
       exit_codes.size + 1,
       1m,
-      () => run_command("card archive"),
+      () => run_command(arguments),
       _ => interfere(),
     )
 
@@ -548,22 +552,27 @@ test "a folder that's swapped for a lookalike at any point prevents safe" with s
   })
 }
 
+// Runs a check for each of its calls to the disk, and fails that one.
+fn expect_no_failure_to_pass(arguments: Str) {
+  undisturbed = run_command(arguments)
+  var call = 0, recovered = 0
+  loop {
+    main_host().edit_disk(disk => { disk.failing_calls = [call] })
+    outcome = run_command(arguments)
+    if not main_host().edit_disk(disk => disk.failing_calls.is_empty()) { break }
+    if outcome == undisturbed { recovered += 1 } else { expect outcome.exit_code is 1 | 2 }
+    call += 1
+  }
+
+  // The library gets past one failure by itself, in each of the two looks for a writer of
+  // card/d/b.
+  expect undisturbed.exit_code == 0 and call > 50 and recovered == 2
+}
+
 test "a disk that fails at any point of the check prevents safe" with scenarios {
   with_files([], () => {
     reset_to_two_copies()
-    undisturbed = run_command("card archive")
-    var call = 0, recovered = 0
-    loop {
-      main_host().edit_disk(disk => { disk.failing_calls = [call] })
-      outcome = run_command("card archive")
-      if not main_host().edit_disk(disk => disk.failing_calls.is_empty()) { break }
-      if outcome == undisturbed { recovered += 1 } else { expect outcome.exit_code is 1 | 2 }
-      call += 1
-    }
-
-    // The library gets past one failure by itself, in each of the two looks for a writer of
-    // card/d/b.
-    expect undisturbed.exit_code == 0 and call > 50 and recovered == 2
+    expect_no_failure_to_pass("card archive")
   })
 }
 
@@ -836,5 +845,62 @@ test "files of patterns are taken in order, and may be empty" with scenarios {
       [`held         "card/a" at "archive/x"`, `ignored      "card/b.log" by "B.*"`],
       "--ignore-from empty --ignore-from z --ignore-from y card archive",
     )
+  })
+}
+
+const ignoring_d = "--ignore d card archive"
+
+// Starts again with one file that has a copy, and one to ignore that's one bit short of a shot.
+fn reset_to_one_ignored() {
+  on_disk(() => for top in ["card", "archive"] { io.remove_tree("./{top}") })
+  for path in ["card/a", "archive/x"] { write_file(path, "one") }
+  write_file("card/d/b", "HI")
+  scenarios.wait(5s)
+}
+
+test "an ignored file that becomes a shot at any point prevents safe" with scenarios {
+  // The last operations come after the last look that could see the write. That is the last
+  // listing, or the last reports of the watches, or the second reading.
+  (is_stamped, max_watches, after_last_look) = each((true, 3, 0), (false, 3, 16), (false, 0, 38))
+  with_files([], () => {
+    main_host().edit_disk(disk => { disk.max_watches = max_watches })
+    exit_codes = exit_codes_at_each_operation(
+      reset_to_one_ignored,
+      () => if is_stamped { write_file("card/d/b", "II") } else { write_unstamped("card/d/b") },
+      ignoring_d,
+    )
+
+    expect exit_codes[..exit_codes.size - after_last_look].all(code => code == 1)
+  })
+}
+
+test "no pattern excuses a file that appears, changes or goes" with scenarios {
+  (how, row) = each(
+    ("appears", `appeared     "card/d/new"`),
+    ("changes", `changed      "card/d/b"`),
+    ("goes", `changed      "card/d/b"`),
+  )
+
+  with_files([], () => {
+    reset_to_one_ignored()
+    (outcome, _) = sim.pause_at_file_operation(
+      40,
+      1m,
+      () => run_command(ignoring_d),
+      _ => match how {
+        "appears" => write_file("card/d/new", "")
+        "changes" => write_file("card/d/b", "HO")
+        else => remove_file("card/d/b")
+      },
+    )
+
+    expect outcome.exit_code == 1 and outcome.stdout.lines().has(row)
+  })
+}
+
+test "a disk that fails at any point prevents safe, with a file to ignore" with scenarios {
+  with_files([], () => {
+    reset_to_one_ignored()
+    expect_no_failure_to_pass(ignoring_d)
   })
 }
