@@ -32,13 +32,13 @@ const exit_no_verdict: u8 = 2
 
 // Checks that every file in the folder CARD has a copy somewhere in the folder ARCHIVE.
 // Exits with 0 if it's safe to wipe the card, 1 if it isn't, and 2 if there's no verdict.
+// A photo or a clip is ignored only by a pattern that spells out its ending, such as *.LRV.
 data Options {
   card: cli.File,
   archive: cli.File,
   quick: Bool,  // don't look for copies that are cut short, and list their files as absent
-  // what this covers needs no copy, but a shot's ending has to be spelled out
+  ignore: List<cli.AnyText>,  // let the files that PATTERN covers go without a copy
   ignore_from: List<cli.File>,  // read such patterns from FILE, one on each line
-  ignore: List<cli.AnyText>,
 }
 
 Options is cli.Cli {

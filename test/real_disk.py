@@ -21,8 +21,8 @@ def write(path, data, at=0, size=None):
             file.truncate(size)
 
 
-def check(exit_code):
-    run = subprocess.run(COMMAND, capture_output=True, text=True, timeout=120)
+def check(exit_code, *options):
+    run = subprocess.run([*COMMAND, *options], capture_output=True, text=True, timeout=120)
     assert (run.returncode, run.stderr) == (exit_code, ""), run
     return run.stdout.split("\n")[:-1]
 
@@ -84,12 +84,12 @@ def bytes_read_by(pid):
         return int(counters.readline().split()[1])
 
 
-def check_while(meddle):
+def check_while(meddle, *options):
     """Calls `meddle` once the file a has been compared, while a larger one is being compared."""
     for top in ["card", "archive"]:
         write(f"{top}/a", b"one")
         write(f"{top}/movie", b"", size=2**31)
-    with subprocess.Popen(COMMAND, stdout=subprocess.PIPE, text=True) as process:
+    with subprocess.Popen([*COMMAND, *options], stdout=subprocess.PIPE, text=True) as process:
         while bytes_read_by(process.pid) < 2**20:
             assert process.poll() is None
             time.sleep(0.001)
@@ -189,6 +189,43 @@ def a_mapping_that_comes_and_goes_after_its_file_was_compared():
                 assert lines[1] == expected, lines
 
 
+def a_mapping_of_an_ignored_file_after_it_was_read():
+    with on_tmpfs(), contextlib.ExitStack() as held:
+        lines = check_while(lambda: held.enter_context(write_through_mapping("card/a")), "--ignore=a")
+        assert lines[1] == 'in use       "card/a": a program has it open for writing', lines
+    with on_tmpfs():
+        lines = check_while(lambda: write_through_mapping("card/a").close(), "--ignore=a")
+        assert lines[1] == 'changed      "card/a"', lines
+
+
+def patterns_that_are_not_utf8():
+    for path in [b"card/a", b"archive/x", b"card/\xfe\n.log", b"card/\xff.log"]:
+        write(path, b"one")
+    write("junk", b"\xff*\r\n")
+    assert check(0, "--ignore", b"\xfe\n*", "--ignore-from", "junk")[1:3] == [
+        r'ignored      "card/\xfe\x0a.log" by "\xfe\x0a*"',
+        r'ignored      "card/\xff.log" by "\xff*"',
+    ]
+
+
+def many_ignored_files_and_patterns():
+    with on_tmpfs():
+        os.mkdir("card/MISC")
+        for number in range(10_000):
+            write(f"card/MISC/{number}", b"notes")
+        for path in ["card/a", "archive/x"]:
+            write(path, b"one")
+        for name in ["clip.LRV", "clip.new"]:
+            write(f"card/MISC/{name}", b"", size=2**28)
+        write("junk", b"".join(b"*.%d*\n" % number for number in range(1000)) + b"MISC\n*.lrv\n")
+        assert check(1, "--ignore-from", "junk")[-4:] == [
+            'ignored      "card/MISC/clip.LRV" by "*.lrv"',
+            'absent       "card/MISC/clip.new": a shot, so not ignored',
+            "Read 6 B from 1 of the archive's 1 file.",
+            "UNSAFE to wipe: 1 file held, 10,001 ignored, 1 problem.",
+        ]
+
+
 def watches_reach_odd_names_and_linked_folders():
     for top in ["card", "archive"]:
         os.rename(top, f"real {top}")
@@ -247,6 +284,9 @@ for case in [
     a_copy_whose_folder_is_swapped_after_it_was_compared,
     a_mapping_that_stays_open_after_its_file_was_compared,
     a_mapping_that_comes_and_goes_after_its_file_was_compared,
+    a_mapping_of_an_ignored_file_after_it_was_read,
+    patterns_that_are_not_utf8,
+    many_ignored_files_and_patterns,
     watches_reach_odd_names_and_linked_folders,
     more_lookalikes_than_the_system_queues_reports_for,
     many_files_of_one_size,
