@@ -62,17 +62,27 @@ spec fn has_copy(entry: Entry, evidence: Evidence) -> Bool {
     and every _, file in evidence.ignored { file.entry.identity != pair.found.identity }
 }
 
-// The file was read without trouble, hasn't changed since, and has a line that says it's ignored.
-spec fn is_listed_as_ignored(entry: Entry, evidence: Evidence, lines: [Line]) -> Bool {
+// The file was ruled to be ignored by this pattern, and nothing has been found wrong with it.
+spec fn is_excused(entry: Entry, evidence: Evidence, pattern: Str) -> Bool {
   entry.stamp.kind == :file
     and not evidence.problems.has(entry.path)
     and not evidence.late_faults.has(entry.path)
     and evidence.ignored.get(entry.path) is some(file)
     and file.entry.path == entry.path
     and file.entry.stamp == entry.stamp
-    and any line in lines {
-      line.path == entry.path and line.status == :ignored(file.pattern)
-    }
+    and file.pattern == pattern
+}
+
+spec fn is_listed_as_ignored(entry: Entry, evidence: Evidence, lines: [Line]) -> Bool {
+  any line in lines {
+    line.path == entry.path
+      and line.status is :ignored(pattern)
+      and is_excused(entry, evidence, pattern)
+  }
+}
+
+spec fn has_problem(lines: [Line]) -> Bool {
+  any line in lines { line.status is not (:held(_) | :ignored(_)) }
 }
 
 // Returns a line for each file on the card, and for anything else there that's in doubt.
@@ -116,7 +126,17 @@ pub fn judge(evidence: Evidence) -> List<Line> {
   stamps_after = Map.of(evidence.card_after.entries, entry => (entry.path, entry.stamp))
 
   var lines = List<Line>()
-  for entry in evidence.card.entries {
+  for at, entry in evidence.card.entries {
+    invariant has_problem(lines) or every done in evidence.card.entries[..at] {
+      stamps_after.get(done.path) == done.stamp
+        and (done.stamp.kind == :folder
+          or has_copy(done, evidence)
+          or is_listed_as_ignored(done, evidence, lines))
+    }
+
+    invariant (every line in lines { line.status is not :held(_) })
+      or any done in evidence.card.entries { has_copy(done, evidence) }
+
     if stamps_after.get(entry.path) != entry.stamp {
       lines.push(Line { path: entry.path, status: :changed })
     } else if entry.stamp.kind != :folder {
@@ -124,11 +144,19 @@ pub fn judge(evidence: Evidence) -> List<Line> {
     }
   }
 
-  for entry in evidence.card_after.entries {
+  spec first_lines = lines
+  for at, entry in evidence.card_after.entries {
+    invariant has_problem(lines)
+      or (lines == first_lines
+        and every done in evidence.card_after.entries[..at] { listed.has(done.path) })
+
     if not listed.has(entry.path) { lines.push(Line { path: entry.path, status: :appeared }) }
   }
 
-  for failure in evidence.card.unreadable + evidence.card_after.unreadable {
+  spec earlier_lines = lines
+  for at, failure in evidence.card.unreadable + evidence.card_after.unreadable {
+    invariant has_problem(lines) or (at == 0 and lines == earlier_lines)
+
     lines.push(Line { path: failure.path, status: :unreadable(failure.reason) })
   }
 
@@ -136,6 +164,12 @@ pub fn judge(evidence: Evidence) -> List<Line> {
 }
 
 fn status_of(entry: Entry, evidence: Evidence, on_card: Set<Identity>) -> Status {
+  claim if result is :held(_) and has_every_identity(on_card, evidence.card, evidence.ignored) {
+    has_copy(entry, evidence)
+  }
+
+  claim if result is :ignored(pattern) { is_excused(entry, evidence, pattern) }
+
   if not entry.is_file() { return :not_a_file }
   if evidence.problems.get(entry.path) is some(problem) { return status_for(problem) }
 
@@ -168,9 +202,24 @@ fn status_of(entry: Entry, evidence: Evidence, on_card: Set<Identity>) -> Status
   }
 }
 
+spec fn has_every_identity(
+  identities: Set<Identity>,
+  card: Listing,
+  ignored: Map<Text, Ignored>,
+) -> Bool {
+  (every entry in card.entries { identities.has(entry.identity) })
+    and every _, file in ignored { identities.has(file.entry.identity) }
+}
+
 // FAT may have renumbered a file since it was listed. Any other file gives that away by matching
 // itself, but an ignored one isn't compared, so the identity that it was opened with counts too.
 pub fn identities_on(card: Listing, ignored: Map<Text, Ignored>) -> Set<Identity> {
+  claim has_every_identity(result, card, ignored)
+  claim every identity in result {
+    (any entry in card.entries { entry.identity == identity })
+      or any _, file in ignored { file.entry.identity == identity }
+  }
+
   var identities = card.identities()
   for _, file in ignored { identities.add(file.entry.identity) }
   identities
