@@ -96,6 +96,14 @@ pub fn run(card_path: Path, archive_path: Path, is_quick: Bool, rules: [Pattern]
     every _, pair in evidence.matches { reading.was_compared(pair) }
   }
 
+  // Nothing is judged to be ignored unless it was ruled so, on this card and by these patterns.
+  claim before verdict.judge(evidence) {
+    any search.set_aside(folders, _, _, _) returned _ {
+      was_opened(folders.card, card_path)
+        and every _, file in evidence.ignored { ignoring.was_ruled_on(file, folders.card, rules) }
+    }
+  }
+
   // Each copy has been flushed, with the folders that lead to it, or is judged as not saved.
   claim before verdict.judge(evidence) {
     any flush_copies(archive, _, _, _) returned _ {

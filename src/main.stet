@@ -10,10 +10,13 @@ import ./verdict
 // The check may flush, and changes nothing.
 claim never uses files except [files.read, Disk.sync]
 
-// There's one check, of the folders that the user named.
-claim before check.run(card, archive, is_quick, _) {
+// There's one check, of the folders that the user named, and with the user's patterns.
+claim before check.run(card, archive, is_quick, rules) {
   check.run never called and any cli.read<Options> returned options {
-    card == options.card.path() and archive == options.archive.path() and is_quick == options.quick
+    card == options.card.path()
+      and archive == options.archive.path()
+      and is_quick == options.quick
+      and any patterns_in(asked) returned given { asked == options and given == rules }
   }
 }
 
@@ -49,6 +52,16 @@ Options is cli.Cli {
 }
 
 fn patterns_in(options: Options) -> List<Pattern> fails BadPattern | io.Error {
+  // Each pattern was given with --ignore, or came from a file that was.
+  claim if succeeds {
+    every rule in result {
+      (any given in options.ignore { given.text() == rule.text })
+        or any patterns.read_from(path) returned listed {
+          listed.has(rule) and any file in options.ignore_from { file.path() == path }
+        }
+    }
+  }
+
   var rules = options.ignore.map(given => patterns.parse(given.text()))
   for file in options.ignore_from { rules.append(patterns.read_from(file.path())) }
   rules

@@ -20,8 +20,22 @@ pub type Pattern {
   is_anchored: Bool,
   is_for_folders: Bool,
 }
+  claim @is_for_folders or @text.bytes.lower_ascii().ends_with(@names.bytes)
+
+// The pattern, as it was written, ends with a dot and then no star or slash. The path ends with
+// those same bytes, in either case.
+pub spec fn spells_out_ending(written: [u8], path: [u8]) -> Bool {
+  any dot in 0..written.size {
+    written[dot] == '.'
+      and not written[dot..].has('*')
+      and not written[dot..].has('/')
+      and path.lower_ascii().ends_with(written[dot..].lower_ascii())
+  }
+}
 
 pub fn parse(text: Str) -> Pattern fails BadPattern {
+  claim if succeeds { result.text == text }
+
   if text.starts_with("!") { fail BadPattern { written: text, flaw: :negated } }
 
   names = text.trim_prefix("/").trim_suffix("/")
@@ -53,17 +67,40 @@ pub fn first_to_cover(patterns: [Pattern], path: Str) -> read Pattern? {
 
 // Returns the first pattern that matches the file at `path` itself, and spells out its ending.
 pub fn first_to_spell_out(patterns: [Pattern], path: Str) -> read Pattern? {
+  claim if result is some(pattern) {
+    patterns.has(pattern) and spells_out_ending(pattern.text, path)
+  }
+
   lower = path.lower_ascii()
-  patterns.first_where(pattern => pattern.has_ending() and pattern.matches_file(lower))
+  patterns.first_where(pattern => pattern.spells_out(lower))
 }
 
-// Whether the last name has a dot that no star follows.
-fn Pattern.has_ending(self) -> Bool {
-  (_, some(ending)) = @names.cut_last('.') else return false
-  not ending.has('*') and not ending.has('/')
+// `path` ends with all that follows the last star or slash in `wanted`.
+spec fn has_plain_end_of(path: [u8], wanted: [u8]) -> Bool {
+  every at in 0..wanted.size {
+    wanted[at..].has('*') or wanted[at..].has('/') or path.ends_with(wanted[at..])
+  }
 }
 
 // From here on, a path is in lower case.
+fn Pattern.spells_out(self, path: Str) -> Bool {
+  claim every original: Text {
+    if result and path.bytes == original.bytes.lower_ascii() { spells_out_ending(@text, original) }
+  }
+
+  (stem, some(ending)) = @names.cut_last('.') else return false
+  if ending.has('*') or ending.has('/') or not @matches_file(path) { return false }
+
+  spec tail = @names.bytes[stem.size..]
+  spec dot = @text.size - tail.size
+  prove not tail.has('*') and not tail.has('/')
+  prove path.bytes.ends_with(tail)
+  prove @text.bytes[dot..].lower_ascii() == tail
+  prove @text.bytes[dot] == '.'
+  prove not @text.bytes[dot..].has('*') and not @text.bytes[dot..].has('/')
+  true
+}
+
 fn Pattern.covers(self, path: Str) -> Bool {
   if @matches_file(path) { return true }
 
@@ -79,8 +116,13 @@ fn Pattern.covers(self, path: Str) -> Bool {
 fn Pattern.matches_file(self, path: Str) -> Bool { not @is_for_folders and @matches(path) }
 
 fn Pattern.matches(self, path: Str) -> Bool {
+  claim if result { has_plain_end_of(path.bytes, @names.bytes) }
+
   var wanted = @names.bytes, rest = path.bytes
   loop {
+    invariant (wanted == @names.bytes and rest == path.bytes)
+      or has_plain_end_of(path.bytes, @names.bytes)
+
     (wanted_above, wanted_name) = cut_last_name(wanted)
     (above, name) = cut_last_name(rest)
     if not name_fits(name, wanted_name) { return false }
@@ -97,6 +139,8 @@ fn cut_last_name(path: [u8]) -> ([u8]?, [u8]) {
 
 // Each piece between two stars takes its earliest place, which leaves the most room for the rest.
 fn name_fits(name: [u8], wanted: [u8]) -> Bool {
+  claim if result { has_plain_end_of(name, wanted) }
+
   (starred, some(last)) = wanted.cut_last('*') else return name == wanted
   (first, middle) = starred.cut('*')
   var rest = name.strip_suffix(last)?.strip_prefix(first) else return false

@@ -174,12 +174,24 @@ fn Source.read(edit self, at: Size, count: Size) -> List<u8> fails Fault {
 
 // Returns the first `count` bytes, or all of a shorter file.
 pub fn Source.read_start(edit self, count: Size) -> List<u8> fails Fault {
+  claim @entry == old @entry and @file.name == old @file.name
+  claim every contents: List<u8> {
+    if succeeds and io.holds(@file.name, contents) {
+      result.size == min(count, @size()) and contents.starts_with(result)
+    }
+  }
+
   @read(0, min(count, @size()))
 }
 
 // Reads on from `start` to the end, and returns a digest of both. The start isn't read again, so
 // that the digest is of the very bytes that the caller has seen.
 pub fn Source.read_rest(edit self, start: [u8]) -> Digest fails Fault {
+  claim @entry == old @entry and @file.name == old @file.name
+  claim every contents: List<u8> {
+    if succeeds and io.holds(@file.name, contents) { contents.size <= @size() }
+  }
+
   var hash = Sha256.new()
   hash.add(start)
   for at in start.size..@size() by max_chunk_size {

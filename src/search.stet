@@ -64,6 +64,10 @@ pub fn survey_card(folders: Folders, originals: [Entry], edit findings: Findings
 
 // Takes the files that `rules` excuse out of the search. This reads only the card.
 pub fn set_aside(folders: Folders, originals: [Entry], rules: [Pattern], edit findings: Findings) {
+  claim every path, file in findings.ignored {
+    ignoring.was_ruled_on(file, folders.card, rules) or (old findings.ignored).get(path) == file
+  }
+
   for original in originals {
     ruling = ignoring.rule_on(folders, original, rules) catch fault {
       findings.faults.push(fault)
