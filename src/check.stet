@@ -133,6 +133,7 @@ pub fn run(card_path: Path, archive_path: Path, is_quick: Bool, rules: [Pattern]
         was_opened(folders.card, card_path)
           and was_opened(folders.archive, archive_path)
           and identical(findings.matches, evidence.matches)
+          and identical(findings.ignored, evidence.ignored)
           and identical(faults, evidence.late_faults)
           and (any list_again(path, searched) returned listed {
             path == card_path and searched == folders.card and listed == evidence.card_after
@@ -175,6 +176,10 @@ pub fn run(card_path: Path, archive_path: Path, is_quick: Bool, rules: [Pattern]
   // The flushes come before the looks for changes, which then cover them too.
   findings.flushes = flush_copies(folders.archive, findings.matches, card, findings.ignored)
   late_faults = recheck.find_faults(folders, edit findings) catch _ { fail Refusal.lost_track }
+  prove every _, pair in findings.matches {
+    not is_copy(pair, card, findings.ignored)
+      or findings.flushes.accounts_for(folders.archive, pair.found.path)
+  }
 
   copies_after = look_at_copies(archive_path, folders.archive, findings.matches)
   card_after = list_again(card_path, folders.card)

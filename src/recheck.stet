@@ -29,6 +29,21 @@ spec fn was_followed(folders: Folders, pair: Match, watches: Watches) -> Bool {
     }
 }
 
+spec fn had_no_writer_on_card(folders: Folders, file: Ignored) -> Bool {
+  any Folders.check_no_writer_on_card(asked, path) returned _ {
+    asked == folders and path == file.entry.path
+  }
+}
+
+// The file was watched and its path still led to it, or else it was read a second time.
+spec fn was_followed_or_read_again(folders: Folders, file: Ignored, watches: Watches) -> Bool {
+  (watches.sighting(:card, file.entry.path) != :unwatched
+      and any Folders.has_new_inode(asked, entry) returned false {
+        asked == folders and entry == file.entry
+      })
+    or any Ignored.read_again(again, asked) returned _ { again == file and asked == folders }
+}
+
 // Returns what's wrong with each whole match or ignored file that can no longer be relied on, by
 // its card path.
 pub fn find_faults(folders: Folders, edit findings: Findings) -> Map<Text, Fault> fails LostTrack {
@@ -44,9 +59,22 @@ pub fn find_faults(folders: Folders, edit findings: Findings) -> Map<Text, Fault
     }
   }
 
+  claim identical(findings.ignored, old findings.ignored)
+  claim if succeeds {
+    every _, file in findings.ignored {
+      if not result.has(file.entry.path) {
+        had_no_writer_on_card(folders, file)
+          and findings.watches.sighting(:card, file.entry.path) != :disturbed
+          and was_followed_or_read_again(folders, file, old findings.watches)
+      }
+    }
+  }
+
   // A writer either still has the file, or has let go of it and been reported. The reports come
   // last, so that none can slip between the two.
   claim before Folders.check_no_writer(_, _, _) { Watches.catch_up never called }
+  claim before Folders.check_no_writer_on_card(_, _) { Watches.catch_up never called }
+  claim before Ignored.read_again(_, _) { Folders.check_no_writer_on_card never called }
   claim before compare_again(_, _, _, _) { Folders.check_no_writer never called }
 
   pairs = findings.matches.values().filter(pair => pair.is_whole())
@@ -75,7 +103,16 @@ fn read_doubtful(
   watches: Watches,
   edit faults: Map<Text, Fault>,
 ) {
-  for file in ignored.sorted_by(file => -file.entry.stamp.size) {
+  claim every file in ignored {
+    faults.has(file.entry.path) or was_followed_or_read_again(folders, file, watches)
+  }
+
+  largest_first = ignored.sorted_by(file => -file.entry.stamp.size)
+  for at, file in largest_first {
+    invariant every done in largest_first[..at] {
+      faults.has(done.entry.path) or was_followed_or_read_again(folders, done, watches)
+    }
+
     {
       is_unwatched = watches.sighting(:card, file.entry.path) == :unwatched
       if is_unwatched or folders.has_new_inode(file.entry) { file.read_again(folders) }
@@ -93,6 +130,7 @@ fn compare_doubtful(
 ) {
   claim identical(findings.matches, old findings.matches)
   claim identical(findings.flushes, old findings.flushes)
+  claim keeps_all(faults, old faults)
   claim every pair in pairs {
     faults.has(pair.original.path)
       or was_followed(folders, pair, old findings.watches)
@@ -129,6 +167,10 @@ fn look_for_writers(
     faults.has(pair.original.path) or had_no_writer(folders, pair)
   }
 
+  claim every file in ignored {
+    faults.has(file.entry.path) or had_no_writer_on_card(folders, file)
+  }
+
   for file in ignored {
     folders.check_no_writer_on_card(file.entry.path) catch fault { faults[file.entry.path] = fault }
   }
@@ -149,6 +191,10 @@ fn note_disturbed(
   claim keeps_all(faults, old faults)
   claim every pair in pairs {
     faults.has(pair.original.path) or neither_is(:disturbed, pair, watches)
+  }
+
+  claim every file in ignored {
+    faults.has(file.entry.path) or watches.sighting(:card, file.entry.path) != :disturbed
   }
 
   for file in ignored {
