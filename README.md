@@ -5,7 +5,7 @@ Checks that every file on a memory card is held somewhere in an archive, under a
     stet release -o out/safe-to-wipe
     out/safe-to-wipe CARD ARCHIVE
 
-It exits with 0 if it's safe to wipe the card, 1 if it isn't, and 2 if there's no verdict. A card with nothing but folders gets none, since it may be a mount point whose card isn't mounted. To try it:
+It exits with 0 if it's safe to wipe the card, 1 if it isn't, and 2 if there's no verdict. A card with nothing but folders gets none, since it may be a mount point whose card isn't mounted. Nor does one whose files are all ignored. To try it:
 
     mkdir -p /tmp/demo/card /tmp/demo/archive
     for name in a b c d; do echo "photo $name" > /tmp/demo/card/$name.jpg; done
@@ -26,7 +26,8 @@ It prints:
 | Line | Meaning |
 |-|-|
 | held | Every byte matches this separate file, which has been flushed. |
-| absent | No copy was found. |
+| ignored | This pattern lets the file go without a copy. |
+| absent | No copy was found. If a pattern covers the file, the line ends with `a shot, so not ignored`. |
 | cut short | The archive has only the start of the file. This is the longest. |
 | link only | The archive has only a hard or symbolic link back to the card. |
 | unreadable | The file or folder on the card couldn't be read, or is hidden by a namesake, as on a damaged card: its folder lists the name twice, or lists an earlier one that leads to the same folder, or to the same file with a link count of 1. |
@@ -35,7 +36,41 @@ It prints:
 | not saved | The copy matched, but it or a folder that leads to it couldn't be flushed. No other copy is tried. |
 | in use | A program has the card's file open for writing. |
 | not a file | The card has a symbolic link, a pipe or a device. |
-| not searched | This part of the archive couldn't be used. Only this and `held` allow a verdict of safe. |
+| not searched | This part of the archive couldn't be used. Only this, `held` and `ignored` allow a verdict of safe. |
+
+## Ignoring housekeeping files
+Name the files that need no copy with `--ignore PATTERN`, or with `--ignore-from FILE`, which has a pattern on each line. Both can be repeated. Here's a FILE to start from:
+
+    # Empty lines, and those that begin with #, are skipped.
+
+    # Desktops
+    .DS_Store
+    ._*
+    /.fseventsd/
+    /.Spotlight-V100/
+    /System Volume Information/
+    Thumbs.db
+
+    # Cameras' indexes
+    /AVF_INFO/
+    CANONMSC/
+    /PRIVATE/M4ROOT/STATUS.BIN
+    /PRIVATE/SONY/SONYCARD.IND
+
+    # Previews. These are shots, so their endings have to be spelled out.
+    *.LRV
+    THMBNL/*.JPG
+
+A pattern is names joined by `/`, and matches a file or folder whose path below CARD ends with them. A leading `/` makes it match the whole path, and a trailing one only folders. `*` is any part of one name, A to Z match in either case, and nothing else is special. It covers the files that it matches, and all those below the folders that it matches. There's no verdict if a pattern begins with `!` or has a name that's empty, `.` or `..`, or if a FILE can't be read.
+
+A covered file is ignored, unless it's a *shot*. Whatever its name, that's a file that:
+- has over 20,000,000 bytes;
+- or begins with `II`, `MM`, `RIFF`, `FUJIFILM`, the bytes FF D8, or the bytes 06 0E 2B 34;
+- or has `ftyp` at offset 4, or `G` at both offsets 4 and 196.
+
+A shot is ignored only by a pattern that matches the file itself, and whose last name has a dot that no `*` follows. `*.LRV` does that. `PRIVATE`, `*` and `C0001.*` don't, so the clips that they cover are checked as usual. **A small shot in another format, such as a PNG or an MP3, isn't recognized,** and is ignored by any pattern that covers it.
+
+Each ignored file is listed with the first pattern that ignores it, taking each `--ignore` before any FILE. It costs nothing in the archive, but it's read to its end, and is a problem if it's unreadable, changes or is open for writing. No pattern excuses an unreadable folder, a link, a pipe, a device, or something that appears.
 
 ## How it reads so little
 1. **Size.** It lists the archive, and keeps the files that have the size of one on the card. It tries those with a card file's time or name first, and stops when all are found.
@@ -44,7 +79,7 @@ It prints:
 
 Then, even with `--quick`, it flushes each copy to its disk, and each folder from the copy's up to ARCHIVE, once each.
 
-Meanwhile it has Linux watch each card file and each copy (by inotify), since on tmpfs a write through a mapping may not change a file's times. If a file can't be watched, as when the system has run out of watches or the path is over 4,095 bytes, it's compared a second time. So is one whose path leads to another inode by the end. Last, it looks for writers, and at the whole card and each copy again.
+Meanwhile it has Linux watch each card file and each copy (by inotify), since on tmpfs a write through a mapping may not change a file's times. If a file can't be watched, as when the system has run out of watches or the path is over 4,095 bytes, it's compared a second time. So is one whose path leads to another inode by the end. An ignored file is read a second time instead, and has to have the same SHA-256. Last, it looks for writers, and at the whole card and each copy again.
 
 If a file is missing, any smaller file could be its cut-short copy, so each costs a sample. On a slow archive, pass `--quick` to skip that. The verdict is the same, and such files are listed as absent.
 
@@ -54,18 +89,20 @@ A card of 5,000 files (1 GB), against a million files of which 100,000 had the s
 These hold for every run that doesn't crash, and take the system's answers as true.
 
 - **The verdict is about the folders that you named.** There's one check of CARD against ARCHIVE. Each match is between a file opened in the first and one opened in the second.
-- **The last line and the exit code give that verdict.** The report's last line begins with SAFE if the judgment was safe, and with UNSAFE if it wasn't. Once that's written the exit code is 0 or 1 to match. If the check or the writing failed, it's 2. Nothing else goes to standard output, apart from `--help`. The exit codes of that (0) and of a refused command line (2) are only tested.
+- **The last line and the exit code give that verdict.** The report's last line begins with SAFE if the judgment was safe, and with UNSAFE if it wasn't. Once that's written the exit code is 0 or 1 to match. If the patterns were refused, or the check or the writing failed, it's 2. Nothing else goes to standard output, apart from `--help`. The exit codes of that (0) and of a refused command line (2) are only tested.
 - **A judgment is safe only if:**
   - neither listing of the card, the one that was searched and the last, met anything unreadable;
   - both have the same names, sizes and times;
-  - at least one file was listed, and each thing listed is a folder, or a file with a whole match and no recorded failure;
-  - each copy differs in device or inode from the file that it was compared with, as they were when opened, and from everything listed on the card;
+  - each thing listed is a folder, or a file with no recorded failure that either has a whole match or is judged as ignored;
+  - at least one file has such a match;
+  - each copy differs in device or inode from the file that it was compared with, as they were when opened, from everything listed on the card, and from each ignored file as it was when opened;
   - each copy had the same size and times at the end;
   - and each copy, and each folder from its own up to ARCHIVE, was opened by its path and flushed, unless the system answered that it has no such operation or is read-only.
 - **A whole match means the same bytes,** provided that neither file changed while it was read. A shorter match is the start of the card's file. That's proved of the full comparison, and every match that's judged is proved to have come from it.
+- **A shot is ignored only if one of your patterns spells out its ending,** provided that the file didn't change while it was read. That is, the pattern that it's judged to be ignored by ends with a dot and then no `*` or `/`, and the file's name ends the same way, in either case. Any ignored file's pattern is one that was given with `--ignore` or read from a FILE. That the rest of the pattern matches is only tested, and so is splitting a FILE into patterns.
 - **A listing leaves out nothing in silence.** Unless it reports something unreadable, it has every name that the system gave for every folder on the card, with the kind, size and times that the system gave. No folder gave a name twice, or two names with the device and inode of one folder, or of one file whose link count is 1.
 - **The last look is fresh.** It comes after all the reading and flushing, and opens both folders again by name. They have to be the very folders that were searched.
-- **No whole match skips the look for writers.** It counts only if that look passed, the watches then had no report on either file, and either both were watched and their paths still led to the files that were compared, or they matched a second time as two separate files.
+- **No whole match skips the look for writers.** It counts only if that look passed, the watches then had no report on either file, and either both were watched and their paths still led to the files that were compared, or they matched a second time as two separate files. Nor does an ignored file, which was either watched and still at its path, or read a second time.
 - **It makes no call that changes a file,** apart from flushing. Linux may still update the access time of what's read, unless the disk is mounted read-only or with `noatime`.
 
 ## What's only tested
@@ -73,15 +110,18 @@ These hold for every run that doesn't crash, and take the system's answers as tr
 - That a change shows in the last look, and that a failed read is recorded. Tests fail the disk at each file operation of a check, and change a file or swap a disk or a folder at each one up to the last look. A swap or an unmount is simulated by pointing a link elsewhere.
 - That nothing else is flushed, and nothing twice; that a failed flush is a problem only for the files that rest on it; that a write during the flushing is found, even without a watch; and that what's swapped in meanwhile is flushed too. Tests cut the power on a simulated disk, and watch and fail the built program's calls with strace.
 - That a card whose files all have copies is called safe, and that a link or a cut-short copy is found when there is one, against a plain model. The proofs would allow a check that finds nothing.
+- Which patterns are refused, and which files a pattern covers or spells out, against a slow model on every short name and path. That a covered file that isn't a shot is ignored, and by the first such pattern. The proofs would allow a check that ignores nothing.
+- That an ignored file is read to its end, that a second reading finds a change, and that nothing in the archive is opened or flushed for it.
 - Which of two namesakes is listed as unreadable, and that real hard links aren't. No real FAT disk has been tried.
-- That a card with nothing but folders, or an archive inside the card, gets no verdict.
+- That a card with nothing but folders or ignored files, or an archive inside the card, gets no verdict.
 - How much is read, how long the check waits for a file that has just changed, and the wording of the report, apart from its last line's first word.
 
 ## What it can't see
-- A change after its last look at a file. For a write that leaves the times alone, that's the look for writers, or the second comparison if the file has no watch. For a swap of a folder in the archive that brings in a file of the same name, size and times, it's the look at the inode or the second comparison. A folder that's moved away and back after its flush, or made again with the same inode number, isn't flushed again.
+- A change after its last look at a file. For a write that leaves the times alone, that's the look for writers, or the second comparison or reading if the file has no watch. For a swap of a folder in the archive that brings in a file of the same name, size and times, it's the look at the inode or the second comparison. A folder that's moved away and back after its flush, or made again with the same inode number, isn't flushed again.
 - A write that leaves the times alone and that Linux doesn't report: one from another machine, or from a program that still has the file open at the end. Linux reveals such a program only to the file's owner or root, on a local disk.
 - That the card isn't mounted, if its mount point has a stray file. That file is checked as if it were the card.
 - The card shown again as a different file system, as by a network share, FUSE or an overlay. Its files would pass for copies, since refusing such file systems would refuse every archive on a NAS.
+- That a copy is really an ignored file with the same bytes, if one of a FAT card's subfolders is also mounted inside the archive, the file has no watch, and FAT renumbers it after it's read.
 - A file on a damaged card that its folder doesn't list, or whose name leads to a file in another folder. Nor one that's hidden by a namesake in another case, if the system gives the two names different inode numbers (as FUSE and network drivers may, or FAT if it renumbers the file between the two looks), or gives the file a link count other than 1.
 - Whether a copy has reached its disk, where the file system answers that it has no flush or is read-only. The copy still counts. So does a copy on tmpfs, which is only ever in memory.
 - A failure to save a copy that Linux has already reported to another program. It reads through the system's cache, where the copy may still look whole.
