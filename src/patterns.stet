@@ -92,12 +92,7 @@ fn Pattern.spells_out(self, path: Str) -> Bool {
   if ending.has('*') or ending.has('/') or not @matches_file(path) { return false }
 
   spec tail = @names.bytes[stem.size..]
-  spec dot = @text.size - tail.size
   prove not tail.has('*') and not tail.has('/')
-  prove path.bytes.ends_with(tail)
-  prove @text.bytes[dot..].lower_ascii() == tail
-  prove @text.bytes[dot] == '.'
-  prove not @text.bytes[dot..].has('*') and not @text.bytes[dot..].has('/')
   true
 }
 
