@@ -40,6 +40,12 @@ pub type Comparison = same(Match) | differs(at: Size)
 pub type Digest = [u8; 32]
 
 pub fn Folders.open(self, side: Side, entry: Entry) -> Source fails Fault {
+  claim if succeeds {
+    result.entry.path == entry.path
+      and result.entry.stamp == entry.stamp
+      and if side == :card { result.file.name == @card.name_of(entry.path) }
+  }
+
   match side {
     :card => Source.open(@card, side, entry)
     :archive => Source.open(@archive, side, entry)

@@ -191,7 +191,9 @@ def a_mapping_that_comes_and_goes_after_its_file_was_compared():
 
 def a_mapping_of_an_ignored_file_after_it_was_read():
     with on_tmpfs(), contextlib.ExitStack() as held:
-        lines = check_while(lambda: held.enter_context(write_through_mapping("card/a")), "--ignore=a")
+        lines = check_while(
+            lambda: held.enter_context(write_through_mapping("card/a")), "--ignore=a"
+        )
         assert lines[1] == 'in use       "card/a": a program has it open for writing', lines
     with on_tmpfs():
         lines = check_while(lambda: write_through_mapping("card/a").close(), "--ignore=a")
