@@ -1,7 +1,7 @@
 # Notes
 
 ## Open questions about the spec
-None.
+- Should `--save` ever replace a FILE that's on the card, or that's the only copy of a file on the card? The ticket says that FILE is replaced, but rules 1, 4 and 5 outrank it. So there's no verdict, and FILE is left alone, even if the card is unsafe anyway.
 
 ## Rules that must always hold
 Their limits are in README.md, under "What it can't see".
@@ -12,10 +12,11 @@ Their limits are in README.md, under "What it can't see".
 4. If my card or one of its copies changes during the check, I'm not told "safe".
 5. A good copy is found, whatever it's called and however many files look like it.
 6. An archive file is read in full only if its size and its samples can't rule it out.
-7. The check never creates, writes, renames or removes anything. It may flush, and Linux may note when a file was read.
+7. The check never creates, writes, renames or removes anything but the FILE of `--save`, by way of a temporary file beside it. Without `--save`, nothing is written. It may flush, and Linux may note when a file was read.
 8. I'm never told "safe" until each copy, and the folders that lead to it, have been flushed wherever the disk allows.
 9. A shot never goes without a copy unless a pattern of mine spells out its ending.
 10. Rules 2 to 4 cover ignored files too. No pattern excuses anything but a readable, unchanged file.
+11. A saved report is whole, and is the very one that's printed.
 
 ## Other rules
 - A change during the check is one to anything on the card, or to a copy that the verdict rests on. Other work in the archive doesn't prevent safe.
@@ -43,4 +44,8 @@ Their limits are in README.md, under "What it can't see".
 - A covered file whose start can't be read is unreadable, even if its size makes it a shot.
 - An ignored file has no copy to be compared with again. So if it can't be watched, or its inode number changes, it's read a second time, and has changed unless its bytes have the same digest.
 - Nothing in the archive is opened or flushed for an ignored file, but its copy may be for another file's sake.
-- If the report can't be written, the exit code is 2.
+- If the report can't be printed, the exit code is 2. That's no verdict, so a FILE that was just saved is put back as it was, or removed.
+- What's already at FILE isn't counted among the archive's files, and nor is the temporary file of an unfinished save in its folder. Neither is ever listed as a copy, whole or cut short.
+- A FILE that's a symbolic link stays one, and what it leads to is saved. Other hard links to FILE keep the old contents, but a hard link to a card file counts as on the card.
+- FILE can't be saved if it's a pipe, a device or read-only, or if it or its folder can't be read. Nor can it if its path leads somewhere else by the end of the check.
+- FILE may be one that `--ignore-from` names, and is replaced like any other.
