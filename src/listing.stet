@@ -64,6 +64,12 @@ pub fn Entry.name(self) -> Str {
   after else before
 }
 
+// Returns the path of the folder that it's in.
+pub fn Entry.folder(self) -> Str {
+  (before, after) = @path.cut_last('/')
+  if after is none { "" } else { before }
+}
+
 pub fn Listing.files(self) -> List<Entry> { @entries.filter(entry => entry.is_file()) }
 
 // What couldn't be read may have been a file, or have held one.

@@ -1,0 +1,88 @@
+// Keeps the report in the file that --save names.
+import file_details
+import file_trees
+import io
+import system { FsError }
+import ./listing { Entry, Identity, Listing }
+
+pub type Obstacle = failed(FsError) | on_card | only_copy
+
+// `file` is as the user named it.
+pub data CantSave { file: Text, obstacle: Obstacle }
+
+pub CantSave is Shown {
+  fn text(self) -> LogLine {
+    why: LogLine = match @obstacle {
+      :failed(reason) => "{reason}"
+      :on_card => "it's on the card"
+      :only_copy => "it's the only copy of a file on the card"
+    }
+
+    "can't save the report to {@file}: {why}"
+  }
+}
+
+// Where a report will go: one name in one folder, however the user's path reaches them.
+pub type Place {
+  pub readonly given: Path,
+  path: Path,         // what `given` leads to, if it's a link
+  folder: io.Folder,  // kept open, so that FAT doesn't renumber it
+  folder_identity: Identity,
+  name: Text,
+}
+
+// Fails unless the folder is there, and the name is free or is a regular file's.
+pub fn locate(given: Path) -> Place fails CantSave {
+  place_of(given) catch e {
+    fail CantSave { file: given.display(), obstacle: :failed(e.reason) }
+  }
+}
+
+fn place_of(given: Path) -> Place fails io.Error {
+  path = file_details.resolve_link(given)
+  kind = file_details.metadata(path, follow: false)?.kind else :file
+  if kind != :file {
+    fail io.error(path, if kind == :folder { :is_folder } else { :not_file })
+  }
+
+  if path.display().ends_with("/") { fail io.error(path, :invalid) }
+  name = path.name() else fail io.error(path, :invalid)
+  folder = io.Folder.open_to_read(path.parent() else ".")
+  folder_identity = listing.look_up(folder, "").identity
+  Place { given, path, folder, folder_identity, name: name.text() }
+}
+
+pub fn Place.blocked_by(self, obstacle: Obstacle) -> CantSave {
+  CantSave { file: @given.display(), obstacle }
+}
+
+// Describes the file that's there now.
+fn Place.occupant(self) -> Entry? fails CantSave {
+  listing.look_up(@folder, @name) catch e {
+    if e.reason != :missing { fail @blocked_by(:failed(e.reason)) }
+    none
+  }
+}
+
+// The identities see through a second mount or a hard link. The path covers a part of the card that
+// couldn't be listed.
+pub fn Place.is_on_card(self, card_path: Path, on_card: Set<Identity>) -> Bool fails CantSave {
+  if on_card.has(@folder_identity) { return true }
+  if @occupant() is some(file) and on_card.has(file.identity) { return true }
+  io.is_within(@path, card_path) catch e { fail @blocked_by(:failed(e.reason)) }
+}
+
+// Returns the files in `archive` that a save may do away with: the one in this place, and any that
+// an unfinished save has left beside it. This goes by name, since a hard link outlasts a save.
+pub fn Place.displaced_in(self, archive: Listing) -> List<Entry> fails CantSave {
+  homes = archive.entries.filter(entry => entry.identity == @folder_identity)
+  siblings = archive.entries.filter(
+    entry => entry.is_file() and homes.any(home => home.path == entry.folder())
+  )
+
+  // A disk that ignores case may list the file under another spelling.
+  stamp = if siblings.any(entry => entry.name() == @name) { none } else { @occupant()?.stamp }
+  siblings.filter(
+    entry => entry.name() == @name or entry.stamp == stamp or file_trees.is_unfinished(entry.name())
+  )
+}
