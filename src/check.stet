@@ -5,10 +5,11 @@ import system { Disk }
 import ./flushing { Flushes }
 import ./ignoring { Ignored }
 import ./links
-import ./listing { Identity, Listing, Stamp, Unreadable }
+import ./listing { Entry, Identity, Listing, Stamp, Unreadable }
 import ./patterns { Pattern }
 import ./reading { Fault, Folders, Match }
 import ./recheck
+import ./saving { CantSave, Place }
 import ./search { Findings }
 import ./verdict { Evidence, Line }
 import ./watching { Watches }
@@ -62,9 +63,15 @@ spec fn is_copy(pair: Match, card: Listing, ignored: Map<Text, Ignored>) -> Bool
     and every _, file in ignored { file.entry.identity != pair.found.identity }
 }
 
-// A quick check doesn't look for copies that are cut short.
-pub fn run(card_path: Path, archive_path: Path, is_quick: Bool, rules: [Pattern] = []) -> Outcome
-    fails io.Error | Refusal {
+// A quick check doesn't look for copies that are cut short. If the report is to be saved, the
+// outcome has to stay true afterward, so it rests on nothing that's in `report_place`.
+pub fn run(
+  card_path: Path,
+  archive_path: Path,
+  is_quick: Bool,
+  rules: [Pattern] = [],
+  report_place: read Place? = none,
+) -> Outcome fails io.Error | Refusal | CantSave {
   claim verdict.judge.calls.size <= 1
   claim if succeeds {
     any verdict.judge(_) returned lines { result.lines == lines }
@@ -156,9 +163,16 @@ pub fn run(card_path: Path, archive_path: Path, is_quick: Bool, rules: [Pattern]
   if card.has_only_folders() { fail Refusal.no_files }
   on_card = card.identities()
   if on_card.has(listing.look_up(folders.archive, "").identity) { fail Refusal.archive_on_card }
+  if report_place is some(place) and place.is_on_card(card_path, on_card) {
+    fail place.blocked_by(:on_card)
+  }
 
   archive = listing.list(folders.archive, skipped: on_card, allows_namesakes: true)
-  candidates = archive.entries.filter(entry => entry.is_file() and not on_card.has(entry.identity))
+  displaced = report_place?.displaced_in(archive) else []
+  candidates = archive.entries.filter(
+    entry => entry.is_file() and not on_card.has(entry.identity) and not displaced.has(entry)
+  )
+
   var findings = Findings { watches: Watches(card_path, archive_path) }
   originals = card.files()
   reading.let_stamps_settle(originals, candidates) catch _ { fail Refusal.lost_track }
@@ -167,6 +181,11 @@ pub fn run(card_path: Path, archive_path: Path, is_quick: Bool, rules: [Pattern]
   search.find_copies(folders, findings.unsettled(originals), candidates, edit findings)
 
   missing = findings.unsettled(originals)
+  if report_place is some(place)
+      and holds_any(displaced, missing, folders, card_path, archive_path) {
+    fail place.blocked_by(:only_copy)
+  }
+
   links_back = links.find(missing, card, archive, archive_path)
   if not is_quick {
     unexplained = missing.filter(original => not links_back.has(original.path))
@@ -209,6 +228,20 @@ pub fn run(card_path: Path, archive_path: Path, is_quick: Bool, rules: [Pattern]
     archive_files_opened: findings.archive_files_opened.size,
     archive_bytes_read: findings.archive_bytes_read,
   }
+}
+
+// This search has findings of its own, since the report says nothing of the files that it
+// displaces.
+fn holds_any(
+  displaced: [Entry],
+  originals: [Entry],
+  folders: Folders,
+  card_path: Path,
+  archive_path: Path,
+) -> Bool {
+  var findings = Findings { watches: Watches(card_path, archive_path) }
+  search.find_copies(folders, originals, displaced, edit findings)
+  not findings.matches.is_empty()
 }
 
 fn flush_copies(

@@ -614,3 +614,62 @@ test "an ignored file isn't its twin's copy, even if it was listed under two ino
 
   expect log.paths.is_empty()
 }
+
+fn run_to_save(file: Path) -> Outcome {
+  run("card", "archive", is_quick: false, report_place: saving.locate(file))
+}
+
+test "there's no verdict if the report would go on the card, whether or not that's safe" {
+  Fs.write_file("card/d/a", "one")
+  Fs.write_file("archive/x", each("one", "two"))
+  for file in ["new", "d/new", "d/a"] {
+    expect run_to_save(system.any_path("card/{file}")) fails CantSave { obstacle: :on_card, .. }
+  }
+}
+
+test "a report doesn't displace the only copy of a file" {
+  for path in ["card/a", "archive/x"] { Fs.write_file(path, "one") }
+  if each(true, false) { Fs.write_file("card/b", "absent") }
+  expect run_to_save("archive/x") fails CantSave { file: "archive/x", obstacle: :only_copy }
+}
+
+test "a report may displace a copy if there's another, even a hard link to it" {
+  for path in ["card/a", "archive/a"] { Fs.write_file(path, "one") }
+  if each(true, false) {
+    Fs.write_file("archive/x", "one")
+  } else {
+    file_details.make_hard_link("archive/a", "archive/x")
+  }
+
+  expect run_to_save("archive/a").lines == [Line { path: "a", status: :held("x") }]
+  expect run_to_save("archive/x").lines == [Line { path: "a", status: :held("a") }]
+}
+
+test "a check that's to be saved in the archive goes as if its file weren't there" (
+  card: Card,
+  archive: List<Archived>,
+  at_file: Archived,
+) {
+  originals = card.map(contents => bytes_of(contents))
+  for number, bytes in originals { Fs.write_file("card/{number}", bytes) }
+
+  io.make_folders("archive")
+  var model = Model {}
+  for number, item in archive { model.add("x{number}", item, originals) }
+  for name, bytes in model.files { Fs.write_file("archive/{name}", bytes) }
+  without = run("card", "archive", is_quick: false)
+
+  var extra = Model {}
+  extra.add("report", at_file, originals)
+  bytes = extra.files.get("report") else {
+    expect run_to_save("archive/report") fails CantSave { obstacle: :on_card, .. }
+    return
+  }
+
+  Fs.write_file("archive/report", bytes)
+  if originals.has(bytes) and not model.files.values().has(bytes) {
+    expect run_to_save("archive/report") fails CantSave { obstacle: :only_copy, .. }
+  } else {
+    expect run_to_save("archive/report") == without
+  }
+}

@@ -5,6 +5,7 @@ import system { Disk }
 import ./check
 import ./patterns { BadPattern, Pattern }
 import ./report
+import ./saving
 import ./verdict
 
 // The check may flush, and changes nothing.
@@ -72,6 +73,7 @@ fn check_card(options: Options) -> u8 {
   outcome = check.run(options.card.path(), options.archive.path(), options.quick, rules) catch e {
     return match e {
       check.Refusal(refusal) => io.report(exit_no_verdict, "safe-to-wipe: {refusal.message}")
+      saving.CantSave(failure) => io.report(exit_no_verdict, "safe-to-wipe: {failure}")
       io.Error(failure) => io.report(exit_no_verdict, "safe-to-wipe: {failure}")
     }
   }
