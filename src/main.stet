@@ -5,14 +5,14 @@ import system { Disk }
 import ./check
 import ./patterns { BadPattern, Pattern }
 import ./report
-import ./saving
+import ./saving { CantSave, Place }
 import ./verdict
 
-// The check may flush, and changes nothing.
-claim never uses files except [files.read, Disk.sync]
+// The check may flush, and changes nothing but the report's file.
+claim never uses files except [files.read, Disk.sync, io.save]
 
 // There's one check, of the folders that the user named, and with the user's patterns.
-claim before check.run(card, archive, is_quick, rules) {
+claim before check.run(card, archive, is_quick, rules, _) {
   check.run never called and any cli.read<Options> returned options {
     card == options.card.path()
       and archive == options.archive.path()
@@ -43,13 +43,15 @@ data Options {
   quick: Bool,  // don't look for copies that are cut short, and list their files as absent
   ignore: List<cli.AnyText>,  // let the files that PATTERN covers go without a copy
   ignore_from: List<cli.File>,  // read such patterns from FILE, one on each line
+  save: cli.File?,  // also keep the report in FILE, which is replaced, and can't be on the card
 }
 
 Options is cli.Cli {
   card as "CARD",
   archive as "ARCHIVE",
   ignore as "--ignore PATTERN",
-  ignore_from as "--ignore-from FILE"
+  ignore_from as "--ignore-from FILE",
+  save as "--save FILE"
 }
 
 fn patterns_in(options: Options) -> List<Pattern> fails BadPattern | io.Error {
@@ -68,21 +70,26 @@ fn patterns_in(options: Options) -> List<Pattern> fails BadPattern | io.Error {
   rules
 }
 
+fn no_verdict(why: LogLine) -> u8 { io.report(exit_no_verdict, "safe-to-wipe: {why}") }
+
 fn check_card(options: Options) -> u8 {
-  rules = patterns_in(options) catch e { return io.report(exit_no_verdict, "safe-to-wipe: {e}") }
-  outcome = check.run(options.card.path(), options.archive.path(), options.quick, rules) catch e {
+  rules = patterns_in(options) catch e { return no_verdict("{e}") }
+  place = options.save.map(file => saving.locate(file.path())) catch e { return no_verdict("{e}") }
+  (card, archive) = (options.card, options.archive)
+  outcome = check.run(card.path(), archive.path(), options.quick, rules, place) catch e {
     return match e {
-      check.Refusal(refusal) => io.report(exit_no_verdict, "safe-to-wipe: {refusal.message}")
-      saving.CantSave(failure) => io.report(exit_no_verdict, "safe-to-wipe: {failure}")
-      io.Error(failure) => io.report(exit_no_verdict, "safe-to-wipe: {failure}")
+      check.Refusal(refusal) => no_verdict(refusal.message)
+      CantSave(failure) => no_verdict("{failure}")
+      io.Error(failure) => no_verdict("{failure}")
     }
   }
 
-  names = report.Names { card: options.card.text(), archive: options.archive.text() }
-  io.write_stdout(report.text(outcome, names)) catch e {
-    return io.report(exit_no_verdict, "safe-to-wipe: the report was lost: {e}")
+  text = report.text(outcome, report.Names { card: card.text(), archive: archive.text() })
+  if place is some(found) {
+    found.save(text) catch e { return no_verdict("{e}") }
   }
 
+  io.write_stdout(text) catch e { return no_verdict("the report was lost: {e}") }
   if verdict.is_safe(outcome.lines) { exit_safe } else { exit_unsafe }
 }
 

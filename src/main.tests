@@ -4,7 +4,7 @@ import sim
 import system
 import ./listing
 import server/scenarios {
-  CommandResult, main_host, remove_file, run_command, start_command, write_file,
+  CommandResult, main_host, read_file, remove_file, run_command, start_command, write_file,
 }
 
 fn with_files(files: [(Str, [u8])], scene: fn()) {
@@ -902,5 +902,120 @@ test "a disk that fails at any point prevents safe, with a file to ignore" with 
   with_files([], () => {
     reset_to_one_ignored()
     expect_no_failure_to_pass(ignoring_d)
+  })
+}
+
+const one_copy: [(Str, [u8])] = [
+  ("card/IMG_1.JPG", "photo one"),
+  ("archive/beach.jpg", "photo one"),
+]
+
+// Returns every file on the machine, with its contents.
+fn all_files() -> Map<Text, List<u8>> { main_host().edit_disk(disk => disk.files) }
+
+test "a report that's saved in the archive is the one printed, and doesn't count itself"
+    with scenarios {
+  lines = [
+    `held         "card/DCIM/IMG_1.JPG" at "archive/2027/beach.jpg"`,
+    "Read 9 B from 1 of the archive's 1 file.",
+    "SAFE to wipe: 1 file held. {caution}",
+  ]
+
+  wanted = "{lines.join("\n")}\n"
+  files: List<(Str, [u8])> = [
+    ("card/DCIM/IMG_1.JPG", "photo one"),
+    ("archive/2027/beach.jpg", "photo one"),
+    ("wanted/report.txt", wanted),
+  ]
+
+  with_files(files, () => {
+    var expected = all_files()
+    expected["archive/2027/report.txt"] = copy wanted.bytes
+    for _ in 0..2 {
+      expect_output(0, lines, "--save archive/2027/report.txt card archive")
+      expect all_files() == expected
+    }
+
+    expect_output(
+      0,
+      [
+        `held         "wanted/report.txt" at "archive/2027/report.txt"`,
+        "Read 186 B from 1 of the archive's 2 files.",
+        "SAFE to wipe: 1 file held. {caution}",
+      ],
+      "wanted archive",
+    )
+
+    expect all_files() == expected
+  })
+}
+
+test "an unsafe report replaces a longer one, and no verdict leaves it alone" with scenarios {
+  lines = [
+    `held         "card/IMG_1.JPG" at "archive/beach.jpg"`,
+    `ignored      "card/Thumbs.db" by "Thumbs.db"`,
+    `absent       "card/IMG_22.JPG"`,
+    "Read 9 B from 1 of the archive's 1 file.",
+    "UNSAFE to wipe: 1 file held, 1 ignored, 1 problem.",
+  ]
+
+  with_files(one_copy, () => {
+    write_file("card/IMG_22.JPG", "photo twenty-two")
+    write_file("card/Thumbs.db", "index")
+    write_file("log/last.txt", "an older and longer report\n".repeat(12))
+    write_file("wanted/report.txt", "{lines.join("\n")}\n")
+    expect_output(1, lines, "--quick --ignore Thumbs.db --save log/last.txt card archive")
+
+    before = all_files()
+    expect run_command("--ignore * --save log/last.txt card archive")
+      == refused("every file on the card is ignored, so nothing was checked")
+    expect run_command("--save log/new.txt no-card archive")
+      == refused(`"no-card": no such file or folder`)
+    expect all_files() == before
+
+    expect_output(
+      0,
+      [
+        `held         "wanted/report.txt" at "log/last.txt"`,
+        "Read 221 B from 1 of the archive's 1 file.",
+        "SAFE to wipe: 1 file held. {caution}",
+      ],
+      "wanted log",
+    )
+  })
+}
+
+test "a file that can't be saved gets no verdict, and nothing changes" with scenarios {
+  (file, why) = each(
+    ("nowhere/report.txt", "no such file or folder"),
+    ("records", "it's a folder"),
+    ("records/read-only.txt", "access is denied"),
+    ("card/report.txt", "it's on the card"),
+    ("card/IMG_1.JPG", "it's on the card"),
+    ("archive/beach.jpg", "it's the only copy of a file on the card"),
+    ("link", "it's the only copy of a file on the card"),
+  )
+
+  with_files(one_copy, () => {
+    for name in ["monday", "read-only"] { write_file("records/{name}.txt", "kept") }
+    on_disk(() => {
+      file_details.chmod("records/read-only.txt", 0o444)
+      file_details.make_symlink("archive/beach.jpg", "link")
+    })
+
+    before = all_files()
+    expect run_command("--save {file} card archive")
+      == refused("can't save the report to \"{file}\": {why}")
+    expect all_files() == before
+    on_disk(() => expect not io.exists("nowhere"))
+  })
+}
+
+test "a link is saved through, whether or not its file is there yet" with scenarios {
+  with_files(one_copy, () => {
+    if each(true, false) { write_file("archive/report.txt", "older") }
+    on_disk(() => file_details.make_symlink("archive/report.txt", "latest"))
+    outcome = run_command("--save latest card archive")
+    expect outcome.exit_code == 0 and read_file("archive/report.txt") == outcome.stdout
   })
 }

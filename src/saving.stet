@@ -18,7 +18,7 @@ pub CantSave is Shown {
       :only_copy => "it's the only copy of a file on the card"
     }
 
-    "can't save the report to {@file}: {why}"
+    "can't save the report to {quoted_line(@file)}: {why}"
   }
 }
 
@@ -85,4 +85,15 @@ pub fn Place.displaced_in(self, archive: Listing) -> List<Entry> fails CantSave 
   siblings.filter(
     entry => entry.name() == @name or entry.stamp == stamp or file_trees.is_unfinished(entry.name())
   )
+}
+
+// Replaces the file in one step, and flushes it.
+pub fn Place.save(self, report: Str) fails CantSave {
+  // The check kept clear of this place, and of no other that the path may lead to by now.
+  now = locate(@given)
+  if now.folder_identity != @folder_identity or now.name != @name {
+    fail @blocked_by(:failed(:changed))
+  }
+
+  io.save(now.path, report) catch e { fail @blocked_by(:failed(e.reason)) }
 }
