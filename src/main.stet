@@ -9,7 +9,7 @@ import ./saving { CantSave, Place }
 import ./verdict
 
 // The check may flush, and changes nothing but the report's file.
-claim never uses files except [files.read, Disk.sync, io.save]
+claim never uses files except [files.read, Disk.sync, io.save, Place.put_back]
 
 // There's one check, of the folders that the user named, and with the user's patterns.
 claim before check.run(card, archive, is_quick, rules, _) {
@@ -72,6 +72,21 @@ fn patterns_in(options: Options) -> List<Pattern> fails BadPattern | io.Error {
 
 fn no_verdict(why: LogLine) -> u8 { io.report(exit_no_verdict, "safe-to-wipe: {why}") }
 
+// Saving comes first, since it can be undone and printing can't.
+fn save_and_print(text: Str, place: Place) fails CantSave | io.Error {
+  backup = place.back_up()
+  {
+    place.save(text)
+    io.write_stdout(text)
+  } catch e {
+    _ = place.put_back(backup, text) catch failure {
+      Log.line("safe-to-wipe: the report's file may not be as it was: {failure}")
+    }
+
+    fail e
+  }
+}
+
 fn check_card(options: Options) -> u8 {
   rules = patterns_in(options) catch e { return no_verdict("{e}") }
   place = options.save.map(file => saving.locate(file.path())) catch e { return no_verdict("{e}") }
@@ -85,11 +100,15 @@ fn check_card(options: Options) -> u8 {
   }
 
   text = report.text(outcome, report.Names { card: card.text(), archive: archive.text() })
-  if place is some(found) {
-    found.save(text) catch e { return no_verdict("{e}") }
+  {
+    if place is some(found) { save_and_print(text, found) } else { io.write_stdout(text) }
+  } catch e {
+    return match e {
+      CantSave(failure) => no_verdict("{failure}")
+      io.Error(failure) => no_verdict("the report was lost: {failure}")
+    }
   }
 
-  io.write_stdout(text) catch e { return no_verdict("the report was lost: {e}") }
   if verdict.is_safe(outcome.lines) { exit_safe } else { exit_unsafe }
 }
 

@@ -1,5 +1,6 @@
 // These tests run the real main on a simulated machine.
 import file_details
+import file_trees
 import sim
 import system
 import ./listing
@@ -1017,5 +1018,82 @@ test "a link is saved through, whether or not its file is there yet" with scenar
     on_disk(() => file_details.make_symlink("archive/report.txt", "latest"))
     outcome = run_command("--save latest card archive")
     expect outcome.exit_code == 0 and read_file("archive/report.txt") == outcome.stdout
+  })
+}
+
+const saving_in_archive = "--save archive/report.txt card archive"
+
+fn time_of_report() -> system.FileTime? {
+  main_host().run_function(() => file_details.metadata("archive/report.txt", false)?.modified)
+}
+
+test "a report that can't be printed isn't kept" with scenarios {
+  with_files(one_copy, () => {
+    match each("none", "older", "the same") {
+      "older" => write_file("archive/report.txt", "older")
+      "the same" => expect run_command(saving_in_archive).exit_code == 0
+      else => {}
+    }
+
+    scenarios.wait(5s)
+    before = (all_files(), time_of_report())
+    process = start_command(saving_in_archive)
+    process.close_output()
+    expect process.wait_for_exit(1m) == 2
+    expect (all_files(), time_of_report()) == before
+  })
+}
+
+test "a full disk gets no verdict, and leaves the older report" with scenarios {
+  with_files(one_copy, () => {
+    write_file("archive/report.txt", "older")
+    before = all_files()
+    main_host().edit_disk(disk => { disk.free_bytes = 20 })
+    expect run_command(saving_in_archive)
+      == refused(`can't save the report to "archive/report.txt": the disk is full`)
+    expect all_files() == before
+  })
+}
+
+test "whichever call to the disk fails, the file has what was printed or is as it was"
+    with scenarios {
+  older: Str? = each(some("older"), none)
+  with_files(one_copy, () => {
+    var call = 0
+    loop {
+      on_disk(() => io.remove("archive/report.txt"))
+      if older is some(text) { write_file("archive/report.txt", text) }
+      var expected = all_files()
+      main_host().edit_disk(disk => { disk.failing_calls = [call] })
+      outcome = run_command(saving_in_archive)
+      if outcome.exit_code == 2 {
+        expect outcome.stdout == ""
+      } else {
+        expected["archive/report.txt"] = copy outcome.stdout.bytes
+      }
+
+      // If the library can't look at its temporary file, it leaves that for the next save.
+      var files = all_files()
+      files.retain((path, _) => not file_trees.is_unfinished(path.trim_prefix("archive/")))
+      expect files == expected
+      if files != all_files() {
+        expected["archive/report.txt"] = run_command(saving_in_archive).stdout.into_bytes()
+        expect outcome.exit_code == 2 and all_files() == expected
+      }
+
+      if not main_host().edit_disk(disk => disk.failing_calls.is_empty()) { break }
+      call += 1
+    }
+
+    expect call > 50
+  })
+}
+
+test "a kill or a power cut leaves the older report or the whole new one" with scenarios {
+  with_files(one_copy, () => {
+    if each(true, false) { write_file("archive/report.txt", "older") }
+
+    // A failing disk may rightly give a third report, which says unsafe. The test above has those.
+    scenarios.check_all_or_nothing(saving_in_archive, except: [:error])
   })
 }

@@ -1,8 +1,10 @@
 // Keeps the report in the file that --save names.
+import file_changes
 import file_details
 import file_trees
 import io
 import system { FsError }
+import unix { Metadata }
 import ./listing { Entry, Identity, Listing }
 
 pub type Obstacle = failed(FsError) | on_card | only_copy
@@ -47,7 +49,7 @@ fn place_of(given: Path) -> Place fails io.Error {
 
   if path.display().ends_with("/") { fail io.error(path, :invalid) }
   name = path.name() else fail io.error(path, :invalid)
-  folder = io.Folder.open_to_read(path.parent() else ".")
+  folder = io.Folder.open_to_read(folder_of(path))
   folder_identity = listing.look_up(folder, "").identity
   Place { given, path, folder, folder_identity, name: name.text() }
 }
@@ -69,8 +71,15 @@ fn Place.occupant(self) -> Entry? fails CantSave {
 pub fn Place.is_on_card(self, card_path: Path, on_card: Set<Identity>) -> Bool fails CantSave {
   if on_card.has(@folder_identity) { return true }
   if @occupant() is some(file) and on_card.has(file.identity) { return true }
-  io.is_within(@path, card_path) catch e { fail @blocked_by(:failed(e.reason)) }
+  is_within(folder_of(@path), card_path) catch e { fail @blocked_by(:failed(e.reason)) }
 }
+
+// The library's own would need the limits to let the program edit the card.
+fn is_within(folder: Path, top: Path) -> Bool fails io.Error {
+  "{io.real_path(folder)}/".starts_with("{io.real_path(top).trim_suffix("/")}/")
+}
+
+fn folder_of(path: Path) -> Path { path.parent() else "." }
 
 // Returns the files in `archive` that a save may do away with: the one in this place, and any that
 // an unfinished save has left beside it. This goes by name, since a hard link outlasts a save.
@@ -87,13 +96,37 @@ pub fn Place.displaced_in(self, archive: Listing) -> List<Entry> fails CantSave 
   )
 }
 
-// Replaces the file in one step, and flushes it.
-pub fn Place.save(self, report: Str) fails CantSave {
+// What a save is about to replace. Both fields are none if there's no file.
+pub type Backup { bytes: List<u8>?, metadata: Metadata? }
+
+pub fn Place.back_up(self) -> Backup fails CantSave {
   // The check kept clear of this place, and of no other that the path may lead to by now.
   now = locate(@given)
-  if now.folder_identity != @folder_identity or now.name != @name {
+  if now.path.display() != @path.display() or now.folder_identity != @folder_identity {
     fail @blocked_by(:failed(:changed))
   }
 
-  io.save(now.path, report) catch e { fail @blocked_by(:failed(e.reason)) }
+  {
+    metadata = file_details.metadata(@path, follow: false)
+    Backup { bytes: file_changes.snapshot(@path).bytes, metadata }
+  } catch e {
+    fail @blocked_by(:failed(e.reason))
+  }
+}
+
+// Replaces the file in one step, and flushes it. It may have been replaced even if this fails.
+pub fn Place.save(self, report: Str) fails CantSave {
+  io.save(@path, report) catch e { fail @blocked_by(:failed(e.reason)) }
+}
+
+// Undoes a save of `report`, unless it never took effect, or another has come since.
+pub fn Place.put_back(self, backup: Backup, report: Str) fails io.Error {
+  now = file_changes.snapshot(@path).bytes else return
+  if now != report.bytes { return }
+
+  bytes = backup.bytes else return io.remove(@path)
+  if bytes != now { io.save(@path, bytes) }
+
+  // A report has no date in it, so the file's is the only one.
+  if backup.metadata is some(was) { file_details.set_times(@path, was.modified, was.accessed) }
 }

@@ -82,3 +82,13 @@ test "a save displaces what an unfinished one left in its folder" {
   for folder in ["d", "e"] { Fs.write_file("archive/{folder}/{left}", "") }
   expect displaced_by("archive/d/r") == ["d/{left}"]
 }
+
+test "undoing a save leaves a later one alone" {
+  if each(true, false) { Fs.write_file("report", "older") }
+  first = place("report")
+  backup = first.back_up()
+  first.save("first")
+  place("report").save("second")
+  first.put_back(backup, "first")
+  expect io.read_text("report") == "second"
+}
