@@ -84,6 +84,23 @@ pub fn run(
     }
   }
 
+  // A verdict that's to be saved had the report's place found to be off the card, and no match is
+  // a file that the save displaces.
+  claim before verdict.judge(evidence) {
+    if report_place is some(place) {
+      (any Place.is_on_card(asked, path, identities) returned false {
+        asked == place
+          and path == card_path
+          and every entry in evidence.card.entries { identities.has(entry.identity) }
+      })
+        and any Place.displaced_in(asked, _) returned displaced {
+          asked == place and every _, pair in evidence.matches {
+            every file in displaced { file.path != pair.found.path }
+          }
+        }
+    }
+  }
+
   // Each original is read from the card, and each copy from the archive.
   claim before reading.Source.open(top, side, _) {
     was_opened(top, if side == :card { card_path } else { archive_path })
@@ -168,10 +185,16 @@ pub fn run(
   }
 
   archive = listing.list(folders.archive, skipped: on_card, allows_namesakes: true)
-  displaced = report_place?.displaced_in(archive) else []
+  displaced = if report_place is some(place) { place.displaced_in(archive) } else { [] }
   candidates = archive.entries.filter(
-    entry => entry.is_file() and not on_card.has(entry.identity) and not displaced.has(entry)
+    entry => entry.is_file()
+      and not on_card.has(entry.identity)
+      and displaced.all(file => file.path != entry.path)
   )
+
+  prove every entry in candidates {
+    every file in displaced { file.path != entry.path }
+  }
 
   var findings = Findings { watches: Watches(card_path, archive_path) }
   originals = card.files()
@@ -190,6 +213,14 @@ pub fn run(
   if not is_quick {
     unexplained = missing.filter(original => not links_back.has(original.path))
     search.find_cut_short(folders, unexplained, candidates, edit findings)
+  }
+
+  prove every _, pair in findings.matches {
+    any entry in candidates { entry.path == pair.found.path }
+  }
+
+  prove every _, pair in findings.matches {
+    every file in displaced { file.path != pair.found.path }
   }
 
   // The flushes come before the looks for changes, which then cover them too.

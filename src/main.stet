@@ -1,5 +1,6 @@
 // safe-to-wipe CARD ARCHIVE
 import cli
+import file_details
 import io
 import system { Disk }
 import ./check
@@ -9,7 +10,36 @@ import ./saving { CantSave, Place }
 import ./verdict
 
 // The check may flush, and changes nothing but the report's file.
-claim never uses files except [files.read, Disk.sync, io.save, Place.put_back]
+claim never uses files except [files.read, Disk.sync, io.save, io.remove, file_details.set_times]
+claim before io.save(path, _, _) { is_report_file(path) }
+claim before io.remove(path, _) { is_report_file(path) }
+claim before file_details.set_times(path, _, _) { is_report_file(path) }
+
+// --save was given, and `path` is where it led. The check was told of that place, and has a
+// verdict.
+spec fn is_report_file(path: Path) -> Bool {
+  any check.run(_, _, _, _, told) returned _ {
+    told is some(place) and place.path == path and any cli.read<Options> returned options {
+      options.save is some(file) and any file_details.resolve_link(given) returned target {
+        given == file.path() and target == path
+      }
+    }
+  }
+}
+
+// With --save, nothing is printed until those very bytes have been saved, and nothing else has.
+claim before io.write_stdout(printed) {
+  any cli.read<Options> returned options {
+    options.save is none
+      or (io.save.calls.size == 1
+        and io.remove never called
+        and any io.save(_, saved, durable) returned _ { saved == printed and durable })
+  }
+}
+
+// Once it's printed, the file stays.
+claim before io.save(_, _, _) { io.write_stdout never returned _ }
+claim before io.remove(_, _) { io.write_stdout never returned _ }
 
 // There's one check, of the folders that the user named, and with the user's patterns.
 claim before check.run(card, archive, is_quick, rules, _) {
@@ -123,7 +153,10 @@ fn main() -> u8 {
   claim if result == 2 {
     cli.read<Options> failed _
       or patterns_in failed _
+      or saving.locate failed _
       or check.run failed _
+      or Place.back_up failed _
+      or io.save failed _
       or io.write_stdout failed _
   }
 

@@ -1097,3 +1097,38 @@ test "a kill or a power cut leaves the older report or the whole new one" with s
     scenarios.check_all_or_nothing(saving_in_archive, except: [:error])
   })
 }
+
+// The file operations after the last time that the report's path is followed to check it.
+const saving_operations = 11
+
+test "a report's path that's led elsewhere during the check costs no file" with scenarios {
+  target = each("card", "archive")
+  with_files([], () => {
+    var is_intact = List<Bool>()
+    loop {
+      for top in ["card", "archive", "log"] {
+        write_file("disks/{top}/a", "one")
+        attach(top, top)
+      }
+
+      (_, interfered) = sim.pause_at_file_operation(
+        is_intact.size + 1,
+        1m,
+        () => run_command("--save log/a card archive"),
+        _ => attach("log", target),
+      )
+
+      if interfered is none { break }
+      is_intact.push(read_file("disks/{target}/a") == "one")
+    }
+
+    expect not is_intact[..is_intact.size - saving_operations].has(false)
+  })
+}
+
+test "two checks that save to one file leave one's whole report" with scenarios {
+  with_files(one_copy, () => {
+    write_file("other/IMG_2.JPG", "photo two")
+    scenarios.check_concurrent(saving_in_archive, "--save archive/report.txt other archive")
+  })
+}

@@ -27,8 +27,8 @@ pub CantSave is Shown {
 // Where a report will go: one name in one folder, however the user's path reaches them.
 pub type Place {
   pub readonly given: Path,
-  path: Path,         // what `given` leads to, if it's a link
-  folder: io.Folder,  // kept open, so that FAT doesn't renumber it
+  pub readonly path: Path,  // what `given` leads to, if it's a link
+  folder: io.Folder,        // kept open, so that FAT doesn't renumber it
   folder_identity: Identity,
   name: Text,
 }
@@ -100,18 +100,21 @@ pub fn Place.displaced_in(self, archive: Listing) -> List<Entry> fails CantSave 
 pub type Backup { bytes: List<u8>?, metadata: Metadata? }
 
 pub fn Place.back_up(self) -> Backup fails CantSave {
-  // The check kept clear of this place, and of no other that the path may lead to by now.
-  now = locate(@given)
-  if now.path.display() != @path.display() or now.folder_identity != @folder_identity {
-    fail @blocked_by(:failed(:changed))
-  }
-
-  {
+  backup = {
     metadata = file_details.metadata(@path, follow: false)
     Backup { bytes: file_changes.snapshot(@path).bytes, metadata }
   } catch e {
     fail @blocked_by(:failed(e.reason))
   }
+
+  // The check kept clear of this place, and of no other that the path may lead to by now. This
+  // comes last, to be as close to the save as it can.
+  now = locate(@given)
+  if now.path.display() != @path.display() or now.folder_identity != @folder_identity {
+    fail @blocked_by(:failed(:changed))
+  }
+
+  backup
 }
 
 // Replaces the file in one step, and flushes it. It may have been replaced even if this fails.

@@ -34,8 +34,16 @@ type Search {
   tried: Set<Identity> = Set(),
 }
 
-spec fn adds_only_compared(later: Map<Text, Match>, earlier: Map<Text, Match>) -> Bool {
-  every path, pair in later { reading.was_compared(pair) or earlier.get(path) == pair }
+// Each new match was compared in full, and is one of `candidates`.
+spec fn adds_only_compared(
+  later: Map<Text, Match>,
+  earlier: Map<Text, Match>,
+  candidates: [Entry],
+) -> Bool {
+  every path, pair in later {
+    earlier.get(path) == pair
+      or (reading.was_compared(pair) and any entry in candidates { entry.path == pair.found.path })
+  }
 }
 
 // Returns those of `originals` that aren't ignored, and have neither a match nor a fault.
@@ -89,7 +97,7 @@ pub fn find_copies(
   candidates: [Entry],
   edit findings: Findings,
 ) {
-  claim adds_only_compared(findings.matches, old findings.matches)
+  claim adds_only_compared(findings.matches, old findings.matches, candidates)
 
   by_size = originals.group_by(original => original.stamp.size)
   candidates_by_size = candidates
@@ -97,10 +105,16 @@ pub fn find_copies(
     .group_by(candidate => candidate.stamp.size)
 
   for size, wanted in by_size {
+    invariant adds_only_compared(findings.matches, old findings.matches, candidates)
+
     lookalikes = candidates_by_size.get(size) else continue
+    prove every entry in lookalikes { candidates.has(entry) }
     var search = Search {}
     for original in wanted { search.add(folders, original, edit findings) }
     for candidate in likeliest_first(lookalikes, wanted) {
+      invariant adds_only_compared(findings.matches, old findings.matches, candidates)
+
+      prove candidates.has(candidate)
       search.try_candidate(folders, candidate, edit findings)
     }
   }
@@ -114,7 +128,7 @@ pub fn find_cut_short(
   candidates: [Entry],
   edit findings: Findings,
 ) {
-  claim adds_only_compared(findings.matches, old findings.matches)
+  claim adds_only_compared(findings.matches, old findings.matches, candidates)
 
   if originals.is_empty() { return }
 
@@ -146,7 +160,7 @@ fn find_emptied(
   candidates: [Entry],
   edit findings: Findings,
 ) {
-  claim adds_only_compared(findings.matches, old findings.matches)
+  claim adds_only_compared(findings.matches, old findings.matches, candidates)
 
   empty = candidates.filter(candidate => candidate.stamp.size == 0)
   by_name = Map.of(empty, candidate => (Text(candidate.name()), candidate))
@@ -161,6 +175,8 @@ fn find_emptied(
 // A search ends once it has found everything, so a good order saves reading. Copies often keep
 // their original's time or name, and the newest files are the likeliest to be from this card.
 fn likeliest_first(candidates: [Entry], originals: [Entry]) -> List<Entry> {
+  claim every entry in result { candidates.has(entry) }
+
   times = Set.of(originals.map(original => original.stamp.modified.seconds))
   names = Set.of(originals.map(original => Text(original.name())))
   candidates.reversed()
@@ -221,7 +237,7 @@ fn Search.give_up(edit self, file: FileNumber, take fault: Fault, edit findings:
 }
 
 fn Search.try_candidate(edit self, folders: Folders, entry: Entry, edit findings: Findings) {
-  claim adds_only_compared(findings.matches, old findings.matches)
+  claim adds_only_compared(findings.matches, old findings.matches, [entry])
 
   if @index.is_empty() or @tried.has(entry.identity) { return }
 
@@ -239,7 +255,7 @@ fn Search.try_candidate(edit self, folders: Folders, entry: Entry, edit findings
 // Records each wanted file that the candidate matches. Fails if the candidate is at fault.
 fn Search.match_all(edit self, folders: Folders, edit candidate: Source, edit findings: Findings)
     fails Fault {
-  claim adds_only_compared(findings.matches, old findings.matches)
+  claim adds_only_compared(findings.matches, old findings.matches, [old candidate.entry])
 
   while @index.suspect(candidate.size(), at => candidate.byte_at(at)) is some(file) {
     outcome = @confirm(folders, file, edit candidate, edit findings.watches) catch fault {
@@ -261,7 +277,10 @@ fn Search.confirm(
   edit candidate: Source,
   edit watches: Watches,
 ) -> Match? fails Fault {
-  claim if succeeds and result is some(pair) { reading.was_compared(pair) }
+  claim candidate.entry == old candidate.entry
+  claim if succeeds and result is some(pair) {
+    reading.was_compared(pair) and pair.found.path == candidate.entry.path
+  }
 
   var original = folders.open(:card, @originals[file])
   if not reading.samples_agree(edit original, edit candidate, @spots(candidate.size())) {
