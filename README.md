@@ -1,6 +1,6 @@
 # Safe to Wipe
 
-Checks that every file on a memory card is held somewhere in an archive, under any name, and reads as little of the archive as it can. It's for Linux. It flushes the copies to their disk, and changes nothing.
+Checks that every file on a memory card is held somewhere in an archive, under any name, and reads as little of the archive as it can. It's for Linux. It flushes the copies to their disk, and changes nothing, unless you ask it to save its report.
 
     stet release -o out/safe-to-wipe
     out/safe-to-wipe CARD ARCHIVE
@@ -37,6 +37,18 @@ It prints:
 | in use | A program has the card's file open for writing. |
 | not a file | The card has a symbolic link, a pipe or a device. |
 | not searched | This part of the archive couldn't be used. Only this, `held` and `ignored` allow a verdict of safe. |
+
+## Keeping the report
+    out/safe-to-wipe --save ARCHIVE/2027/report.txt CARD ARCHIVE
+
+With `--save FILE`, the report is printed as usual, and FILE gets the same bytes, whether the verdict is safe or unsafe. FILE is replaced in one step, and flushed, before anything is printed. It may be in the archive, and isn't counted among the archive's files.
+
+If there's no verdict, FILE is left as it was, or isn't made. There's none, and the error names FILE, if:
+- it can't be saved, as when its folder is missing, or it's a folder, a pipe or a device;
+- it's on the card, by any route, where it would be wiped or might replace a shot;
+- or it's the only copy of a file on the card.
+
+**Any other file at FILE is replaced,** even a shot from another card. It's held in memory meanwhile, to be put back if the report can't be printed.
 
 ## Ignoring housekeeping files
 Name the files that need no copy with `--ignore PATTERN`, or with `--ignore-from FILE`, which has a pattern on each line. Both can be repeated. Here's a FILE to start from:
@@ -89,7 +101,7 @@ A card of 5,000 files (1 GB), against a million files of which 100,000 had the s
 These hold for every run that doesn't crash, and take the system's answers as true.
 
 - **The verdict is about the folders that you named.** There's one check of CARD against ARCHIVE. Each match is between a file opened in the first and one opened in the second.
-- **The last line and the exit code give that verdict.** The report's last line begins with SAFE if the judgment was safe, and with UNSAFE if it wasn't. Once that's written the exit code is 0 or 1 to match. If the patterns were refused, or the check or the writing failed, it's 2. Nothing else goes to standard output, apart from `--help`. The exit codes of that (0) and of a refused command line (2) are only tested.
+- **The last line and the exit code give that verdict.** The report's last line begins with SAFE if the judgment was safe, and with UNSAFE if it wasn't. Once that's written the exit code is 0 or 1 to match. If the patterns or the report's FILE were refused, or the check, the saving or the printing failed, it's 2. Nothing else goes to standard output, apart from `--help`. The exit codes of that (0) and of a refused command line (2) are only tested.
 - **A judgment is safe only if:**
   - neither listing of the card, the one that was searched and the last, met anything unreadable;
   - both have the same names, sizes and times;
@@ -103,7 +115,9 @@ These hold for every run that doesn't crash, and take the system's answers as tr
 - **A listing leaves out nothing in silence.** Unless it reports something unreadable, it has every name that the system gave for every folder on the card, with the kind, size and times that the system gave. No folder gave a name twice, or two names with the device and inode of one folder, or of one file whose link count is 1.
 - **The last look is fresh.** It comes after all the reading and flushing, and opens both folders again by name. They have to be the very folders that were searched.
 - **No whole match skips the look for writers.** It counts only if that look passed, the watches then had no report on either file, and either both were watched and their paths still led to the files that were compared, or they matched a second time as two separate files. Nor does an ignored file, which was either watched and still at its path, or read a second time.
-- **It makes no call that changes a file,** apart from flushing. Linux may still update the access time of what's read, unless the disk is mounted read-only or with `noatime`.
+- **The report that's saved is the one that's printed.** With `--save`, it's printed only after one save of those very bytes to FILE has succeeded. Once it's printed, FILE isn't saved again or removed.
+- **A saved verdict doesn't rest on what the save replaces.** There's a verdict only if FILE was found to be off the card, and no match is among the files that the save was found to displace. Finding those is only tested.
+- **Without `--save`, it makes no call that changes a file,** apart from flushing. With it, the only other such calls come after the check has a verdict, and save FILE (or what it links to), remove it or set its times. A save goes by way of a temporary file beside it. Linux may still update the access time of what's read, unless the disk is mounted read-only or with `noatime`.
 
 ## What's only tested
 - That the watches start in time, that each writer is reported and the report kept, and that the look for writers finds one. Tests write a file without changing its times at each file operation up to the last look, and through real mappings on tmpfs.
@@ -114,6 +128,8 @@ These hold for every run that doesn't crash, and take the system's answers as tr
 - That an ignored file is read to its end, that a second reading finds a change, and that nothing in the archive is opened or flushed for it.
 - Which of two namesakes is listed as unreadable, and that real hard links aren't. No real FAT disk has been tried.
 - That a card with nothing but folders or ignored files, or an archive inside the card, gets no verdict.
+- That FILE is known to be on the card, or to be a file's only copy, through links and in another case, and that otherwise the check goes as if it weren't there. No real second mount has been tried.
+- That FILE is whole, and is as it was if there's no verdict. Tests fail each call to the disk, kill the program and cut the power at each file operation, lose the output, and run two checks at once.
 - How much is read, how long the check waits for a file that has just changed, and the wording of the report, apart from its last line's first word.
 
 ## What it can't see
@@ -126,3 +142,10 @@ These hold for every run that doesn't crash, and take the system's answers as tr
 - Whether a copy has reached its disk, where the file system answers that it has no flush or is read-only. The copy still counts. So does a copy on tmpfs, which is only ever in memory.
 - A failure to save a copy that Linux has already reported to another program. It reads through the system's cache, where the copy may still look whole.
 - Whether ARCHIVE's own name is on its disk, since nothing above it is flushed. If you've only just made that folder, run `sync`.
+- That FILE's path has been made to lead somewhere else, in the instant between the last look at it and the save.
+
+## If a save is interrupted
+- If the program is killed after the save, FILE has the whole report, though it wasn't printed.
+- A kill or a failing disk may leave a hidden file beside FILE, whose name ends with `.saving~`. The next save of FILE removes it.
+- If the disk fails again while FILE is being put back, it may keep the new report. The exit code is still 2, and an error says so.
+- On FAT or exFAT, which have no journal, a power cut during the save can lose both the old FILE and the new.
