@@ -98,26 +98,26 @@ If a file is missing, any smaller file could be its cut-short copy, so each cost
 A card of 5,000 files (1 GB), against a million files of which 100,000 had the same size, took 4 s and 270 MB with the listings cached. With one file missing it took 17 s, or 4 s with `--quick`. The flushes come on top of that: 0.3 s for 5,000 copies that were already on a fast disk, and for fresh ones as long as they take to write.
 
 ## What's proved
-These hold for every run that doesn't crash, and take the system's answers as true.
+These hold for every run that doesn't crash, and take the system's answers as true. They're about the verdict. **The report's other lines are only tested,** such as which copy a `held` line names, and that each ignored file has a line.
 
-- **The verdict is about the folders that you named.** There's one check of CARD against ARCHIVE. Each match is between a file opened in the first and one opened in the second.
-- **The last line and the exit code give that verdict.** The report's last line begins with SAFE if the judgment was safe, and with UNSAFE if it wasn't. Once that's written the exit code is 0 or 1 to match. If the patterns or the report's FILE were refused, or the check, the saving or the printing failed, it's 2. Nothing else goes to standard output, apart from `--help`. The exit codes of that (0) and of a refused command line (2) are only tested.
-- **A judgment is safe only if:**
-  - neither listing of the card, the one that was searched and the last, met anything unreadable;
-  - both have the same names, sizes and times;
-  - each thing listed is a folder, or a file with no recorded failure that either has a whole match or is judged as ignored;
-  - at least one file has such a match;
-  - each copy differs in device or inode from the file that it was compared with, as they were when opened, from everything listed on the card, and from each ignored file as it was when opened;
+- **The verdict is about the folders that you named.** There's one check, which reads each original from CARD and each copy from ARCHIVE.
+- **The last line and the exit code give that verdict.** The report's last line begins with SAFE or UNSAFE to match it. A check exits with 0 only once SAFE is printed, 1 only once UNSAFE is, and 2 only if something was refused or failed. Nothing but the report or `--help` goes to standard output. The exit codes of `--help` (0) and of a refused command line (2) are only tested.
+- **The verdict is safe only if:**
+  - the card was listed before the search and again at the end, and neither listing met anything unreadable;
+  - both listings have the same names, sizes and times;
+  - each thing listed is a folder, a file with a whole copy, or an ignored file, and no failure was recorded for any of those files;
+  - at least one file has a whole copy;
+  - no copy was seen to be one of the card's own files, going by device and inode numbers;
   - each copy had the same size and times at the end;
-  - and each copy, and each folder from its own up to ARCHIVE, was opened by its path and flushed, unless the system answered that it has no such operation or is read-only.
-- **A whole match means the same bytes,** provided that neither file changed while it was read. A shorter match is the start of the card's file. That's proved of the full comparison, and every match that's judged is proved to have come from it.
-- **A shot is ignored only if one of your patterns spells out its ending,** provided that the file didn't change while it was read. That is, the pattern that it's judged to be ignored by ends with a dot and then no `*` or `/`, and the file's name ends the same way, in either case. Any ignored file's pattern is one that was given with `--ignore` or read from a FILE. That the rest of the pattern matches is only tested, and so is splitting a FILE into patterns.
-- **A listing leaves out nothing in silence.** Unless it reports something unreadable, it has every name that the system gave for every folder on the card, with the kind, size and times that the system gave. No folder gave a name twice, or two names with the device and inode of one folder, or of one file whose link count is 1.
-- **The last look is fresh.** It comes after all the reading and flushing, and opens both folders again by name. They have to be the very folders that were searched.
-- **No whole match skips the look for writers.** It counts only if that look passed, the watches then had no report on either file, and either both were watched and their paths still led to the files that were compared, or they matched a second time as two separate files. Nor does an ignored file, which was either watched and still at its path, or read a second time.
+  - and each copy, and each folder from its own up to ARCHIVE, was flushed, unless the system answered that it has no such operation or is read-only.
+- **A whole copy has the same bytes as the card's file,** and one that's cut short is the start of it, provided that neither file changed while it was read. No copy counts without a full comparison.
+- **A shot is ignored only if one of your patterns spells out its ending,** provided that the file didn't change while it was read. That is, the pattern and the file's name have the same ending, such as `.LRV`, in either case and with no `*` in it. No file is ignored without a pattern from `--ignore` or `--ignore-from`. That the rest of the pattern matches is only tested, and so is splitting a FILE into patterns.
+- **A listing of the card leaves out nothing in silence.** Unless it reports something unreadable, it has every name that the system gave for every folder, with its kind, size and times. And no folder listed a name twice, or two names for one folder, or for one file whose link count is 1.
+- **The last look is fresh.** It comes after the card and the copies have been read, and the copies flushed. It opens CARD and ARCHIVE again by name, and they have to be the very folders that were searched.
+- **No held or ignored file skips the look for writers.** Neither it nor its copy was found open for writing, or had a write on record from its watch. If either had no watch, or its path had come to lead to another inode, it was read a second time, and a copy had to match again.
 - **The report that's saved is the one that's printed.** With `--save`, it's printed only after one save of those very bytes to FILE has succeeded. Once it's printed, FILE isn't saved again or removed.
-- **A saved verdict doesn't rest on what the save replaces.** There's a verdict only if FILE was found to be off the card, and no match is among the files that the save was found to displace. Finding those is only tested.
-- **Without `--save`, it makes no call that changes a file,** apart from flushing. With it, the only other such calls come after the check has a verdict, and save FILE (or what it links to), remove it or set its times. A save goes by way of a temporary file beside it. Linux may still update the access time of what's read, unless the disk is mounted read-only or with `noatime`.
+- **If FILE is found to be on the card, there's no verdict.** And an archive file that the save is found to replace never counts as a copy. Finding those is only tested. It isn't proved that a save spares a file's only copy, and REVIEWS.md has cases where it doesn't.
+- **Without `--save`, it changes no file,** apart from flushing. With it, it only saves FILE (or what that links to), removes it or sets its times, and only after the check has a verdict. A save goes by way of a temporary file beside it. Linux may still update the access time of what's read, unless the disk is mounted read-only or with `noatime`.
 
 ## What's only tested
 - That the watches start in time, that each writer is reported and the report kept, and that the look for writers finds one. Tests write a file without changing its times at each file operation up to the last look, and through real mappings on tmpfs.
