@@ -1132,3 +1132,75 @@ test "two checks that save to one file leave one's whole report" with scenarios 
     scenarios.check_concurrent(saving_in_archive, "--save archive/report.txt other archive")
   })
 }
+
+fn not_a_report(file: Str) -> CommandResult {
+  refused("can't save the report to \"{file}\": it isn't empty or an earlier report")
+}
+
+test "a shot's only copy isn't replaced, whatever keeps it from being compared" with scenarios {
+  trouble = each("unreadable", "in use", "copy in use", "card unlisted", "second copy not saved")
+  with_files([("card/d/a.jpg", "photo-a\n"), ("archive/x.jpg", "photo-a\n")], () => {
+    var writers = List<io.File>()
+    on_disk(() => match trouble {
+      "unreadable" => file_details.chmod("card/d/a.jpg", 0)
+      "in use" => writers.push(io.open_to_write("card/d/a.jpg"))
+      "copy in use" => writers.push(io.open_to_write("archive/x.jpg"))
+      "card unlisted" => file_details.chmod("card/d", 0)
+      else => {
+        io.save("archive/y.jpg", "photo-a\n")
+        main_host().edit_disk(disk => { disk.failing_syncs = 1 })
+      }
+    })
+
+    outcome = run_command("--save archive/x.jpg card archive")
+    expect read_file("archive/x.jpg") == "photo-a\n"
+    expect outcome == not_a_report("archive/x.jpg")
+  })
+}
+
+test "a clip from an earlier card isn't replaced, and an empty file is" with scenarios {
+  files: List<(Str, [u8])> = [
+    ("card/a.jpg", "photo-a\n"),
+    ("archive/x.jpg", "photo-a\n"),
+    ("archive/old.avi", "RIFF an earlier clip"),
+    ("earlier/clip.avi", "RIFF an earlier clip"),
+    ("log/empty.txt", ""),
+  ]
+
+  with_files(files, () => {
+    expect run_command("--save archive/old.avi card archive") == not_a_report("archive/old.avi")
+    expect_output(
+      0,
+      [
+        `held         "earlier/clip.avi" at "archive/old.avi"`,
+        "Read 20 B from 1 of the archive's 2 files.",
+        "SAFE to wipe: 1 file held. {caution}",
+      ],
+      "--save log/empty.txt earlier archive",
+    )
+  })
+}
+
+test "a report is replaced without its last newline, and not with a note after it" with scenarios {
+  lines = [
+    `held         "card/a.jpg" at "archive/x.jpg"`,
+    "Read 8 B from 1 of the archive's 1 file.",
+    "SAFE to wipe: 1 file held. {caution}",
+  ]
+
+  unsafe_report = """
+    absent       "card/z.jpg"
+    Read 0 B from 0 of the archive's 0 files.
+    UNSAFE to wipe: 0 files held, 1 problem.
+    """
+
+  with_files([("card/a.jpg", "photo-a\n"), ("archive/x.jpg", "photo-a\n")], () => {
+    write_file("archive/report.txt", unsafe_report)
+    write_file("log/notes.txt", "{lines.join("\n")}\nf/8 was sharpest\n")
+    expect_output(0, lines, saving_in_archive)
+
+    before = all_files()
+    expect run_command("--save log/notes.txt card archive") == not_a_report("log/notes.txt")
+    expect all_files() == before
+  })
+}
