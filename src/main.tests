@@ -1204,3 +1204,100 @@ test "a report is replaced without its last newline, and not with a note after i
     expect all_files() == before
   })
 }
+
+// The long pieces put the start of a line at and around the edges of what's read at once.
+type Scrap = safe | unsafe | almost | lower | newline | carriage_return | letter | long | longer
+type Scraps = List<Scrap> where it.size <= 6
+
+table text_of(scrap: Scrap) -> Text {
+  :safe            => "SAFE to wipe: "
+  :unsafe          => "UNSAFE to wipe: "
+  :almost          => "UNSAFE to wipe:"
+  :lower           => "safe to wipe: "
+  :newline         => "\n"
+  :carriage_return => "\r"
+  :letter          => "x"
+  :long            => "x".repeat(65_521)
+  :longer          => "x".repeat(65_536)
+}
+
+test "a file that isn't empty is replaced just if its last line is a verdict" (
+  head: Scraps,
+  last_start: Scrap,
+  tail: Scraps,
+) with scenarios {
+  contents = (head + [last_start] + tail).map(text_of).join("")
+  last_line = contents.lines().last() else ""
+  may_go = last_line.starts_with("SAFE to wipe: ") or last_line.starts_with("UNSAFE to wipe: ")
+  with_files(one_copy, () => {
+    write_file("archive/report.txt", contents)
+    before = all_files()
+    if not may_go {
+      // Nothing is asked of the card first, so it needn't even be there.
+      for card in ["card", "no-card"] {
+        expect run_command("--save archive/report.txt {card} archive")
+          == not_a_report("archive/report.txt")
+      }
+
+      expect all_files() == before
+      return
+    }
+
+    outcome = run_command(saving_in_archive)
+    expect outcome.exit_code == 0 and read_file("archive/report.txt") == outcome.stdout
+  })
+}
+
+// The file operations after the last look at what a save replaces.
+const replacing_operations = 19
+
+test "whatever else comes to be at the report's file is left alone" with scenarios {
+  older: Str? = each(none, some(""), some("SAFE to wipe: 1 file held.\n"))
+  newcomer = each("renamed shot", "written shot", "pipe", "folder", "link")
+  with_files(one_copy, () => {
+    var is_spared = List<Bool>()
+    loop {
+      on_disk(() => io.remove("archive/report.txt"))
+      if older is some(text) { write_file("archive/report.txt", text) }
+      write_file("shot", "photo two")
+      (outcome, arrived) = sim.pause_at_file_operation(
+        is_spared.size + 1,
+        1m,
+        () => run_command(saving_in_archive),
+        _ => put_at_report(newcomer),
+      )
+
+      if arrived is none { break }
+      is_spared.push(
+        arrived == at_report()
+          and outcome.exit_code == 2
+          and outcome.stdout == ""
+          and outcome.stderr.starts_with(
+            `safe-to-wipe: can't save the report to "archive/report.txt"`
+          )
+      )
+    }
+
+    expect not is_spared[..is_spared.size - replacing_operations].has(false)
+  })
+}
+
+fn at_report() -> listing.Entry {
+  main_host().run_function(() => listing.look_up(io.Folder.open_to_read("archive"), "report.txt"))
+}
+
+fn put_at_report(newcomer: Str) -> listing.Entry {
+  on_disk(() => {
+    path: Path = "archive/report.txt"
+    if newcomer is "pipe" | "folder" | "link" { io.remove(path, durable: false) }
+    match newcomer {
+      "renamed shot" => io.rename("shot", path, durable: false)
+      "written shot" => io.open_to_write(path, durable: false).write_at(0, "photo two")
+      "pipe" => file_details.make_pipe(path, 0o600)
+      "folder" => io.make_folders(path, durable: false)
+      else => file_details.make_symlink("../shot", path)
+    }
+  })
+
+  at_report()
+}

@@ -96,8 +96,19 @@ pub fn Place.displaced_in(self, archive: Listing) -> List<Entry> fails CantSave 
   )
 }
 
+// One of its lines begins as a verdict does, and nothing follows that line but its newline.
+pub spec fn is_empty_or_report(contents: [u8]) -> Bool {
+  contents.is_empty() or any at in 0..contents.size {
+    (at == 0 or contents[at - 1] == '\n')
+      and not contents[at..contents.size - 1].has('\n')
+      and (contents[at..].starts_with("SAFE to wipe: ")
+        or contents[at..].starts_with("UNSAFE to wipe: "))
+  }
+}
+
 // What a save is about to replace. Both fields are none if there's no file.
 pub type Backup { bytes: List<u8>?, metadata: Metadata? }
+  claim if @bytes is some(contents) { is_empty_or_report(contents) }
 
 pub fn Place.back_up(self) -> Backup fails CantSave {
   backup = {
