@@ -1,7 +1,7 @@
 # Notes
 
 ## Open questions about the spec
-- Should `--save` ever replace a FILE that's on the card, or that's the only copy of a file on the card? The ticket says that FILE is replaced, but rules 1, 4 and 5 outrank it. So there's no verdict, and FILE is left alone, even if the card is unsafe anyway.
+None.
 
 ## Rules that must always hold
 Their limits are in README.md, under "What it can't see".
@@ -17,6 +17,7 @@ Their limits are in README.md, under "What it can't see".
 9. A shot never goes without a copy unless a pattern of mine spells out its ending.
 10. Rules 2 to 4 cover ignored files too. No pattern excuses anything but a readable, unchanged file.
 11. A saved report is whole, and is the very one that's printed.
+12. `--save` never replaces anything but an empty file or an earlier report.
 
 ## Other rules
 - A change during the check is one to anything on the card, or to a copy that the verdict rests on. Other work in the archive doesn't prevent safe.
@@ -48,4 +49,5 @@ Their limits are in README.md, under "What it can't see".
 - What's already at FILE isn't counted among the archive's files, and nor is the temporary file of an unfinished save in its folder. Neither is ever listed as a copy, whole or cut short.
 - A FILE that's a symbolic link stays one, and what it leads to is saved. Other hard links to FILE keep the old contents, but a hard link to a card file counts as on the card.
 - FILE can't be saved if it's a pipe, a device or read-only, or if it or its folder can't be read. Nor can it if its path leads somewhere else by the end of the check.
-- FILE may be one that `--ignore-from` names, and is replaced like any other.
+- A FILE that isn't empty or a report is refused for that, before CARD or ARCHIVE is looked at, even if it's also on the card. One that's on the card or is an only copy is refused even if the card is unsafe anyway.
+- A blank line after the verdict is FILE's last line, so FILE is then no report.

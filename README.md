@@ -45,10 +45,11 @@ With `--save FILE`, the report is printed as usual, and FILE gets the same bytes
 
 If there's no verdict, FILE is left as it was, or isn't made. There's none, and the error names FILE, if:
 - it can't be saved, as when its folder is missing, or it's a folder, a pipe or a device;
-- it's on the card, by any route, where it would be wiped or might replace a shot;
+- it's neither empty nor an earlier report;
+- it's on the card, by any route, where it would be wiped;
 - or it's the only copy of a file on the card.
 
-**Any other file at FILE is replaced,** even a shot from another card. It's held in memory meanwhile, to be put back if the report can't be printed.
+**An existing FILE is replaced only if it's empty or an earlier report,** which is a file whose last line begins with `SAFE to wipe: ` or `UNSAFE to wipe: `. Anything else is refused before the card is read, and also if it comes to be at FILE during the check. An empty file or a report may be replaced though it's the only copy of a file that's ignored or couldn't be compared. What's replaced is held in memory meanwhile, to be put back if the report can't be printed.
 
 ## Ignoring housekeeping files
 Name the files that need no copy with `--ignore PATTERN`, or with `--ignore-from FILE`, which has a pattern on each line. Both can be repeated. Here's a FILE to start from:
@@ -116,7 +117,8 @@ These hold for every run that doesn't crash, and take the system's answers as tr
 - **The last look is fresh.** It comes after the card and the copies have been read, and the copies flushed. It opens CARD and ARCHIVE again by name, and they have to be the very folders that were searched.
 - **No held or ignored file skips the look for writers.** Neither it nor its copy was found open for writing, or had a write on record from its watch. If either had no watch, or its path had come to lead to another inode, it was read a second time, and a copy had to match again.
 - **The report that's saved is the one that's printed.** With `--save`, it's printed only after one save of those very bytes to FILE has succeeded. Once it's printed, FILE isn't saved again or removed.
-- **If FILE is found to be on the card, there's no verdict.** And an archive file that the save is found to replace never counts as a copy. Finding those is only tested. It isn't proved that a save spares a file's only copy, and REVIEWS.md has cases where it doesn't.
+- **A save begins only if FILE was just found to be missing, empty or a report.** So does putting it back. That it's looked at before the card is read, and again just before the rename, is only tested.
+- **If FILE is found to be on the card, there's no verdict.** And an archive file that the save is found to replace never counts as a copy. Finding those is only tested.
 - **Without `--save`, it changes no file,** apart from flushing. With it, it only saves FILE (or what that links to), removes it or sets its times, and only after the check has a verdict. A save goes by way of a temporary file beside it. Linux may still update the access time of what's read, unless the disk is mounted read-only or with `noatime`.
 
 ## What's only tested
@@ -129,6 +131,7 @@ These hold for every run that doesn't crash, and take the system's answers as tr
 - Which of two namesakes is listed as unreadable, and that real hard links aren't. No real FAT disk has been tried.
 - That a card with nothing but folders or ignored files, or an archive inside the card, gets no verdict.
 - That FILE is known to be on the card, or to be a file's only copy, through links and in another case, and that otherwise the check goes as if it weren't there. No real second mount has been tried.
+- That an empty FILE or a report isn't refused, and that a shot, a pipe, a folder or a link that arrives at FILE is left alone. Tests put each there at each file operation up to the last look.
 - That FILE is whole, and is as it was if there's no verdict. Tests fail each call to the disk, kill the program and cut the power at each file operation, lose the output, and run two checks at once.
 - How much is read, how long the check waits for a file that has just changed, and the wording of the report, apart from its last line's first word.
 
@@ -142,7 +145,7 @@ These hold for every run that doesn't crash, and take the system's answers as tr
 - Whether a copy has reached its disk, where the file system answers that it has no flush or is read-only. The copy still counts. So does a copy on tmpfs, which is only ever in memory.
 - A failure to save a copy that Linux has already reported to another program. It reads through the system's cache, where the copy may still look whole.
 - Whether ARCHIVE's own name is on its disk, since nothing above it is flushed. If you've only just made that folder, run `sync`.
-- That FILE's path has been made to lead somewhere else, in the instant between the last look at it and the save.
+- That FILE has been written or replaced, or its path made to lead somewhere else, in the instant between the last look at it and the rename. That look comes after the new report has been flushed.
 
 ## If a save is interrupted
 - If the program is killed after the save, FILE has the whole report, though it wasn't printed.

@@ -27,6 +27,10 @@ spec fn is_report_file(path: Path) -> Bool {
   }
 }
 
+// Nothing is saved over or removed unless it was last read as a report, or was empty or missing.
+claim before io.save(_, _, _) { last Place.read_replaceable returned _ }
+claim before io.remove(_, _) { last Place.read_replaceable returned _ }
+
 // With --save, nothing is printed until those very bytes have been saved, and nothing else has.
 claim before io.write_stdout(printed) {
   any cli.read<Options> returned options {
@@ -73,7 +77,7 @@ data Options {
   quick: Bool,  // don't look for copies that are cut short, and list their files as absent
   ignore: List<cli.AnyText>,  // let the files that PATTERN covers go without a copy
   ignore_from: List<cli.File>,  // read such patterns from FILE, one on each line
-  save: cli.File?,  // also keep the report in FILE, which is replaced, and can't be on the card
+  save: cli.File?,  // also keep the report in FILE, off the card: a new or empty file, or a report
 }
 
 Options is cli.Cli {
@@ -120,6 +124,7 @@ fn save_and_print(text: Str, place: Place) fails CantSave | io.Error {
 fn check_card(options: Options) -> u8 {
   rules = patterns_in(options) catch e { return no_verdict("{e}") }
   place = options.save.map(file => saving.locate(file.path())) catch e { return no_verdict("{e}") }
+  _ = place?.open_replaceable() catch e { return no_verdict("{e}") }
   (card, archive) = (options.card, options.archive)
   outcome = check.run(card.path(), archive.path(), options.quick, rules, place) catch e {
     return match e {
@@ -154,6 +159,7 @@ fn main() -> u8 {
     cli.read<Options> failed _
       or patterns_in failed _
       or saving.locate failed _
+      or Place.open_replaceable failed _
       or check.run failed _
       or Place.back_up failed _
       or io.save failed _

@@ -911,6 +911,8 @@ const one_copy: [(Str, [u8])] = [
   ("archive/beach.jpg", "photo one"),
 ]
 
+const older_report = "UNSAFE to wipe: 0 files held, 1 problem.\n"
+
 // Returns every file on the machine, with its contents.
 fn all_files() -> Map<Text, List<u8>> { main_host().edit_disk(disk => disk.files) }
 
@@ -963,9 +965,27 @@ test "an unsafe report replaces a longer one, and no verdict leaves it alone" wi
   with_files(one_copy, () => {
     write_file("card/IMG_22.JPG", "photo twenty-two")
     write_file("card/Thumbs.db", "index")
-    write_file("log/last.txt", "an older and longer report\n".repeat(12))
     write_file("wanted/report.txt", "{lines.join("\n")}\n")
-    expect_output(1, lines, "--quick --ignore Thumbs.db --save log/last.txt card archive")
+    saving = "--quick --ignore Thumbs.db --save log/last.txt card archive"
+
+    longer = "an older and longer report\n".repeat(12)
+    write_file("log/last.txt", longer)
+    for arguments in [saving, "--ignore * --save log/last.txt card archive"] {
+      expect run_command(arguments) == not_a_report("log/last.txt")
+    }
+
+    expect_output(
+      1,
+      [
+        `absent       "wanted/report.txt"`,
+        "Read 0 B from 0 of the archive's 1 file.",
+        "UNSAFE to wipe: 0 files held, 1 problem.",
+      ],
+      "wanted log",
+    )
+
+    write_file("log/last.txt", longer + older_report)
+    expect_output(1, lines, saving)
 
     before = all_files()
     expect run_command("--ignore * --save log/last.txt card archive")
@@ -997,8 +1017,10 @@ test "a file that can't be saved gets no verdict, and nothing changes" with scen
     ("link", "it's the only copy of a file on the card"),
   )
 
+  contents = each(older_report, "")  // Anything else is refused wherever it is.
   with_files(one_copy, () => {
-    for name in ["monday", "read-only"] { write_file("records/{name}.txt", "kept") }
+    for path in ["card/IMG_1.JPG", "archive/beach.jpg"] { write_file(path, contents) }
+    for name in ["monday", "read-only"] { write_file("records/{name}.txt", contents) }
     on_disk(() => {
       file_details.chmod("records/read-only.txt", 0o444)
       file_details.make_symlink("archive/beach.jpg", "link")
@@ -1014,7 +1036,7 @@ test "a file that can't be saved gets no verdict, and nothing changes" with scen
 
 test "a link is saved through, whether or not its file is there yet" with scenarios {
   with_files(one_copy, () => {
-    if each(true, false) { write_file("archive/report.txt", "older") }
+    if each(true, false) { write_file("archive/report.txt", older_report) }
     on_disk(() => file_details.make_symlink("archive/report.txt", "latest"))
     outcome = run_command("--save latest card archive")
     expect outcome.exit_code == 0 and read_file("archive/report.txt") == outcome.stdout
@@ -1030,7 +1052,7 @@ fn time_of_report() -> system.FileTime? {
 test "a report that can't be printed isn't kept" with scenarios {
   with_files(one_copy, () => {
     match each("none", "older", "the same") {
-      "older" => write_file("archive/report.txt", "older")
+      "older" => write_file("archive/report.txt", older_report)
       "the same" => expect run_command(saving_in_archive).exit_code == 0
       else => {}
     }
@@ -1046,7 +1068,7 @@ test "a report that can't be printed isn't kept" with scenarios {
 
 test "a full disk gets no verdict, and leaves the older report" with scenarios {
   with_files(one_copy, () => {
-    write_file("archive/report.txt", "older")
+    write_file("archive/report.txt", older_report)
     before = all_files()
     main_host().edit_disk(disk => { disk.free_bytes = 20 })
     expect run_command(saving_in_archive)
@@ -1057,7 +1079,7 @@ test "a full disk gets no verdict, and leaves the older report" with scenarios {
 
 test "whichever call to the disk fails, the file has what was printed or is as it was"
     with scenarios {
-  older: Str? = each(some("older"), none)
+  older: Str? = each(some(older_report), none)
   with_files(one_copy, () => {
     var call = 0
     loop {
@@ -1091,15 +1113,12 @@ test "whichever call to the disk fails, the file has what was printed or is as i
 
 test "a kill or a power cut leaves the older report or the whole new one" with scenarios {
   with_files(one_copy, () => {
-    if each(true, false) { write_file("archive/report.txt", "older") }
+    if each(true, false) { write_file("archive/report.txt", older_report) }
 
     // A failing disk may rightly give a third report, which says unsafe. The test above has those.
     scenarios.check_all_or_nothing(saving_in_archive, except: [:error])
   })
 }
-
-// The file operations after the last time that the report's path is followed to check it.
-const saving_operations = 11
 
 test "a report's path that's led elsewhere during the check costs no file" with scenarios {
   target = each("card", "archive")
@@ -1107,7 +1126,7 @@ test "a report's path that's led elsewhere during the check costs no file" with 
     var is_intact = List<Bool>()
     loop {
       for top in ["card", "archive", "log"] {
-        write_file("disks/{top}/a", "one")
+        write_file("disks/{top}/a", older_report)
         attach(top, top)
       }
 
@@ -1119,10 +1138,10 @@ test "a report's path that's led elsewhere during the check costs no file" with 
       )
 
       if interfered is none { break }
-      is_intact.push(read_file("disks/{target}/a") == "one")
+      is_intact.push(read_file("disks/{target}/a") == older_report)
     }
 
-    expect not is_intact[..is_intact.size - saving_operations].has(false)
+    expect is_intact.size > 50 and not is_intact.has(false)
   })
 }
 
@@ -1248,11 +1267,9 @@ test "a file that isn't empty is replaced just if its last line is a verdict" (
   })
 }
 
-// The file operations after the last look at what a save replaces.
-const replacing_operations = 19
-
 test "whatever else comes to be at the report's file is left alone" with scenarios {
-  older: Str? = each(none, some(""), some("SAFE to wipe: 1 file held.\n"))
+  // The last operations come after the last look has opened the file, or found none.
+  (older, after_last_look): (Str?, Int) = each((none, 4), (some(""), 6), (some(older_report), 8))
   newcomer = each("renamed shot", "written shot", "pipe", "folder", "link")
   with_files(one_copy, () => {
     var is_spared = List<Bool>()
@@ -1278,7 +1295,7 @@ test "whatever else comes to be at the report's file is left alone" with scenari
       )
     }
 
-    expect not is_spared[..is_spared.size - replacing_operations].has(false)
+    expect not is_spared[..is_spared.size - after_last_look].has(false)
   })
 }
 

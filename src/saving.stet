@@ -1,13 +1,18 @@
 // Keeps the report in the file that --save names.
-import file_changes
 import file_details
 import file_trees
 import io
-import system { FsError }
+import system { Disk, FsError, OpenFile }
 import unix { Metadata }
 import ./listing { Entry, Identity, Listing }
 
-pub type Obstacle = failed(FsError) | on_card | only_copy
+// How much of a file is read at once, in the search for its last line.
+const chunk_size = 65_536
+
+const safe_mark = "SAFE to wipe: "
+const unsafe_mark = "UNSAFE to wipe: "
+
+pub type Obstacle = failed(FsError) | not_a_report | on_card | only_copy
 
 // `file` is as the user named it.
 pub data CantSave { file: Text, obstacle: Obstacle }
@@ -16,6 +21,7 @@ pub CantSave is Shown {
   fn text(self) -> LogLine {
     why: LogLine = match @obstacle {
       :failed(reason) => "{reason}"
+      :not_a_report => "it isn't empty or an earlier report"
       :on_card => "it's on the card"
       :only_copy => "it's the only copy of a file on the card"
     }
@@ -110,36 +116,150 @@ pub spec fn is_empty_or_report(contents: [u8]) -> Bool {
 pub type Backup { bytes: List<u8>?, metadata: Metadata? }
   claim if @bytes is some(contents) { is_empty_or_report(contents) }
 
-pub fn Place.back_up(self) -> Backup fails CantSave {
-  backup = {
-    metadata = file_details.metadata(@path, follow: false)
-    Backup { bytes: file_changes.snapshot(@path).bytes, metadata }
-  } catch e {
+fn may_replace(contents: [u8]) -> Bool {
+  claim result == is_empty_or_report(contents)
+
+  if contents.is_empty() { return true }
+  newline = contents[..contents.size - 1].find_last('\n') else -1
+  is_verdict(contents[newline + 1..])
+}
+
+fn is_verdict(line: [u8]) -> Bool { line.starts_with(safe_mark) or line.starts_with(unsafe_mark) }
+
+// The same test, for a file that may be far too large for memory.
+fn may_replace_file(file: io.File) -> Bool fails io.Error {
+  claim never uses files except [files.read]
+  claim every contents: List<u8> {
+    if succeeds and io.holds(file.name, contents) { result == is_empty_or_report(contents) }
+  }
+
+  size = file.size()
+  if size == 0 { return true }
+
+  var line_start = size - 1
+  while line_start > 0 {
+    invariant 0 <= line_start < size
+    invariant every contents: List<u8> {
+      if io.holds(file.name, contents) { not contents[line_start..size - 1].has('\n') }
+    }
+
+    from = max(line_start - chunk_size, 0)
+    chunk = file.read_exact(from, line_start - from) else fail file.error(:changed)
+    newline = chunk.find_last('\n')
+    line_start = from + (newline else -1) + 1
+    if newline is not none { break }
+  }
+
+  count = min(unsafe_mark.size, size - line_start)
+  is_verdict(file.read_exact(line_start, count) else fail file.error(:changed))
+}
+
+// Opens the file that's there now, and fails unless it's empty or a report. Unlike a read by path,
+// this doesn't wait for a pipe.
+pub fn Place.open_replaceable(self) -> io.File? fails CantSave {
+  {
+    file = @folder.open(@name) catch io.Error { reason: :missing, .. } { return none }
+    if not may_replace_file(file) { fail @blocked_by(:not_a_report) }
+    file
+  } catch io.Error(e) {
+    is_other_kind = e.reason is :is_folder | :not_file | :link
+    fail @blocked_by(if is_other_kind { :not_a_report } else { :failed(e.reason) })
+  }
+}
+
+fn Place.read_replaceable(self) -> Backup fails CantSave {
+  file = @open_replaceable() else return Backup { bytes: none, metadata: none }
+  (metadata, bytes) = (file_details.metadata_of(file), file.read_all()) catch e {
     fail @blocked_by(:failed(e.reason))
   }
 
-  // The check kept clear of this place, and of no other that the path may lead to by now. This
-  // comes last, to be as close to the save as it can.
+  // It may have been written since it was opened.
+  if not may_replace(bytes) { fail @blocked_by(:not_a_report) }
+  Backup { bytes, metadata }
+}
+
+pub fn Place.back_up(self) -> Backup fails CantSave {
+  backup = @read_replaceable()
+  @check_path()
+  backup
+}
+
+// The check kept clear of this place, and of no other that the path may lead to by now.
+fn Place.check_path(self) fails CantSave {
   now = locate(@given)
   if now.path.display() != @path.display() or now.folder_identity != @folder_identity {
     fail @blocked_by(:failed(:changed))
   }
+}
 
-  backup
+// A save flushes its temporary file, which may take seconds, and then publishes it by a rename.
+// This takes a last look at the place between the two. The library's `replace_if_unchanged` isn't
+// used, since it can wait forever: for a pipe, or for what a kill left on a disk with no locks.
+//
+// stet warns that the forwarded calls may be over the limits. They're only those of `io.save`.
+type LastLook { place: read Place }
+
+LastLook is Disk {
+  forward open,
+    open_like,
+    open_to_change,
+    open_above,
+    save_target,
+    draft,
+    draft_in_turn,
+    draft_like,
+    create_to_replace,
+    copy_range,
+    read_at,
+    read_at_yielding,
+    write_at,
+    resize,
+    reserve,
+    truncate_and_reopen,
+    size,
+    stat_file,
+    lock,
+    is_locked,
+    sync,
+    sync_yielding,
+    sync_parent,
+    unlink,
+    keep_open,
+    free_space,
+    close,
+    real_path
+
+  fn publish(self, draft: OpenFile, even_if_canceled: Bool, stays_open: Bool) -> Disk.publish {
+    {
+      @place.check_path()
+      _ = @place.open_replaceable()
+    } catch refusal {
+      return :failed(if refusal.obstacle is :failed(reason) { reason } else { :changed })
+    }
+
+    Disk.publish(draft, even_if_canceled, stays_open)
+  }
 }
 
 // Replaces the file in one step, and flushes it. It may have been replaced even if this fails.
-pub fn Place.save(self, report: Str) fails CantSave {
-  io.save(@path, report) catch e { fail @blocked_by(:failed(e.reason)) }
+pub fn Place.save(self, contents: [u8]) fails CantSave {
+  last_look = LastLook { place: self }
+
+  // allow(bypassed-provider): it only has to see the rename.
+  with Disk = last_look {
+    io.save(@path, contents) catch e { fail @blocked_by(:failed(e.reason)) }
+  }
 }
 
 // Undoes a save of `report`, unless it never took effect, or another has come since.
-pub fn Place.put_back(self, backup: Backup, report: Str) fails io.Error {
-  now = file_changes.snapshot(@path).bytes else return
+pub fn Place.put_back(self, backup: Backup, report: Str) fails CantSave | io.Error {
+  saved = @read_replaceable() catch CantSave { obstacle: :not_a_report, .. } { return }
+  now = saved.bytes else return
   if now != report.bytes { return }
 
+  @check_path()
   bytes = backup.bytes else return io.remove(@path)
-  if bytes != now { io.save(@path, bytes) }
+  if bytes != now { @save(bytes) }
 
   // A report has no date in it, so the file's is the only one.
   if backup.metadata is some(was) { file_details.set_times(@path, was.modified, was.accessed) }

@@ -84,11 +84,12 @@ test "a save displaces what an unfinished one left in its folder" {
 }
 
 test "undoing a save leaves a later one alone" {
-  if each(true, false) { Fs.write_file("report", "older") }
+  if each(true, false) { Fs.write_file("report", "SAFE to wipe: older") }
   first = place("report")
   backup = first.back_up()
-  first.save("first")
-  place("report").save("second")
-  first.put_back(backup, "first")
-  expect io.read_text("report") == "second"
+  first.save("SAFE to wipe: first")
+  later = each("SAFE to wipe: second", "photo")
+  io.save("report", later)
+  first.put_back(backup, "SAFE to wipe: first")
+  expect io.read_text("report") == later
 }

@@ -5,6 +5,8 @@ import re
 import stat
 import subprocess
 
+OLDER = b"UNSAFE to wipe: 0 files held, 1 problem.\n"
+
 
 def write(path, data):
     with open(path, "wb") as file:
@@ -63,6 +65,8 @@ def any_spelling_of_the_file_gives_the_same_report():
 
 
 def no_route_reaches_the_card_or_the_copy():
+    for path in ["card/a", "archive/x"]:
+        write(path, OLDER)  # Anything else is refused wherever it is.
     os.symlink("card", "folder")
     os.symlink("card/new", "dangling")
     os.link("card/a", "hard")
@@ -75,8 +79,25 @@ def no_route_reaches_the_card_or_the_copy():
 
 def a_hard_link_to_the_copy_is_replaced_and_the_copy_stays():
     os.link("archive/x", "hard")
+    refuse("hard", "it isn't empty or an earlier report")
+    for path in ["card/a", "archive/x"]:
+        write(path, OLDER)
     save("hard")
-    assert read("archive/x") == b"one"
+    assert read("archive/x") == OLDER
+
+
+def a_file_of_any_size_is_left_alone():
+    """The first is too large to hold or to read, and the second has no line's start but its own."""
+    for size, ending in [(2**40, b"\nthe end"), (2**31, b"the end")]:
+        with open("clip", "wb") as file:
+            file.seek(size)
+            file.write(ending)
+        before = os.stat("clip")
+        outcome = run("clip")
+        assert (outcome.returncode, outcome.stdout) == (2, b""), outcome
+        assert b"\"clip\": it isn't empty or an earlier report" in outcome.stderr, outcome
+        after = os.stat("clip")
+        assert (after.st_ino, after.st_ctime_ns) == (before.st_ino, before.st_ctime_ns)
 
 
 def only_a_regular_file_is_saved():
@@ -94,7 +115,7 @@ def a_report_that_is_lost_is_not_kept():
             for file in ["archive/r", "link"]:
                 for stdout in [full, closed_pipe]:
                     refuse(file, "the report was lost", stdout)
-            write("archive/r", b"older")
+            write("archive/r", OLDER)
             os.chmod("archive/r", 0o640)
             os.utime("archive/r", (1000, 1000))
 
@@ -102,13 +123,15 @@ def a_report_that_is_lost_is_not_kept():
 def a_long_report_is_whole():
     for number in range(20_000):
         write(f"card/{number:0100}", b"lost")
-    assert len(save("archive/r", exit_code=1).splitlines()) == 20_003
+    for _ in ["with no file", "with that report"]:
+        assert len(save("archive/r", exit_code=1).splitlines()) == 20_003
 
 
 for case in [
     any_spelling_of_the_file_gives_the_same_report,
     no_route_reaches_the_card_or_the_copy,
     a_hard_link_to_the_copy_is_replaced_and_the_copy_stays,
+    a_file_of_any_size_is_left_alone,
     only_a_regular_file_is_saved,
     a_report_that_is_lost_is_not_kept,
     a_long_report_is_whole,
