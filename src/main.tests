@@ -1318,3 +1318,83 @@ fn put_at_report(newcomer: Str) -> listing.Entry {
 
   at_report()
 }
+
+test "a deleted copy doesn't count, and each trash folder is listed" with scenarios {
+  files: List<(Str, [u8])> = [
+    ("card/a.jpg", "photo-a\n"),
+    ("card/b.jpg", "photo b, longer\n"),
+    ("card/c.jpg", "photo c, longer still\n"),
+    ("archive/.Trash-1000/files/a.jpg", "photo-a\n"),
+    ("archive/2027/#Recycle/.Trashes/b.jpg", "photo b"),
+    ("archive/$Recycle.Bin/S-1/$R1.jpg", "photo c, longer still\n"),
+    ("archive/@Recycle/c.jpg", "photo c, longer still\n"),
+  ]
+
+  with_files(files, () => {
+    expect_output(1, [
+      `absent       "card/a.jpg"`,
+      `absent       "card/b.jpg"`,
+      `absent       "card/c.jpg"`,
+      `not searched "archive/$Recycle.Bin": it's a trash folder`,
+      `not searched "archive/.Trash-1000": it's a trash folder`,
+      `not searched "archive/2027/#Recycle": it's a trash folder`,
+      `not searched "archive/@Recycle": it's a trash folder`,
+      "Read 0 B from 0 of the archive's 0 files.",
+      "UNSAFE to wipe: 0 files held, 3 problems.",
+    ])
+  })
+}
+
+test "a trash folder doesn't prevent safe, and a file or a near miss isn't one" with scenarios {
+  files: List<(Str, [u8])> = [
+    ("card/a.jpg", "photo-a\n"),
+    ("card/.Trashes/b.jpg", "photo b, longer\n"),
+    ("card/c.jpg", "photo c, longer still\n"),
+    ("archive/.trashes/501/a.jpg", "photo-a\n"),
+    ("archive/Trash/beach.jpg", "photo-a\n"),
+    ("archive/.Trash", "photo b, longer\n"),
+    ("archive/#recycled/y.jpg", "photo c, longer still\n"),
+  ]
+
+  with_files(files, () => {
+    expect_output(0, [
+      `held         "card/.Trashes/b.jpg" at "archive/.Trash"`,
+      `held         "card/a.jpg" at "archive/Trash/beach.jpg"`,
+      `held         "card/c.jpg" at "archive/#recycled/y.jpg"`,
+      `not searched "archive/.trashes": it's a trash folder`,
+      "Read 46 B from 3 of the archive's 3 files.",
+      "SAFE to wipe: 3 files held. {caution}",
+    ])
+  })
+}
+
+test "neither the archive itself nor the card is a trash folder" with scenarios {
+  with_files([("card/a.jpg", "photo-a\n"), ("disk/.Trash-1000/files/x.jpg", "photo-a\n")], () => {
+    expect_output(
+      0,
+      [
+        `held         "card/a.jpg" at "disk/.Trash-1000/files/x.jpg"`,
+        "Read 8 B from 1 of the archive's 1 file.",
+        "SAFE to wipe: 1 file held. {caution}",
+      ],
+      "card disk/.Trash-1000",
+    )
+
+    expect_report(
+      0,
+      [`held         "disk/.Trash-1000/files/x.jpg" at "./card/a.jpg"`],
+      "disk/.Trash-1000 .",
+    )
+  })
+}
+
+test "a trash folder that can't be read gets its one line, ahead of any failure" with scenarios {
+  with_files([("card/a", "one"), ("archive/x", "one")], () => {
+    on_disk(() => for name in ["+", "@recycle"] { file_details.make_folder("archive/{name}", 0) })
+    expect_report(0, [
+      `held         "card/a" at "archive/x"`,
+      `not searched "archive/@recycle": it's a trash folder`,
+      `not searched "archive/+": access is denied`,
+    ])
+  })
+}
