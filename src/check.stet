@@ -120,6 +120,13 @@ pub fn run(
     every _, pair in evidence.matches { reading.was_compared(pair) }
   }
 
+  // No copy is in a trash folder, whether it's whole or cut short.
+  claim before verdict.judge(evidence) {
+    if listing.names_had_no_slash() {
+      every _, pair in evidence.matches { not listing.is_in_trash(pair.found.path) }
+    }
+  }
+
   // Nothing is judged to be ignored unless it was ruled so, on this card and by these patterns.
   claim before verdict.judge(evidence) {
     any search.set_aside(folders, _, _, _) returned _ {

@@ -673,3 +673,66 @@ test "a check that's to be saved in the archive goes as if its file weren't ther
     expect run_to_save("archive/report") == without
   }
 }
+
+table FolderName | text: Text      | is_trash: Bool {
+  desktop        | ".Trash-1000"   | true
+  bare           | ".tRASH"        | true
+  windows        | "$Recycle.Bin"  | true
+  synology       | "#RECYCLE"      | true
+  qnap           | "@Recycle"      | true
+  plain          | "2027"          | false
+  no_dot         | "Trash"         | false
+  short          | ".Tras"         | false
+  inner          | "x.Trash"       | false
+  longer_bin     | "$RECYCLE.BIN2" | false
+  longer_hash    | "#recycled"     | false
+  longer_at      | "@Recycle "     | false
+  long_s         | ".Traſh"        | false
+}
+
+type Way = List<FolderName> where it.size <= 3
+
+test "a check goes as if the archive's trash folders were empty" (
+  card: Card,
+  archive: List<(Way, Archived)>,
+  is_quick: Bool,
+) {
+  originals = card.map(contents => bytes_of(contents))
+  for number, bytes in originals { Fs.write_file("card/{number}", bytes) }
+
+  io.make_folders("archive")
+  here = io.Folder.open_to_edit(".")
+  var trash = Set<Text>(), deleted = List<Text>()
+  for number, (way, item) in archive {
+    names = ["archive"] + way.map(name => name.text)
+    here.make_folders(names.join("/"))
+    path = "{names.join("/")}/x{number}"
+    var model = Model {}
+    model.add("new", item, originals)
+    if model.files.get("new") is some(bytes) {
+      Fs.write_file(path, bytes)
+    } else if item is :symbolic_link(pick) {
+      io.remove("archive/new")
+      target = system.any_path("/here/card/{Int(pick) % originals.size}")
+      file_details.make_symlink(target, system.any_path(path))
+    } else {
+      here.rename("archive/new", path)
+    }
+
+    if way.find_where(name => name.is_trash) is some(at) {
+      trash.add(names[1..at + 2].join("/"))
+      deleted.push(path)
+    }
+  }
+
+  outcome = run("card", "archive", is_quick)
+  for path in deleted { here.remove(path) }
+  expect outcome == run("card", "archive", is_quick)
+
+  // Everything else is still searched.
+  kept = archive.count(
+    ((way, item)) => not way.any(name => name.is_trash)
+      and item is not (:hard_link(_) | :symbolic_link(_))
+  )
+  expect outcome.archive_files == kept
+}

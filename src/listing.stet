@@ -167,6 +167,23 @@ spec fn has_contents(entries: [Entry], top: io.Folder, path: Str, allows_namesak
   }
 }
 
+spec fn has_trash_name(path: [u8]) -> Bool {
+  name = (path.cut_last('/').1 else path).lower_ascii()
+  name.starts_with(".trash") or name == "$recycle.bin" or name == "#recycle" or name == "@recycle"
+}
+
+// One of the folders on the way to `path` is a trash folder.
+pub spec fn is_in_trash(path: [u8]) -> Bool {
+  any at in 0..path.size { path[at] == '/' and has_trash_name(path[..at]) }
+}
+
+// Linux never gives a name with a slash in it, but the prover doesn't know that.
+pub spec fn names_had_no_slash() -> Bool {
+  every io.Folder.list_names(_, _) returned names {
+    every name in names { not name.bytes.has('/') }
+  }
+}
+
 // Lists `top` and all that's below it, apart from what's inside the folders in `skipped`.
 //
 // The library's walks pass over a name that's listed and then can't be found. A damaged card can
