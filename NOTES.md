@@ -10,7 +10,7 @@ Their limits are in README.md, under "What it can't see".
 2. A link back to the card, or the card itself seen through the archive, never counts as a copy.
 3. If anything on my card can't be read, I'm not told "safe".
 4. If my card or one of its copies changes during the check, I'm not told "safe".
-5. A good copy is found, whatever it's called and however many files look like it.
+5. A good copy is found, whatever it's called and however many files look like it, unless it's in a trash folder.
 6. An archive file is read in full only if its size and its samples can't rule it out.
 7. The check never creates, writes, renames or removes anything but the FILE of `--save`, by way of a temporary file beside it. Without `--save`, nothing is written. It may flush, and Linux may note when a file was read.
 8. I'm never told "safe" until each copy, and the folders that lead to it, have been flushed wherever the disk allows.
@@ -18,6 +18,7 @@ Their limits are in README.md, under "What it can't see".
 10. Rules 2 to 4 cover ignored files too. No pattern excuses anything but a readable, unchanged file.
 11. A saved report is whole, and is the very one that's printed.
 12. `--save` never replaces anything but an empty file or an earlier report.
+13. "Safe" never rests on a copy that's in a trash folder.
 
 ## Other rules
 - A change during the check is one to anything on the card, or to a copy that the verdict rests on. Other work in the archive doesn't prevent safe.
@@ -30,6 +31,7 @@ Their limits are in README.md, under "What it can't see".
 - Symbolic links in the archive are never searched through, even to another disk. CARD and ARCHIVE themselves may be links.
 - The card may be inside the archive, and is then left out of the search. An archive that's the card, or is inside it, gets no verdict.
 - An archive file that's open for writing, or that changed before it was compared, is listed as not searched. Another copy can still make the card safe.
+- The lines for trash folders come before the other `not searched` lines. A trash folder inside another gets none, and nor does one of the card's own folders.
 - An empty archive file counts as cut short only if it has the card file's name. Any other start of the file counts, however short.
 - A file that has both a link back and a cut-short copy is listed as link only.
 - Held files are listed first, then ignored ones, and problems last, each by path. Paths are quoted, with `\xNN` for a byte that isn't safe to print.

@@ -36,7 +36,9 @@ It prints:
 | not saved | The copy matched, but it or a folder that leads to it couldn't be flushed. No other copy is tried. |
 | in use | A program has the card's file open for writing. |
 | not a file | The card has a symbolic link, a pipe or a device. |
-| not searched | This part of the archive couldn't be used. Only this, `held` and `ignored` allow a verdict of safe. |
+| not searched | This part of the archive couldn't be used, or is a trash folder. Only this, `held` and `ignored` allow a verdict of safe. |
+
+A folder at any depth below ARCHIVE is a *trash folder* if its name begins with `.Trash`, or is `$RECYCLE.BIN`, `#recycle` or `@Recycle`, with A to Z in either case. Nothing in it is read, counted, or listed as a copy or a link. That doesn't apply to ARCHIVE itself, or to the card. **Other trash isn't recognized,** such as `.local/share/Trash` or a photo library's own, so a copy there counts.
 
 ## Keeping the report
     out/safe-to-wipe --save ARCHIVE/2027/report.txt CARD ARCHIVE
@@ -112,6 +114,7 @@ These hold for every run that doesn't crash, and take the system's answers as tr
   - each copy had the same size and times at the end;
   - and each copy, and each folder from its own up to ARCHIVE, was flushed, unless the system answered that it has no such operation or is read-only.
 - **A whole copy has the same bytes as the card's file,** and one that's cut short is the start of it, provided that neither file changed while it was read. No copy counts without a full comparison.
+- **No copy is in a trash folder,** going by the names on its path below ARCHIVE. That each such folder gets its line, and that nothing in it is counted or listed as a link, is only tested.
 - **A shot is ignored only if one of your patterns spells out its ending,** provided that the file didn't change while it was read. That is, the pattern and the file's name have the same ending, such as `.LRV`, in either case and with no `*` in it. No file is ignored without a pattern from `--ignore` or `--ignore-from`. That the rest of the pattern matches is only tested, and so is splitting a FILE into patterns.
 - **A listing of the card leaves out nothing in silence.** Unless it reports something unreadable, it has every name that the system gave for every folder, with its kind, size and times. And no folder listed a name twice, or two names for one folder, or for one file whose link count is 1.
 - **The last look is fresh.** It comes after the card and the copies have been read, and the copies flushed. It opens CARD and ARCHIVE again by name, and they have to be the very folders that were searched.

@@ -24,6 +24,7 @@ pub table Refusal | message: LogLine {
 
 pub data Outcome {
   lines: List<Line>,
+  trash: List<Text>,     // the paths of the archive's trash folders
   skipped: List<Fault>,  // the parts of the archive that couldn't be searched
   shares_disk: Bool,     // whether any copy is on the same file system as its original
   archive_files: Int,
@@ -50,8 +51,12 @@ spec fn was_opened_again(folder: io.Folder, path: Path, searched: io.Folder) -> 
 
 // `found` is a listing of the folder at `path`, with nothing skipped or let off.
 spec fn was_listed(found: Listing, path: Path) -> Bool {
-  any listing.list(top, skipped, allows_namesakes) returned listed {
-    listed == found and skipped.is_empty() and not allows_namesakes and was_opened(top, path)
+  any listing.list(top, skipped, allows_namesakes, skips_trash) returned listed {
+    listed == found
+      and skipped.is_empty()
+      and not allows_namesakes
+      and not skips_trash
+      and was_opened(top, path)
   }
 }
 
@@ -191,7 +196,8 @@ pub fn run(
     fail place.blocked_by(:on_card)
   }
 
-  archive = listing.list(folders.archive, skipped: on_card, allows_namesakes: true)
+  archive =
+    listing.list(folders.archive, skipped: on_card, allows_namesakes: true, skips_trash: true)
   displaced = if report_place is some(place) { place.displaced_in(archive) } else { [] }
   candidates = archive.entries.filter(
     entry => entry.is_file()
@@ -258,6 +264,9 @@ pub fn run(
   if lines.all(line => line.status is :ignored(_)) { fail Refusal.all_ignored }
   Outcome {
     lines,
+    trash: archive.entries
+      .filter(entry => entry.is_trash() and not on_card.has(entry.identity))
+      .map(entry => entry.path),
     skipped: archive.unreadable.map(archive_fault) + findings.faults_on(:archive),
     shares_disk: findings.matches.any(
       (_, pair) => pair.found.stamp.device == pair.original.stamp.device
@@ -338,10 +347,11 @@ fn look_at_copies(
 
 fn list_again(card_path: Path, searched: io.Folder) -> Listing {
   claim not result.unreadable.is_empty()
-    or any listing.list(top, skipped, allows_namesakes) returned listed {
+    or any listing.list(top, skipped, allows_namesakes, skips_trash) returned listed {
       listed == result
         and skipped.is_empty()
         and not allows_namesakes
+        and not skips_trash
         and was_opened_again(top, card_path, searched)
     }
 

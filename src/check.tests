@@ -726,6 +726,7 @@ test "a check goes as if the archive's trash folders were empty" (
   }
 
   outcome = run("card", "archive", is_quick)
+  expect outcome.trash.sorted() == trash.keys().sorted()
   for path in deleted { here.remove(path) }
   expect outcome == run("card", "archive", is_quick)
 

@@ -184,7 +184,17 @@ pub spec fn names_had_no_slash() -> Bool {
   }
 }
 
-// Lists `top` and all that's below it, apart from what's inside the folders in `skipped`.
+// Whether this is a folder below the top, where a desktop or a NAS keeps what has been deleted.
+pub fn Entry.is_trash(self) -> Bool {
+  claim result == (@stamp.kind == :folder and has_trash_name(@path))
+
+  if @stamp.kind != :folder { return false }
+  name = @name().lower_ascii()
+  name.starts_with(".trash") or name is "$recycle.bin" | "#recycle" | "@recycle"
+}
+
+// Lists `top` and all that's below it, apart from what's inside the folders in `skipped`, and
+// inside trash folders if it `skips_trash`.
 //
 // The library's walks pass over a name that's listed and then can't be found. A damaged card can
 // have such names, so this one reports them. It also reports a second name in one folder for
@@ -193,14 +203,20 @@ pub fn list(
   top: io.Folder,
   skipped: Set<Identity> = Set(),
   allows_namesakes: Bool = false,
+  skips_trash: Bool = false,
 ) -> Listing {
   // Nothing is left out in silence.
   claim if result.unreadable.is_empty() {
     has_entry(result.entries, top, "", []) and every entry in result.entries {
       entry.stamp.kind != :folder
         or skipped.has(entry.identity)
+        or (skips_trash and has_trash_name(entry.path))
         or has_contents(result.entries, top, entry.path, allows_namesakes)
     }
+  }
+
+  claim if skips_trash and names_had_no_slash() {
+    every entry in result.entries { not is_in_trash(entry.path) }
   }
 
   var listing = Listing {}, next = 0
@@ -210,13 +226,19 @@ pub fn list(
       has_entry(listing.entries, top, "", []) and every done in listing.entries[..next] {
         done.stamp.kind != :folder
           or skipped.has(done.identity)
+          or (skips_trash and has_trash_name(done.path))
           or has_contents(listing.entries, top, done.path, allows_namesakes)
       }
+    }
+
+    invariant if skips_trash and names_had_no_slash() {
+      every met in listing.entries { not is_in_trash(met.path) }
     }
 
     entry = listing.entries[next]
     next += 1
     if entry.stamp.kind != :folder or skipped.has(entry.identity) { continue }
+    if skips_trash and entry.is_trash() { continue }
     listing.add_contents(top, entry.path, allows_namesakes) catch e {
       listing.unreadable.push(Unreadable { path: entry.path, reason: e.reason })
     }
@@ -238,11 +260,19 @@ fn Listing.add_contents(edit self, top: io.Folder, path: Str, allows_namesakes: 
     has_contents(@entries, top, path, allows_namesakes)
   }
 
+  claim if names_had_no_slash() and not is_in_trash(path) and not has_trash_name(path) {
+    every entry in @entries[old @entries.size..] { not is_in_trash(entry.path) }
+  }
+
   if path.is_empty() {
     @add_names(top, "", allows_namesakes)
   } else {
     @add_names(top.subfolder(path), "{path}/", allows_namesakes)
   }
+}
+
+spec fn is_one_name_below(path: [u8], prefix: [u8]) -> Bool {
+  path.starts_with(prefix) and not path[prefix.size..].has('/')
 }
 
 fn Listing.add_names(edit self, folder: io.Folder, prefix: Str, allows_namesakes: Bool)
@@ -252,11 +282,19 @@ fn Listing.add_names(edit self, folder: io.Folder, prefix: Str, allows_namesakes
     has_names(@entries, folder, prefix.bytes, allows_namesakes)
   }
 
+  claim if names_had_no_slash() {
+    every entry in @entries[old @entries.size..] { is_one_name_below(entry.path, prefix) }
+  }
+
   names = folder.list_names()
   first = @entries.size
   var seen = Set<Text>()
   for at, name in names {
     invariant every done in names[..at] { seen.has(done) }
+    invariant if names_had_no_slash() {
+      every entry in @entries[first..] { is_one_name_below(entry.path, prefix) }
+    }
+
     invariant if @unreadable.is_empty() {
       (every done in names[..at] {
         has_entry(@entries[first..], folder, done, prefix.bytes + done.bytes)
@@ -326,6 +364,8 @@ fn Listing.add(edit self, folder: io.Folder, name: Str, path: Str) {
   claim if @unreadable.is_empty() {
     has_entry(@entries[old @entries.size..], folder, name, path.bytes)
   }
+
+  claim every entry in @entries[old @entries.size..] { entry.path == path }
 
   found = look_up(folder, name) catch e {
     @unreadable.push(Unreadable { path, reason: e.reason })

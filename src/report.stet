@@ -38,6 +38,10 @@ pub fn text(outcome: Outcome, names: Names) -> Text {
     "UNSAFE to wipe: {counts}, {problems}."
   }
 
+  for path in outcome.trash.sorted() {
+    rows.push(labeled("not searched", "{quoted(names.archive, path)}: it's a trash folder"))
+  }
+
   for fault in Set.of(outcome.skipped) {
     rows.push(
       labeled("not searched", "{quoted(names.archive, fault.path)}: {explain(fault.problem)}")
