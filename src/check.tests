@@ -434,7 +434,7 @@ test "a flush that fails is a problem for just the files that rest on it" {
 test "a copy counts where there's no such thing as a flush, and the rest is still flushed" {
   for path in ["card/a", "archive/d/x"] { Fs.write_file(path, "one") }
   way = resting_on("d/x")
-  reason = each(FsError.invalid, FsError.unsupported, FsError.read_only, FsError.other)
+  reason = each(FsError.invalid, FsError.unsupported, FsError.other)
   if reason == :other {
     FileInfo.take_cause.answer_next(unix.SystemError { number: 38 })
   }
@@ -442,6 +442,12 @@ test "a copy counts where there's no such thing as a flush, and the rest is stil
   var log = FlushLog { failures: Map.of_pairs([(each(way), reason)]) }
   with Disk = edit log { expect statuses() == [:held("d/x")] }
   expect log.paths == way
+}
+
+test "a copy isn't saved if its flush or its folder's is answered with read-only" {
+  for path in ["card/a", "archive/d/x"] { Fs.write_file(path, "one") }
+  var log = FlushLog { failures: Map.of_pairs([(each(resting_on("d/x")), :read_only)]) }
+  with Disk = edit log { expect statuses() == [:not_saved("d/x", :read_only)] }
 }
 
 test "the card's own file isn't flushed, even if it was listed under two inode numbers" {

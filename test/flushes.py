@@ -46,8 +46,12 @@ due = [
 files = '"card/a" at "archive/2027/01/x"'
 assert check(0) == check(0, "--quick") == (f"held         {files}", due)
 
-for error in ["EINVAL", "EOPNOTSUPP", "ENOSYS", "EROFS"]:
+for error in ["EINVAL", "EOPNOTSUPP", "ENOSYS"]:
     assert check(0, error=error) == (f"held         {files}", due), error
 
-for error, reason in [("EIO", "the system reported an error"), ("ENOSPC", "the disk is full")]:
+for error, reason in [
+    ("EIO", "the system reported an error"),
+    ("ENOSPC", "the disk is full"),
+    ("EROFS", "the disk is read-only"),
+]:
     assert check(1, error=error) == (f"not saved    {files}: {reason}", due), error
