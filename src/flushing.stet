@@ -24,13 +24,14 @@ spec fn was_opened(handle: OpenFile, archive: io.Folder, path: Str) -> Bool {
   }
 }
 
-// What's at `path` was flushed, or its file system is read-only or has no such operation.
+// What's at `path` was flushed, or Linux said that its file system has no such operation.
 spec fn was_flushed(archive: io.Folder, path: Str) -> Bool {
   any Disk.sync(handle, _) returned answer {
     was_opened(handle, archive, path) and match answer {
-      :done | :failed(:read_only | :unsupported | :invalid) => true
-      :failed(:other) => any FileInfo.take_cause(_) returned some(cause) { cause.number == 38 }
-      :failed(_) => false
+      :done => true
+      :failed(reason) => any FileInfo.take_cause(asked) returned some(cause) {
+        asked == reason and cause.number is 22 | 38 | 95
+      }
     }
   }
 }

@@ -1,5 +1,6 @@
 #!/usr/bin/env python3
 """Uses strace to see what the built program, $PROGRAM, asks Linux to flush, and to fail that."""
+import errno
 import os
 import re
 import shutil
@@ -20,8 +21,10 @@ def check(exit_code, *options, error=None):
     command += [os.environ["PROGRAM"], *options, "card", "archive"]
     run = subprocess.run(command, capture_output=True, text=True, timeout=120)
 
-    # Only a development build, which stet test may use, notes each kind of call that failed.
-    stderr = re.sub(r"(?m)^Disk\.(sync|close) failed: .*\n", "", run.stderr) if error else run.stderr
+    # A development build, which stet test may use, notes each kind of call that failed. Any build
+    # has a note for ENOENT.
+    notes = r"(?m)^(Disk\.(sync|close) failed: |a file that was synced has been removed).*\n"
+    stderr = re.sub(notes, "", run.stderr) if error else run.stderr
     assert (run.returncode, stderr) == (exit_code, ""), run
     with open("trace") as trace:
         calls = re.findall(r"(\w*sync\w*)\((?:\d+<(.*?)>)?", trace.read())
@@ -55,3 +58,8 @@ for error, reason in [
     ("EROFS", "the disk is read-only"),
 ]:
     assert check(1, error=error) == (f"not saved    {files}: {reason}", due), error
+
+# No other error lets a copy count. An interrupted flush is tried again, so that one never ends.
+excused = {errno.EINVAL, errno.EOPNOTSUPP, errno.ENOSYS, errno.EINTR}
+for number in errno.errorcode.keys() - excused:
+    assert check(1, error=number)[0].startswith(f"not saved    {files}: "), number
