@@ -13,7 +13,7 @@ Their limits are in README.md, under "What it can't see".
 5. A good copy is found, whatever it's called and however many files look like it, unless it's in a trash folder.
 6. An archive file is read in full only if its size and its samples can't rule it out.
 7. The check never creates, writes, renames or removes anything but the FILE of `--save`, by way of a temporary file beside it. Without `--save`, nothing is written. It may flush, and Linux may note when a file was read.
-8. I'm never told "safe" until each copy, and the folders that lead to it, have been flushed wherever the disk allows.
+8. I'm never told "safe" until each copy, and the folders that lead to it, have been flushed, unless the file system has no flush.
 9. A shot never goes without a copy unless a pattern of mine spells out its ending.
 10. Rules 2 to 4 cover ignored files too. No pattern excuses anything but a readable, unchanged file.
 11. A saved report is whole, and is the very one that's printed.
@@ -41,6 +41,7 @@ Their limits are in README.md, under "What it can't see".
 - If a second comparison differs, the file that's listed as changed is the unwatched one, or else the one with a new inode. If that's both, it's the card's.
 - A copy is flushed before the last looks, so one that they then find fault with has been flushed too. One that's cut short or a link back never is.
 - A copy or a folder that has a new inode after its flush is flushed again, with the folders above it. Rule 8 outranks flushing only once, since a swap looks just like FAT's renumbering.
+- A file system has no flush only if it answers EINVAL, EOPNOTSUPP or ENOSYS. Any other error, even "read-only", is a failed flush.
 - A copy or a folder that can't be opened for its flush, or looked at after it, is not saved. If several of a copy's flushes fail, the reason given is that of the one nearest the copy.
 - A pattern spells out an ending only if there's no `*` anywhere after its last name's last dot. So `*.M*` and `._*` don't.
 - Spaces in a pattern count, even at the end of a line. `#` begins a comment only in a FILE, and a byte-order mark at a FILE's start is dropped. Neither a pattern nor a FILE has to be UTF-8.

@@ -33,7 +33,7 @@ It prints:
 | unreadable | The file or folder on the card couldn't be read, or is hidden by a namesake, as on a damaged card: its folder lists the name twice, or lists an earlier one that leads to the same folder, or to the same file with a link count of 1. |
 | changed, appeared | It was changed, removed, added or opened for writing during the check. |
 | copy changed | The copy matched, and then changed, was opened for writing or couldn't be reached. |
-| not saved | The copy matched, but it or a folder that leads to it couldn't be flushed. No other copy is tried. |
+| not saved | The copy matched, but it or a folder that leads to it couldn't be flushed, even if the reason is that the disk is read-only. No other copy is tried. |
 | in use | A program has the card's file open for writing. |
 | not a file | The card has a symbolic link, a pipe or a device. |
 | not searched | This part of the archive couldn't be used, or is a trash folder. Only this, `held` and `ignored` allow a verdict of safe. |
@@ -112,7 +112,7 @@ These hold for every run that doesn't crash, and take the system's answers as tr
   - at least one file has a whole copy;
   - no copy was seen to be one of the card's own files, going by device and inode numbers;
   - each copy had the same size and times at the end;
-  - and each copy, and each folder from its own up to ARCHIVE, was flushed, unless the system answered that it has no such operation or is read-only.
+  - and each copy, and each folder from its own up to ARCHIVE, was flushed, unless the system answered that it has no such operation.
 - **A whole copy has the same bytes as the card's file,** and one that's cut short is the start of it, provided that neither file changed while it was read. No copy counts without a full comparison.
 - **No copy is in a trash folder,** going by the names on its path below ARCHIVE. That each such folder gets its line, and that nothing in it is counted or listed as a link, is only tested.
 - **A shot is ignored only if one of your patterns spells out its ending,** provided that the file didn't change while it was read. That is, the pattern and the file's name have the same ending, such as `.LRV`, in either case and with no `*` in it. No file is ignored without a pattern from `--ignore` or `--ignore-from`. That the rest of the pattern matches is only tested, and so is splitting a FILE into patterns.
@@ -145,7 +145,7 @@ These hold for every run that doesn't crash, and take the system's answers as tr
 - The card shown again as a different file system, as by a network share, FUSE or an overlay. Its files would pass for copies, since refusing such file systems would refuse every archive on a NAS.
 - That a copy is really an ignored file with the same bytes, if one of a FAT card's subfolders is also mounted inside the archive, the file has no watch, and FAT renumbers it after it's read.
 - A file on a damaged card that its folder doesn't list, or whose name leads to a file in another folder. Nor one that's hidden by a namesake in another case, if the system gives the two names different inode numbers (as FUSE and network drivers may, or FAT if it renumbers the file between the two looks), or gives the file a link count other than 1.
-- Whether a copy has reached its disk, where the file system answers that it has no flush or is read-only. The copy still counts. So does a copy on tmpfs, which is only ever in memory.
+- Whether a copy has reached its disk, where the file system answers that it has no flush. The copy still counts. So does a copy on tmpfs, which is only ever in memory.
 - A failure to save a copy that Linux has already reported to another program. It reads through the system's cache, where the copy may still look whole.
 - Whether ARCHIVE's own name is on its disk, since nothing above it is flushed. If you've only just made that folder, run `sync`.
 - That FILE has been written or replaced, or its path made to lead somewhere else, in the instant between the last look at it and the rename. That look comes after the new report has been flushed.

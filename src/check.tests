@@ -434,10 +434,8 @@ test "a flush that fails is a problem for just the files that rest on it" {
 test "a copy counts where there's no such thing as a flush, and the rest is still flushed" {
   for path in ["card/a", "archive/d/x"] { Fs.write_file(path, "one") }
   way = resting_on("d/x")
-  reason = each(FsError.invalid, FsError.unsupported, FsError.other)
-  if reason == :other {
-    FileInfo.take_cause.answer_next(unix.SystemError { number: 38 })
-  }
+  (reason, number) = each((FsError.invalid, 22), (FsError.unsupported, 95), (FsError.other, 38))
+  FileInfo.take_cause.answer_next(unix.SystemError { number })
 
   var log = FlushLog { failures: Map.of_pairs([(each(way), reason)]) }
   with Disk = edit log { expect statuses() == [:held("d/x")] }

@@ -6,8 +6,9 @@ import system { Disk, FsError, OpenFile }
 import unix { FileInfo }
 import ./listing { Identity }
 
-// ENOSYS, which FsError has no case for.
-const not_implemented = 38
+// EINVAL, ENOSYS and EOPNOTSUPP, which are how a file system says that it has no flush. FsError
+// gives each of them the same case as real failures.
+const no_such_operation: [Int] = [22, 38, 95]
 
 // The paths are relative to the archive, whose own is empty.
 pub type Flushes {
@@ -155,9 +156,7 @@ fn Flushes.flush_one(edit self, archive: io.Folder, path: Str) fails io.Error {
   @identities[path] = Identity.of(file_details.metadata_of(handle))
   :failed(reason) = Disk.sync(handle, whole: true) else return
 
-  // A file system that has no such operation usually calls it invalid.
-  is_excused = reason is :read_only | :unsupported | :invalid
-    or (reason == :other and FileInfo.take_cause(reason)?.number == not_implemented)
+  is_excused = FileInfo.take_cause(reason) is some(cause) and no_such_operation.has(cause.number)
 
   // This only repeats the failure, which dropping the handle would do on standard error.
   _ = Disk.close(handle)
