@@ -1398,3 +1398,32 @@ test "a trash folder that can't be read gets its one line, ahead of any failure"
     ])
   })
 }
+
+// Starts again with a shot that has a copy and an index that has none, and `others` more files in
+// the archive. They're all fresh, so the check waits before it reads.
+fn reset_to_shot_and_index(others: Int) {
+  on_disk(() => for top in ["card", "archive"] { io.remove_tree("./{top}") })
+  for number in 0..others { write_file("archive/other/{number}", "") }
+  for path in ["card/a.jpg", "archive/x.jpg"] { write_file(path, "photo-a\n") }
+  write_file("card/idx", "index\n")
+}
+
+fn touch(path: Str) {
+  if path == "card/idx" { return write_unstamped(path) }
+  on_disk(() => io.open_to_write(system.any_path(path), create: false, durable: false).close())
+}
+
+test "a card file that's written while the archive is being listed has changed" with scenarios {
+  path = each("card/idx", "card/a.jpg")
+  with_files([], () => {
+    reset_to_shot_and_index(others: 40)
+    (outcome, _) = sim.pause_at_file_operation(
+      40,
+      1m,
+      () => run_command("--ignore idx card archive"),
+      _ => touch(path),
+    )
+
+    expect outcome.exit_code == 1 and outcome.stdout.lines().has("changed      \"{path}\"")
+  })
+}
