@@ -60,6 +60,8 @@ spec fn was_listed(found: Listing, path: Path) -> Bool {
   }
 }
 
+spec fn is_card_watched() -> Bool { search.survey_card returned _ }
+
 // What was found is whole, and is none of the card's files.
 spec fn is_copy(pair: Match, card: Listing, ignored: Map<Text, Ignored>) -> Bool {
   pair.found.stamp.size == pair.original.stamp.size
@@ -114,6 +116,14 @@ pub fn run(
   claim before reading.compare(original, candidate) {
     original.side == :card and candidate.side == :archive
   }
+
+  // The card's files are watched before anything that can take long: another folder is opened or
+  // listed, or the check waits.
+  claim before io.Folder.open_to_read(_) {
+    io.Folder.open_to_read never called or is_card_watched()
+  }
+
+  claim before reading.let_stamps_settle(_, _) { is_card_watched() }
 
   // All the reading comes after the wait for fresh stamps, and before the last looks.
   claim before io.File.read_exact(_, _, _) {

@@ -1427,3 +1427,21 @@ test "a card file that's written while the archive is being listed has changed" 
     expect outcome.exit_code == 1 and outcome.stdout.lines().has("changed      \"{path}\"")
   })
 }
+
+// The file operations that open and list a card of two files.
+const unwatched_operations = 6
+
+test "a writer is seen from when the card is listed, whatever's in the archive" with scenarios {
+  path = each("card/idx", "card/a.jpg")
+  others = each(0, 10)
+  with_files([], () => {
+    exit_codes = exit_codes_at_each_operation(
+      () => reset_to_shot_and_index(others),
+      () => touch(path),
+      "--ignore idx card archive",
+    )
+
+    watched = exit_codes[unwatched_operations..exit_codes.size - last_look_operations]
+    expect watched == List.filled(watched.size, 1)
+  })
+}
