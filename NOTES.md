@@ -9,7 +9,7 @@ Their limits are in README.md, under "What it can't see".
 1. I'm never told "safe" unless at least one file on my card is held, and every other is held or listed as ignored. A file is held only if every byte of it matched a file in the archive.
 2. A link back to the card, or the card itself seen through the archive, never counts as a copy.
 3. If anything on my card can't be read, I'm not told "safe".
-4. If my card or one of its copies changes during the check, I'm not told "safe".
+4. If my card or one of its copies changes during the check, however early, I'm not told "safe".
 5. A good copy is found, whatever it's called and however many files look like it, unless it's in a trash folder.
 6. An archive file is read in full only if its size and its samples can't rule it out.
 7. The check never creates, writes, renames or removes anything but the FILE of `--save`, by way of a temporary file beside it. Without `--save`, nothing is written. It may flush, and Linux may note when a file was read.

@@ -94,7 +94,7 @@ Each ignored file is listed with the first pattern that ignores it, taking each 
 
 Then, even with `--quick`, it flushes each copy to its disk, and each folder from the copy's up to ARCHIVE, once each.
 
-Meanwhile it has Linux watch each card file and each copy (by inotify), since on tmpfs a write through a mapping may not change a file's times. If a file can't be watched, as when the system has run out of watches or the path is over 4,095 bytes, it's compared a second time. So is one whose path leads to another inode by the end. An ignored file is read a second time instead, and has to have the same SHA-256. Last, it looks for writers, and at the whole card and each copy again.
+Meanwhile it has Linux watch each card file and each copy (by inotify), since on tmpfs a write through a mapping may not change a file's times. The card's watches start as soon as it's listed, before ARCHIVE is opened. If a file can't be watched, as when the system has run out of watches or the path is over 4,095 bytes, it's compared a second time. So is one whose path leads to another inode by the end. An ignored file is read a second time instead, and has to have the same SHA-256. Last, it looks for writers, and at the whole card and each copy again.
 
 If a file is missing, any smaller file could be its cut-short copy, so each costs a sample. On a slow archive, pass `--quick` to skip that. The verdict is the same, and such files are listed as absent.
 
@@ -118,6 +118,7 @@ These hold for every run that doesn't crash, and take the system's answers as tr
 - **A shot is ignored only if one of your patterns spells out its ending,** provided that the file didn't change while it was read. That is, the pattern and the file's name have the same ending, such as `.LRV`, in either case and with no `*` in it. No file is ignored without a pattern from `--ignore` or `--ignore-from`. That the rest of the pattern matches is only tested, and so is splitting a FILE into patterns.
 - **A listing of the card leaves out nothing in silence.** Unless it reports something unreadable, it has every name that the system gave for every folder, with its kind, size and times. And no folder listed a name twice, or two names for one folder, or for one file whose link count is 1.
 - **The last look is fresh.** It comes after the card and the copies have been read, and the copies flushed. It opens CARD and ARCHIVE again by name, and they have to be the very folders that were searched.
+- **The card's watches are asked for early:** after its listing, and before ARCHIVE is opened or the check waits. That each file then gets one is only tested.
 - **No held or ignored file skips the look for writers.** Neither it nor its copy was found open for writing, or had a write on record from its watch. If either had no watch, or its path had come to lead to another inode, it was read a second time, and a copy had to match again.
 - **The report that's saved is the one that's printed.** With `--save`, it's printed only after one save of those very bytes to FILE has succeeded. Once it's printed, FILE isn't saved again or removed.
 - **A save begins only if FILE was just found to be missing, empty or a report.** So does putting it back. That it's looked at before the card is read, and again just before the rename, is only tested.
@@ -125,7 +126,7 @@ These hold for every run that doesn't crash, and take the system's answers as tr
 - **Without `--save`, it changes no file,** apart from flushing. With it, it only saves FILE (or what that links to), removes it or sets its times, and only after the check has a verdict. A save goes by way of a temporary file beside it. Linux may still update the access time of what's read, unless the disk is mounted read-only or with `noatime`.
 
 ## What's only tested
-- That the watches start in time, that each writer is reported and the report kept, and that the look for writers finds one. Tests write a file without changing its times at each file operation up to the last look, and through real mappings on tmpfs.
+- That a copy's watch starts in time, that each writer is reported and the report kept, and that the look for writers finds one. Tests write a file without changing its times at each file operation from the card's listing up to the last look, and through real mappings on tmpfs.
 - That a change shows in the last look, and that a failed read is recorded. Tests fail the disk at each file operation of a check, and change a file or swap a disk or a folder at each one up to the last look. A swap or an unmount is simulated by pointing a link elsewhere.
 - That nothing else is flushed, and nothing twice; that a failed flush is a problem only for the files that rest on it; that a write during the flushing is found, even without a watch; and that what's swapped in meanwhile is flushed too. Tests cut the power on a simulated disk, and watch and fail the built program's calls with strace.
 - That a card whose files all have copies is called safe, and that a link or a cut-short copy is found when there is one, against a plain model. The proofs would allow a check that finds nothing.
@@ -139,6 +140,7 @@ These hold for every run that doesn't crash, and take the system's answers as tr
 - How much is read, how long the check waits for a file that has just changed, and the wording of the report, apart from its last line's first word.
 
 ## What it can't see
+- A change at the very start, before it has listed that file or folder on the card. It first reads the files that `--ignore-from` names and the end of the one that `--save` names, and then lists the card. A write that leaves the times alone, or an opening for writing, goes unseen a little longer: until the whole card is listed and that file's watch has started, or until it's first read if it has no watch. For a copy, that's until it's compared. In each case the file is read after the change.
 - A change after its last look at a file. For a write that leaves the times alone, that's the look for writers, or the second comparison or reading if the file has no watch. For a swap of a folder in the archive that brings in a file of the same name, size and times, it's the look at the inode or the second comparison. A folder that's moved away and back after its flush, or made again with the same inode number, isn't flushed again.
 - A write that leaves the times alone and that Linux doesn't report: one from another machine, or from a program that still has the file open at the end. Linux reveals such a program only to the file's owner or root, on a local disk.
 - That the card isn't mounted, if its mount point has a stray file. That file is checked as if it were the card.

@@ -60,7 +60,12 @@ spec fn was_listed(found: Listing, path: Path) -> Bool {
   }
 }
 
-spec fn is_card_watched() -> Bool { search.survey_card returned _ }
+// A watch was asked for on each file in a listing of the card.
+spec fn is_card_watched(card_path: Path) -> Bool {
+  any Watches.keep_card(_, originals) returned _ {
+    any listing.list returned card { was_listed(card, card_path) and originals == card.files() }
+  }
+}
 
 // What was found is whole, and is none of the card's files.
 spec fn is_copy(pair: Match, card: Listing, ignored: Map<Text, Ignored>) -> Bool {
@@ -120,10 +125,10 @@ pub fn run(
   // The card's files are watched before anything that can take long: another folder is opened or
   // listed, or the check waits.
   claim before io.Folder.open_to_read(_) {
-    io.Folder.open_to_read never called or is_card_watched()
+    io.Folder.open_to_read never called or is_card_watched(card_path)
   }
 
-  claim before reading.let_stamps_settle(_, _) { is_card_watched() }
+  claim before reading.let_stamps_settle(_, _) { is_card_watched(card_path) }
 
   // All the reading comes after the wait for fresh stamps, and before the last looks.
   claim before io.File.read_exact(_, _, _) {
@@ -172,6 +177,7 @@ pub fn run(
   // The judgment is given the listing that the search began from, and the real last looks.
   claim before verdict.judge(evidence) {
     was_listed(evidence.card, card_path)
+      and (any Watches.keep_card(_, originals) returned _ { originals == evidence.card.files() })
       and (any search.survey_card(_, originals, _) returned _ {
         originals == evidence.card.files()
       })
@@ -193,12 +199,13 @@ pub fn run(
       }
   }
 
-  folders = Folders {
-    card: io.Folder.open_to_read(card_path),
-    archive: io.Folder.open_to_read(archive_path),
-  }
+  card_top = io.Folder.open_to_read(card_path)
+  card = listing.list(card_top)
+  originals = card.files()
+  var findings = Findings { watches: Watches(card_path, archive_path) }
+  findings.watches.keep_card(originals)
 
-  card = listing.list(folders.card)
+  folders = Folders { card: card_top, archive: io.Folder.open_to_read(archive_path) }
   if card.has_only_folders() { fail Refusal.no_files }
   on_card = card.identities()
   if on_card.has(listing.look_up(folders.archive, "").identity) { fail Refusal.archive_on_card }
@@ -219,8 +226,6 @@ pub fn run(
     every file in displaced { file.path != entry.path }
   }
 
-  var findings = Findings { watches: Watches(card_path, archive_path) }
-  originals = card.files()
   reading.let_stamps_settle(originals, candidates) catch _ { fail Refusal.lost_track }
   search.survey_card(folders, originals, edit findings)
   search.set_aside(folders, findings.unsettled(originals), rules, edit findings)

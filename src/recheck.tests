@@ -19,6 +19,7 @@ fn searched(max_watches: Int) -> (Folders, Findings) {
 
   originals = listing.list(folders.card).files()
   var findings = Findings { watches: Watches("card", "archive") }
+  findings.watches.keep_card(originals)
   search.survey_card(folders, originals, edit findings)
   search.set_aside(folders, originals, [patterns.parse("*.log")], edit findings)
   candidates = listing.list(folders.archive).files()

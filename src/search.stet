@@ -60,12 +60,9 @@ pub fn Findings.faults_on(self, side: Side) -> List<Fault> {
   @faults.filter(fault => fault.side == side)
 }
 
-// Starts watching each card file, and records a fault for each that can't be opened, even if
-// nothing is compared with it.
+// Records a fault for each card file that can't be opened, even if nothing is compared with it.
 pub fn survey_card(folders: Folders, originals: [Entry], edit findings: Findings) {
   for original in originals {
-    findings.watches.try_out(:card, original.path)
-    findings.watches.keep()
     _ = folders.open(:card, original) catch fault { findings.faults.push(fault) }
   }
 }

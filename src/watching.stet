@@ -3,6 +3,7 @@
 // its own watch, since one on its folder would miss a write by way of a hard link.
 import tasks
 import unix { Watch, Watcher }
+import ./listing { Entry }
 import ./reading { Side }
 
 // Ending a watch takes a place in the system's queue of reports, which usually has 16,384.
@@ -51,6 +52,14 @@ pub fn Watches.keep(edit self) {
   watched = @trial.take() else return
   if watched.id is some(id) { @kept.add(id) }
   @ids[(watched.side, watched.path)] = watched.id
+}
+
+// Watches each of the card's files for good.
+pub fn Watches.keep_card(edit self, originals: [Entry]) {
+  for original in originals {
+    @try_out(:card, original.path)
+    @keep()
+  }
 }
 
 // Takes in all that has happened so far.
