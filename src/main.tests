@@ -1445,3 +1445,19 @@ test "a writer is seen from when the card is listed, whatever's in the archive" 
     expect watched == List.filled(watched.size, 1)
   })
 }
+
+test "a copy beside the report is held, though its name looks unfinished" with scenarios {
+  with_files([("card/a.jpg", "photo-a\n"), ("archive/.partial-tree-of-x", "photo-a\n")], () => {
+    expect_output(
+      0,
+      [
+        `held         "card/a.jpg" at "archive/.partial-tree-of-x"`,
+        "Read 8 B from 1 of the archive's 1 file.",
+        "SAFE to wipe: 1 file held. {caution}",
+      ],
+      saving_in_archive,
+    )
+
+    expect read_file("archive/.partial-tree-of-x") == "photo-a\n"
+  })
+}
