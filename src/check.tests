@@ -741,3 +741,39 @@ test "a check goes as if the archive's trash folders were empty" (
   )
   expect outcome.archive_files == kept
 }
+
+// Pieces of the names that programs give to unfinished work.
+table NamePiece | text: Text {
+  dot           | "."
+  tree          | ".partial-tree-of-"
+  partial       | ".partial-"
+  report        | "report.txt"
+  other         | "x.jpg"
+  hash          | ".0123456789abcdef"
+  second        | "-2"
+  saving        | ".saving~"
+  temp          | ".tmp"
+}
+
+type NamePieces = List<NamePiece> where it.size <= 3
+
+test "a copy beside the report is held as without it, unless a save would take it for its own" (
+  start: NamePiece,
+  middle: NamePieces,
+) {
+  name =
+    ([start] + middle).map(piece => piece.text).join("") + each("x", ".0123456789abcdef.saving~")
+  for path in ["card/a", "archive/{name}"] { Fs.write_file(path, "one") }
+  without = run("card", "archive", is_quick: false)
+  expect verdict.is_safe(without.lines)
+
+  // A long name is cut short in its temporary file's, so any start of it is taken for it.
+  if ["", "report.txt"].any(stem => name == ".{stem}.0123456789abcdef.saving~") {
+    expect run_to_save("archive/report.txt") fails CantSave { .. }
+    return
+  }
+
+  expect run_to_save("archive/report.txt") == without
+  saving.locate("archive/report.txt").save("SAFE to wipe: 1 file held.\n")
+  expect io.Folder.open_to_read("archive").read_text(name) == "one"
+}
