@@ -1,7 +1,7 @@
 # Notes
 
 ## Open questions about the spec
-None.
+- Should a copy count if it has the name of FILE's own temporary file, such as `.report.txt.0123456789abcdef.saving~` beside `report.txt`? Rule 5 says so, but the save may remove it, and rule 1 outranks that. So it doesn't, and if it's the only copy there's no verdict.
 
 ## Rules that must always hold
 Their limits are in README.md, under "What it can't see".
@@ -49,7 +49,7 @@ Their limits are in README.md, under "What it can't see".
 - An ignored file has no copy to be compared with again. So if it can't be watched, or its inode number changes, it's read a second time, and has changed unless its bytes have the same digest.
 - Nothing in the archive is opened or flushed for an ignored file, but its copy may be for another file's sake.
 - If the report can't be printed, the exit code is 2. That's no verdict, so a FILE that was just saved is put back as it was, or removed.
-- What's already at FILE isn't counted among the archive's files, and nor is the temporary file of an unfinished save in its folder. Neither is ever listed as a copy, whole or cut short.
+- What's already at FILE isn't counted among the archive's files, and nor is the temporary file of an unfinished save in its folder. Neither is ever listed as a copy, whole or cut short. But by rule 5, a file that's named as another FILE's temporary one is searched like any other if it has a card file's size.
 - A FILE that's a symbolic link stays one, and what it leads to is saved. Other hard links to FILE keep the old contents, but a hard link to a card file counts as on the card.
 - FILE can't be saved if it's a pipe, a device or read-only, or if it or its folder can't be read. Nor can it if its path leads somewhere else by the end of the check.
 - A FILE that isn't empty or a report is refused for that, before CARD or ARCHIVE is looked at, even if it's also on the card. One that's on the card or is an only copy is refused even if the card is unsafe anyway.

@@ -49,7 +49,7 @@ If there's no verdict, FILE is left as it was, or isn't made. There's none, and 
 - it can't be saved, as when its folder is missing, or it's a folder, a pipe or a device;
 - it's neither empty nor an earlier report;
 - it's on the card, by any route, where it would be wiped;
-- or it's the only copy of a file on the card.
+- or it's the only copy of a file on the card, or such a copy has the name of its temporary file.
 
 **An existing FILE is replaced only if it's empty or an earlier report,** which is a file whose last line begins with `SAFE to wipe: ` or `UNSAFE to wipe: `. Anything else is refused before the card is read, and also if it comes to be at FILE during the check. An empty file or a report may be replaced though it's the only copy of a file that's ignored or couldn't be compared. What's replaced is held in memory meanwhile, to be put back if the report can't be printed.
 
@@ -134,7 +134,7 @@ These hold for every run that doesn't crash, and take the system's answers as tr
 - That an ignored file is read to its end, that a second reading finds a change, and that nothing in the archive is opened or flushed for it.
 - Which of two namesakes is listed as unreadable, and that real hard links aren't. No real FAT disk has been tried.
 - That a card with nothing but folders or ignored files, or an archive inside the card, gets no verdict.
-- That FILE is known to be on the card, or to be a file's only copy, through links and in another case, and that otherwise the check goes as if it weren't there. No real second mount has been tried.
+- That FILE is known to be on the card, or to be a file's only copy, through links and in another case, and that otherwise the check goes as if it weren't there, whatever the copies beside it are called. No real second mount has been tried.
 - That an empty FILE or a report isn't refused, and that a shot, a pipe, a folder or a link that arrives at FILE is left alone. Tests put each there at each file operation up to the last look.
 - That FILE is whole, and is as it was if there's no verdict. Tests fail each call to the disk, kill the program and cut the power at each file operation, lose the output, and run two checks at once.
 - How much is read, how long the check waits for a file that has just changed, and the wording of the report, apart from its last line's first word.
@@ -154,6 +154,6 @@ These hold for every run that doesn't crash, and take the system's answers as tr
 
 ## If a save is interrupted
 - If the program is killed after the save, FILE has the whole report, though it wasn't printed.
-- A kill or a failing disk may leave a hidden file beside FILE, whose name ends with `.saving~`. The next save of FILE removes it.
+- A kill or a failing disk may leave a hidden file beside FILE, whose name is a dot, FILE's name or the start of it, a dot, 16 hex digits and `.saving~`. The next save of FILE removes it, whatever it holds.
 - If the disk fails again while FILE is being put back, it may keep the new report. The exit code is still 2, and an error says so.
 - On FAT or exFAT, which have no journal, a power cut during the save can lose both the old FILE and the new.

@@ -105,7 +105,7 @@ pub fn run(
           and path == card_path
           and every entry in evidence.card.entries { identities.has(entry.identity) }
       })
-        and any Place.displaced_in(asked, _) returned displaced {
+        and any Place.displaced_in(asked, _, _) returned displaced {
           asked == place and every _, pair in evidence.matches {
             every file in displaced { file.path != pair.found.path }
           }
@@ -215,7 +215,7 @@ pub fn run(
 
   archive =
     listing.list(folders.archive, skipped: on_card, allows_namesakes: true, skips_trash: true)
-  displaced = if report_place is some(place) { place.displaced_in(archive) } else { [] }
+  displaced = if report_place is some(place) { place.displaced_in(archive, originals) } else { [] }
   candidates = archive.entries.filter(
     entry => entry.is_file()
       and not on_card.has(entry.identity)
@@ -233,8 +233,8 @@ pub fn run(
 
   missing = findings.unsettled(originals)
   if report_place is some(place)
-      and holds_any(displaced, missing, folders, card_path, archive_path) {
-    fail place.blocked_by(:only_copy)
+      and copy_among(displaced, missing, folders, card_path, archive_path) is some(only) {
+    fail place.blocked_by_only_copy(only)
   }
 
   links_back = links.find(missing, card, archive, archive_path)
@@ -294,16 +294,16 @@ pub fn run(
 
 // This search has findings of its own, since the report says nothing of the files that it
 // displaces.
-fn holds_any(
+fn copy_among(
   displaced: [Entry],
   originals: [Entry],
   folders: Folders,
   card_path: Path,
   archive_path: Path,
-) -> Bool {
+) -> Entry? {
   var findings = Findings { watches: Watches(card_path, archive_path) }
   search.find_copies(folders, originals, displaced, edit findings)
-  not findings.matches.is_empty()
+  findings.matches.values().first()?.found
 }
 
 fn flush_copies(

@@ -769,7 +769,7 @@ test "a copy beside the report is held as without it, unless a save would take i
 
   // A long name is cut short in its temporary file's, so any start of it is taken for it.
   if ["", "report.txt"].any(stem => name == ".{stem}.0123456789abcdef.saving~") {
-    expect run_to_save("archive/report.txt") fails CantSave { .. }
+    expect run_to_save("archive/report.txt") fails CantSave { obstacle: :only_copy_beside, .. }
     return
   }
 

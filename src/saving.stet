@@ -12,7 +12,7 @@ const chunk_size = 65_536
 const safe_mark = "SAFE to wipe: "
 const unsafe_mark = "UNSAFE to wipe: "
 
-pub type Obstacle = failed(FsError) | not_a_report | on_card | only_copy
+pub type Obstacle = failed(FsError) | not_a_report | on_card | only_copy | only_copy_beside
 
 // `file` is as the user named it.
 pub data CantSave { file: Text, obstacle: Obstacle }
@@ -24,6 +24,8 @@ pub CantSave is Shown {
       :not_a_report => "it isn't empty or an earlier report"
       :on_card => "it's on the card"
       :only_copy => "it's the only copy of a file on the card"
+      :only_copy_beside =>
+        "its temporary file's name is taken by the only copy of a file on the card"
     }
 
     "can't save the report to {quoted_line(@file)}: {why}"
@@ -87,9 +89,17 @@ fn is_within(folder: Path, top: Path) -> Bool fails io.Error {
 
 fn folder_of(path: Path) -> Path { path.parent() else "." }
 
-// Returns the files in `archive` that a save may do away with: the one in this place, and any that
-// an unfinished save has left beside it. This goes by name, since a hard link outlasts a save.
-pub fn Place.displaced_in(self, archive: Listing) -> List<Entry> fails CantSave {
+// If this is the name of a save's temporary file, returns that of the file that was being saved,
+// or the start of a long one. The library's test alone takes in other kinds of unfinished work.
+fn name_being_saved(name: Str) -> Str? {
+  if not file_trees.is_unfinished(name) { return none }
+  (try name.strip_prefix(".")?.strip_suffix(".saving~")).cut_last('.').0
+}
+
+// Returns the files in `archive` that are left out of the search: the one in this place, and any
+// that an unfinished save has left beside it. This goes by name, since a hard link outlasts a save.
+pub fn Place.displaced_in(self, archive: Listing, originals: [Entry]) -> List<Entry>
+    fails CantSave {
   homes = archive.entries.filter(entry => entry.identity == @folder_identity)
   siblings = archive.entries.filter(
     entry => entry.is_file() and homes.any(home => home.path == entry.folder())
@@ -97,9 +107,19 @@ pub fn Place.displaced_in(self, archive: Listing) -> List<Entry> fails CantSave 
 
   // A disk that ignores case may list the file under another spelling.
   stamp = if siblings.any(entry => entry.name() == @name) { none } else { @occupant()?.stamp }
-  siblings.filter(
-    entry => entry.name() == @name or entry.stamp == stamp or file_trees.is_unfinished(entry.name())
-  )
+  siblings.filter(entry => {
+    if entry.name() == @name or entry.stamp == stamp { return true }
+    saved = name_being_saved(entry.name()) else return false
+
+    // A save removes only its own. One that's named for another file may be a good copy.
+    @name.lower_ascii().starts_with(saved.lower_ascii())
+      or not originals.any(original => original.stamp.size == entry.stamp.size)
+  })
+}
+
+pub fn Place.blocked_by_only_copy(self, displaced: Entry) -> CantSave {
+  is_beside = displaced.name() != @name and name_being_saved(displaced.name()) is not none
+  @blocked_by(if is_beside { :only_copy_beside } else { :only_copy })
 }
 
 // One of its lines begins as a verdict does, and nothing follows that line but its newline.

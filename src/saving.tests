@@ -55,7 +55,8 @@ test "a place is on the card if either its folder's identity or its path says so
 }
 
 fn displaced_by(path: Str) -> List<Text> {
-  place(path).displaced_in(listing.list(io.Folder.open_to_read("archive"))).map(entry => entry.path)
+  archive = listing.list(io.Folder.open_to_read("archive"))
+  place(path).displaced_in(archive, originals: []).map(entry => entry.path)
 }
 
 test "a save displaces one name, and not its namesakes or hard links" {
@@ -80,7 +81,21 @@ test "a save displaces a file that's spelled in another case, if the disk ignore
 test "a save displaces what an unfinished one left in its folder" {
   left = ".r.2138d5192571b731.saving~"
   for folder in ["d", "e"] { Fs.write_file("archive/{folder}/{left}", "") }
-  expect displaced_by("archive/d/r") == ["d/{left}"]
+  for name in ["r", "other"] { expect displaced_by("archive/d/{name}") == ["d/{left}"] }
+}
+
+test "the file that a save really makes is displaced, even if it has a card file's size" {
+  name = each("r", "Report.2027.TXT", ".hidden", "n".repeat(255), "é".repeat(127))
+  io.make_folders("archive")
+  folder = io.Folder.open_to_edit("archive")
+  :ok(draft) = Disk.draft(folder.handle, name, :writable, none) else panic("it's free")
+  archive = listing.list(folder)
+  for spelling in [name, name.upper_ascii()] {
+    displaced = place("archive/{spelling}").displaced_in(archive, originals: archive.files())
+    expect displaced.size == 1 and displaced == archive.files()
+  }
+
+  _ = Disk.close(draft)
 }
 
 test "undoing a save leaves a later one alone" {
