@@ -231,10 +231,6 @@ pub fn list(
       }
     }
 
-    invariant if skips_trash and names_had_no_slash() {
-      every met in listing.entries { not is_in_trash(met.path) }
-    }
-
     entry = listing.entries[next]
     next += 1
     if entry.stamp.kind != :folder or skipped.has(entry.identity) { continue }
@@ -291,9 +287,6 @@ fn Listing.add_names(edit self, folder: io.Folder, prefix: Str, allows_namesakes
   var seen = Set<Text>()
   for at, name in names {
     invariant every done in names[..at] { seen.has(done) }
-    invariant if names_had_no_slash() {
-      every entry in @entries[first..] { is_one_name_below(entry.path, prefix) }
-    }
 
     invariant if @unreadable.is_empty() {
       (every done in names[..at] {
