@@ -121,7 +121,7 @@ These hold for every run that doesn't crash, and take the system's answers as tr
 - **The card's watches are asked for early:** after its listing, and before ARCHIVE is opened or the check waits. That each file then gets one is only tested.
 - **No held or ignored file skips the look for writers.** Neither it nor its copy was found open for writing, or had a write on record from its watch. If either had no watch, or its path had come to lead to another inode, it was read a second time, and a copy had to match again.
 - **The report that's saved is the one that's printed.** With `--save`, it's printed only after one save of those very bytes to FILE has succeeded. Once it's printed, FILE isn't saved again or removed.
-- **A save begins only if FILE was just found to be missing, empty or a report.** So does putting it back. That it's looked at before the card is read, and again just before the rename, is only tested.
+- **A save begins only if FILE was just found to be missing, empty or a report.** So does putting it back. That the look is at the very file that's then replaced, and that there's another before the card is read and one just before the rename, is only tested.
 - **If FILE is found to be on the card, there's no verdict.** And an archive file that the save is found to replace never counts as a copy. Finding those is only tested.
 - **Without `--save`, it changes no file,** apart from flushing. With it, it only saves FILE (or what that links to), removes it or sets its times, and only after the check has a verdict. A save goes by way of a temporary file beside it. Linux may still update the access time of what's read, unless the disk is mounted read-only or with `noatime`.
 

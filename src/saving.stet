@@ -188,6 +188,18 @@ pub fn Place.open_replaceable(self) -> io.File? fails CantSave {
 }
 
 fn Place.read_replaceable(self) -> Backup fails CantSave {
+  claim if succeeds and result.bytes is none {
+    io.Folder.open(@folder, @name) failed io.Error { reason: :missing, .. }
+  }
+
+  claim if succeeds and result.bytes is some(contents) {
+    any io.Folder.open(folder, name) returned opened {
+      folder == @folder
+        and name == @name
+        and any io.File.read_all(asked, _) returned got { asked == opened and got == contents }
+    }
+  }
+
   file = @open_replaceable() else return Backup { bytes: none, metadata: none }
   (metadata, bytes) = (file_details.metadata_of(file), file.read_all()) catch e {
     fail @blocked_by(:failed(e.reason))
