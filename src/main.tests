@@ -358,6 +358,71 @@ test "a quick check lists the copy that it has, and the file that has none" with
   })
 }
 
+test "identical files share one copy, which is read for each" with scenarios {
+  files: List<(Str, [u8])> = [
+    ("card/a.jpg", "photo-a\n"),
+    ("card/again/a.jpg", "photo-a\n"),
+    ("archive/x.jpg", "photo-a\n"),
+  ]
+
+  with_files(files, () => {
+    expect_output(0, [
+      `held         "card/a.jpg" at "archive/x.jpg"`,
+      `held         "card/again/a.jpg" at "archive/x.jpg"`,
+      "Read 16 B from 1 of the archive's 1 file.",
+      "SAFE to wipe: 2 files held. {caution}",
+    ])
+  })
+}
+
+test "the longest start of a file is shown, and an empty one only if it has its name"
+    with scenarios {
+  files: List<(Str, [u8])> = [
+    ("card/clip.mp4", "0123456789"),
+    ("card/d.jpg", "last"),
+    ("card/e.jpg", "none!"),
+    ("archive/long", "01234567"),
+    ("archive/short", "01"),
+    ("archive/old/d.jpg", ""),
+  ]
+
+  with_files(files, () => {
+    expect_output(1, [
+      `cut short    "card/clip.mp4" at "archive/long": 8 of 10 bytes`,
+      `cut short    "card/d.jpg" at "archive/old/d.jpg": 0 of 4 bytes`,
+      `absent       "card/e.jpg"`,
+      "Read 10 B from 3 of the archive's 3 files.",
+      "UNSAFE to wipe: 0 files held, 3 problems.",
+    ])
+  })
+}
+
+test "a path is quoted, and a folder's last slash isn't doubled" with scenarios {
+  files: List<(Str, [u8])> = [
+    ("card/lens \"B\"\tf2.jpg", "photo-a\n"),
+    ("archive/2027/x y.jpg", "photo-a\n"),
+  ]
+
+  with_files(files, () => {
+    expect_output(
+      0,
+      [
+        `held         "card/lens \"B\"\x09f2.jpg" at "archive/2027/x y.jpg"`,
+        "Read 8 B from 1 of the archive's 1 file.",
+        "SAFE to wipe: 1 file held. {caution}",
+      ],
+      "card/ archive/",
+    )
+  })
+}
+
+test "a backup that's on the card gets no verdict" with scenarios {
+  with_files([("card/a.jpg", "photo-a\n"), ("card/backup/a.jpg", "photo-a\n")], () => {
+    expect run_command("card card/backup")
+      == refused("the archive is the card folder, or is inside it")
+  })
+}
+
 test "a report that's lost isn't safe" with scenarios {
   with_files([("card/a", "one"), ("archive/x", "one")], () => {
     process = start_command("card archive")
@@ -1459,5 +1524,48 @@ test "a copy beside the report is held, though its name looks unfinished" with s
     )
 
     expect read_file("archive/.partial-tree-of-x") == "photo-a\n"
+  })
+}
+
+test "an only copy gets no verdict if it's the report's file, or is named as its temporary one"
+    with scenarios {
+  (contents, only_copy, why) = each(
+    ("SAFE to wipe: 1 file held.\n", "report.txt", "it's the only copy of a file on the card"),
+    (
+      "photo-a\n",
+      ".report.txt.0123456789abcdef.saving~",
+      "its temporary file's name is taken by the only copy of a file on the card",
+    ),
+  )
+
+  with_files([("card/a", contents), ("archive/{only_copy}", contents)], () => {
+    before = all_files()
+    expect run_command(saving_in_archive)
+      == refused("can't save the report to \"archive/report.txt\": {why}")
+    expect all_files() == before
+  })
+}
+
+test "what another file's save left is searched only if it has a card file's size" with scenarios {
+  files: List<(Str, [u8])> = [
+    ("card/a.jpg", "photo-a\n"),
+    ("card/b.log", "notes\n"),
+    ("archive/.monday.txt.0123456789abcdef.saving~", "photo-a\n"),
+    ("archive/.friday.txt.0123456789abcdef.saving~", "half a report"),
+    ("archive/.Trashes/a.jpg", "photo-a\n"),
+  ]
+
+  with_files(files, () => {
+    expect_output(
+      0,
+      [
+        `held         "card/a.jpg" at "archive/.monday.txt.0123456789abcdef.saving~"`,
+        `ignored      "card/b.log" by "*.log"`,
+        `not searched "archive/.Trashes": it's a trash folder`,
+        "Read 8 B from 1 of the archive's 1 file.",
+        "SAFE to wipe: 1 file held, 1 ignored. {caution}",
+      ],
+      "--ignore *.log {saving_in_archive}",
+    )
   })
 }
