@@ -181,7 +181,7 @@ pub fn run(
       and (any search.survey_card(_, originals, _) returned _ {
         originals == evidence.card.files()
       })
-      and any recheck.find_faults(folders, findings) returned faults {
+      and any recheck.find_faults_and_reflush(folders, findings, _) returned faults {
         was_opened(folders.card, card_path)
           and was_opened(folders.archive, archive_path)
           and identical(findings.matches, evidence.matches)
@@ -252,11 +252,14 @@ pub fn run(
   }
 
   // The flushes come before the looks for changes, which then cover them too.
-  findings.flushes = flush_copies(folders.archive, findings.matches, card, findings.ignored)
-  late_faults = recheck.find_faults(folders, edit findings) catch _ { fail Refusal.lost_track }
+  var flushes = flush_copies(folders.archive, findings.matches, card, findings.ignored)
+  late_faults = recheck.find_faults_and_reflush(folders, edit findings, edit flushes) catch _ {
+    fail Refusal.lost_track
+  }
+
   prove every _, pair in findings.matches {
     not is_copy(pair, card, findings.ignored)
-      or findings.flushes.accounts_for(folders.archive, pair.found.path)
+      or flushes.accounts_for(folders.archive, pair.found.path)
   }
 
   copies_after = look_at_copies(archive_path, folders.archive, findings.matches)
@@ -272,7 +275,7 @@ pub fn run(
     covered_shots: findings.covered_shots,
     problems,
     late_faults,
-    unsaved: findings.flushes.unsaved(),
+    unsaved: flushes.unsaved(),
     links: links_back,
   })
 

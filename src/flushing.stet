@@ -17,8 +17,6 @@ pub type Flushes {
   failures: Map<Text, FsError> = Map(),
 }
 
-pub fn Flushes.new() -> Flushes { Flushes {} }
-
 spec fn was_opened(handle: OpenFile, archive: io.Folder, path: Str) -> Bool {
   any open(asked, asked_path, _) returned opened {
     asked == archive and asked_path == path and opened == handle

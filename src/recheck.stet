@@ -1,6 +1,7 @@
 // Looks for the changes that a stamp doesn't show, once the search is over. On tmpfs, a write
 // through a mapping may leave a file's times as they were. And renaming a folder may put another
 // file with the same stamp in a file's place.
+import ./flushing { Flushes }
 import ./ignoring { Ignored }
 import ./reading { Fault, Folders, Match, Side }
 import ./search { Findings }
@@ -45,10 +46,15 @@ spec fn was_followed_or_read_again(folders: Folders, file: Ignored, watches: Wat
 }
 
 // Returns what's wrong with each whole match or ignored file that can no longer be relied on, by
-// its card path.
-pub fn find_faults(folders: Folders, edit findings: Findings) -> Map<Text, Fault> fails LostTrack {
+// its card path. It also flushes whatever has taken the place of something in `flushes`, and does
+// that before it looks for writers, so that a write during those flushes is seen.
+pub fn find_faults_and_reflush(
+  folders: Folders,
+  edit findings: Findings,
+  edit flushes: Flushes,
+) -> Map<Text, Fault> fails LostTrack {
   claim identical(findings.matches, old findings.matches)
-  claim findings.flushes.extends(old findings.flushes)
+  claim flushes.extends(old flushes)
   claim if succeeds {
     Watches.catch_up returned _ and every _, pair in findings.matches {
       if pair.found.stamp.size == pair.original.stamp.size and not result.has(pair.original.path) {
@@ -86,7 +92,7 @@ pub fn find_faults(folders: Folders, edit findings: Findings) -> Map<Text, Fault
   compare_doubtful(folders, pairs, edit findings, edit faults)
 
   // A file that was swapped in may just have matched, and it has to be on its disk too.
-  findings.flushes.flush_replaced(folders.archive)
+  flushes.flush_replaced(folders.archive)
   look_for_writers(folders, pairs, ignored, edit faults)
   findings.watches.catch_up()
   note_disturbed(pairs, ignored, findings.watches, edit faults)
@@ -129,7 +135,6 @@ fn compare_doubtful(
   edit faults: Map<Text, Fault>,
 ) {
   claim identical(findings.matches, old findings.matches)
-  claim identical(findings.flushes, old findings.flushes)
   claim keeps_all(faults, old faults)
   claim every pair in pairs {
     faults.has(pair.original.path)

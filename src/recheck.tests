@@ -27,6 +27,12 @@ fn searched(max_watches: Int) -> (Folders, Findings) {
   (folders, findings)
 }
 
+// Rechecks with nothing that's been flushed.
+fn find_faults(folders: Folders, edit findings: Findings) -> Map<Text, Fault> {
+  var flushes = flushing.flush(folders.archive, [])
+  find_faults_and_reflush(folders, edit findings, edit flushes)
+}
+
 test "a copy is read again only if it or its original has no watch" {
   (max_watches, bytes_read) = each((0, 6), (1, 6), (2, 3))
   var (folders, findings) = searched(max_watches)

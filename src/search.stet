@@ -1,5 +1,4 @@
 // Looks for copies of the card's files, by size, then by samples, and then in full.
-import ./flushing { Flushes }
 import ./ignoring { Ignored }
 import ./index { Difference, FileNumber, Index }
 import ./listing { Entry, Identity }
@@ -15,7 +14,6 @@ const max_telling_spots = 8
 
 pub data Findings {
   watches: Watches,
-  flushes: Flushes = Flushes(),
   matches: Map<Text, Match> = Map(),    // by the card file's path
   ignored: Map<Text, Ignored> = Map(),  // likewise
   covered_shots: Set<Text> = Set(),     // the card files that a pattern covers, and doesn't excuse
