@@ -9,7 +9,7 @@ import ./listing { Entry, Identity, Listing, Stamp, Unreadable }
 import ./patterns { Pattern }
 import ./reading { Fault, Folders, Match }
 import ./recheck
-import ./saving { CantSave, Place }
+import ./saving { CantSave, Displaced, Place }
 import ./search { Findings }
 import ./verdict { Evidence, Line }
 import ./watching { Watches }
@@ -107,7 +107,7 @@ pub fn run(
       })
         and any Place.displaced_in(asked, _, _) returned displaced {
           asked == place and every _, pair in evidence.matches {
-            every file in displaced { file.path != pair.found.path }
+            every file in displaced { file.entry.path != pair.found.path }
           }
         }
     }
@@ -209,21 +209,19 @@ pub fn run(
   if card.has_only_folders() { fail Refusal.no_files }
   on_card = card.identities()
   if on_card.has(listing.look_up(folders.archive, "").identity) { fail Refusal.archive_on_card }
-  if report_place is some(place) and place.is_on_card(card_path, on_card) {
-    fail place.blocked_by(:on_card)
-  }
+  report_place?.check_off_card(card_path, on_card)
 
   archive =
     listing.list(folders.archive, skipped: on_card, allows_namesakes: true, skips_trash: true)
-  displaced = if report_place is some(place) { place.displaced_in(archive, originals) } else { [] }
+  displaced = report_place?.displaced_in(archive, originals) else []
   candidates = archive.entries.filter(
     entry => entry.is_file()
       and not on_card.has(entry.identity)
-      and displaced.all(file => file.path != entry.path)
+      and displaced.all(file => file.entry.path != entry.path)
   )
 
   prove every entry in candidates {
-    every file in displaced { file.path != entry.path }
+    every file in displaced { file.entry.path != entry.path }
   }
 
   reading.let_stamps_settle(originals, candidates) catch _ { fail Refusal.lost_track }
@@ -232,10 +230,7 @@ pub fn run(
   search.find_copies(folders, findings.unsettled(originals), candidates, edit findings)
 
   missing = findings.unsettled(originals)
-  if report_place is some(place)
-      and copy_among(displaced, missing, folders, card_path, archive_path) is some(only) {
-    fail place.blocked_by_only_copy(only)
-  }
+  refuse_if_only_copy(folders, missing, displaced)
 
   links_back = links.find(missing, card, archive, archive_path)
   if not is_quick {
@@ -248,7 +243,7 @@ pub fn run(
   }
 
   prove every _, pair in findings.matches {
-    every file in displaced { file.path != pair.found.path }
+    every file in displaced { file.entry.path != pair.found.path }
   }
 
   // The flushes come before the looks for changes, which then cover them too.
@@ -295,18 +290,12 @@ pub fn run(
   }
 }
 
-// This search has findings of its own, since the report says nothing of the files that it
-// displaces.
-fn copy_among(
-  displaced: [Entry],
-  originals: [Entry],
-  folders: Folders,
-  card_path: Path,
-  archive_path: Path,
-) -> Entry? {
-  var findings = Findings { watches: Watches(card_path, archive_path) }
-  search.find_copies(folders, originals, displaced, edit findings)
-  findings.matches.values().first()?.found
+// Fails if the save would displace a copy of one of the files that have no other.
+fn refuse_if_only_copy(folders: Folders, missing: [Entry], displaced: [Displaced]) fails CantSave {
+  only = search.any_copy(folders, missing, displaced.map(file => file.entry)) else return
+  for file in displaced {
+    if file.entry.path == only { fail file.if_only_copy }
+  }
 }
 
 fn flush_copies(

@@ -41,6 +41,9 @@ pub type Place {
   name: Text,
 }
 
+// An archive file that's left out of the search, and the refusal if it's a card file's only copy.
+pub data Displaced { entry: Entry, if_only_copy: CantSave }
+
 // Fails unless the folder is there, and the name is free or is a regular file's.
 pub fn locate(given: Path) -> Place fails CantSave {
   place_of(given) catch e {
@@ -62,7 +65,7 @@ fn place_of(given: Path) -> Place fails io.Error {
   Place { given, path, folder, folder_identity, name: name.text() }
 }
 
-pub fn Place.blocked_by(self, obstacle: Obstacle) -> CantSave {
+fn Place.blocked_by(self, obstacle: Obstacle) -> CantSave {
   CantSave { file: @given.display(), obstacle }
 }
 
@@ -74,9 +77,13 @@ fn Place.occupant(self) -> Entry? fails CantSave {
   }
 }
 
+pub fn Place.check_off_card(self, card_path: Path, on_card: Set<Identity>) fails CantSave {
+  if @is_on_card(card_path, on_card) { fail @blocked_by(:on_card) }
+}
+
 // The identities see through a second mount or a hard link. The path covers a part of the card that
 // couldn't be listed.
-pub fn Place.is_on_card(self, card_path: Path, on_card: Set<Identity>) -> Bool fails CantSave {
+fn Place.is_on_card(self, card_path: Path, on_card: Set<Identity>) -> Bool fails CantSave {
   if on_card.has(@folder_identity) { return true }
   if @occupant() is some(file) and on_card.has(file.identity) { return true }
   is_within(folder_of(@path), card_path) catch e { fail @blocked_by(:failed(e.reason)) }
@@ -98,7 +105,7 @@ fn name_being_saved(name: Str) -> Str? {
 
 // Returns the files in `archive` that are left out of the search: the one in this place, and any
 // that an unfinished save has left beside it. This goes by name, since a hard link outlasts a save.
-pub fn Place.displaced_in(self, archive: Listing, originals: [Entry]) -> List<Entry>
+pub fn Place.displaced_in(self, archive: Listing, originals: [Entry]) -> List<Displaced>
     fails CantSave {
   homes = archive.entries.filter(entry => entry.identity == @folder_identity)
   siblings = archive.entries.filter(
@@ -107,7 +114,7 @@ pub fn Place.displaced_in(self, archive: Listing, originals: [Entry]) -> List<En
 
   // A disk that ignores case may list the file under another spelling.
   stamp = if siblings.any(entry => entry.name() == @name) { none } else { @occupant()?.stamp }
-  siblings.filter(entry => {
+  displaced = siblings.filter(entry => {
     if entry.name() == @name or entry.stamp == stamp { return true }
     saved = name_being_saved(entry.name()) else return false
 
@@ -115,9 +122,11 @@ pub fn Place.displaced_in(self, archive: Listing, originals: [Entry]) -> List<En
     @name.lower_ascii().starts_with(saved.lower_ascii())
       or not originals.any(original => original.stamp.size == entry.stamp.size)
   })
+
+  displaced.map(entry => Displaced { entry, if_only_copy: @blocked_by_only_copy(entry) })
 }
 
-pub fn Place.blocked_by_only_copy(self, displaced: Entry) -> CantSave {
+fn Place.blocked_by_only_copy(self, displaced: Entry) -> CantSave {
   is_beside = displaced.name() != @name and name_being_saved(displaced.name()) is not none
   @blocked_by(if is_beside { :only_copy_beside } else { :only_copy })
 }

@@ -56,7 +56,7 @@ test "a place is on the card if either its folder's identity or its path says so
 
 fn displaced_by(path: Str) -> List<Text> {
   archive = listing.list(io.Folder.open_to_read("archive"))
-  place(path).displaced_in(archive, originals: []).map(entry => entry.path)
+  place(path).displaced_in(archive, originals: []).map(file => file.entry.path)
 }
 
 test "a save displaces one name, and not its namesakes or hard links" {
@@ -92,7 +92,7 @@ test "the file that a save really makes is displaced, even if it has a card file
   archive = listing.list(folder)
   for spelling in [name, name.upper_ascii()] {
     displaced = place("archive/{spelling}").displaced_in(archive, originals: archive.files())
-    expect displaced.size == 1 and displaced == archive.files()
+    expect displaced.size == 1 and displaced.map(file => file.entry) == archive.files()
   }
 
   _ = Disk.close(draft)

@@ -115,6 +115,16 @@ pub fn find_copies(
   }
 }
 
+// Returns the path of a candidate that's a whole copy of one of `originals`. No verdict may rest on
+// it, since it isn't watched, and nothing is kept of what was read or what went wrong.
+pub fn any_copy(folders: Folders, originals: [Entry], candidates: [Entry]) -> Text? {
+  if candidates.is_empty() { return none }
+
+  var findings = Findings { watches: Watches.off() }
+  find_copies(folders, originals, candidates, edit findings)
+  findings.matches.values().first()?.found.path
+}
+
 // Finds the longest candidate that's the start of each of `originals`. Any smaller file could be
 // one, so each costs a sample until the search ends.
 pub fn find_cut_short(

@@ -20,10 +20,11 @@ pub type Sighting = quiet | disturbed | unwatched
 // An id is none if the file couldn't be watched, as when the system has run out of watches.
 data Watched { side: Side, path: Text, id: Int? }
 
+// Linux takes a whole path for each watch.
+data Lookout { watcher: Watcher, card_path: Path, archive_path: Path }
+
 pub type Watches {
-  watcher: Watcher?,
-  card_path: Path,
-  archive_path: Path,
+  lookout: Lookout? = none,
   ids: Map<(Side, Text), Int?> = Map(),
   kept: Set<Int> = Set(),
   trial: Watched? = none,
@@ -33,9 +34,12 @@ pub type Watches {
 }
 
 pub fn Watches.new(card_path: Path, archive_path: Path) -> Watches {
-  watcher = if take Watch.open() is :ok(opened) { some(opened) } else { none }
-  Watches { watcher, card_path, archive_path }
+  :ok(watcher) = take Watch.open() else return Watches.off()
+  Watches { lookout: Lookout { watcher, card_path, archive_path } }
 }
+
+// Leaves every file unwatched.
+pub fn Watches.off() -> Watches { Watches {} }
 
 // Watches a file until the next call of this, or for good if `keep` is called first. The system
 // has few watches, and any number of files may be tried.
@@ -75,13 +79,14 @@ pub fn Watches.sighting(self, side: Side, path: Str) -> Sighting {
 }
 
 fn Watches.start(self, side: Side, path: Str) -> Int? {
-  top = if side == :card { @card_path } else { @archive_path }
-  :ok(id) = Watch.add(try @watcher, try top.inside(path)) else return none
+  lookout = try @lookout
+  top = if side == :card { lookout.card_path } else { lookout.archive_path }
+  :ok(id) = Watch.add(lookout.watcher, try top.inside(path)) else return none
   id
 }
 
 fn Watches.end(edit self, id: Int) {
-  watcher = @watcher else return
+  watcher = @lookout?.watcher else return
   _ = Watch.remove(watcher, id)  // This fails if the file is gone, which has ended the watch too.
   @unread_endings += 1
 }
@@ -102,7 +107,7 @@ fn Watches.read_reports(edit self) {
 
 // Returns none once the queue is empty.
 fn Watches.next_reports(edit self) -> List<unix.Change>? {
-  watcher = try @watcher
+  watcher = try @lookout?.watcher
   (:whole(answer) | :cut_short(answer)) = tasks.within(quiet_time, () => Watch.read(watcher))
   match answer {
     :ok(changes) => changes
