@@ -32,6 +32,18 @@ pub data Outcome {
   archive_bytes_read: Int,
 }
 
+// The card and the archive, as they were listed before anything in them was read.
+data Trees {
+  card_path: Path,
+  archive_path: Path,
+  folders: Folders,
+  card: Listing,
+  originals: List<Entry>,  // the card's files
+  archive: Listing,
+  candidates: List<Entry>,     // the archive's files that may count as copies
+  displaced: List<Displaced>,  // those that may not, because of where the report is to be saved
+}
+
 spec fn was_opened(folder: io.Folder, path: Path) -> Bool {
   any io.Folder.open_to_read(named) returned opened { named == path and opened == folder }
 }
@@ -199,11 +211,29 @@ pub fn run(
       }
   }
 
+  (trees, watches) = list_trees(card_path, archive_path, report_place)
+  var findings = Findings { watches }
+  find_whole_copies(trees, rules, edit findings)
+  links_back = explain_missing(trees, is_quick, edit findings)
+
+  // No candidate is displaced or in a trash folder, so this shows that no copy is.
+  prove every _, pair in findings.matches {
+    any entry in trees.candidates { entry.path == pair.found.path }
+  }
+
+  lines = verdict.judge(flush_and_look_again(trees, links_back, edit findings))
+  if lines.all(line => line.status is :ignored(_)) { fail Refusal.all_ignored }
+  Outcome.of(lines, trees, findings)
+}
+
+// Also starts the card's watches, as soon as it's listed.
+fn list_trees(card_path: Path, archive_path: Path, report_place: read Place?) -> (Trees, Watches)
+    fails io.Error | Refusal | CantSave {
   card_top = io.Folder.open_to_read(card_path)
   card = listing.list(card_top)
   originals = card.files()
-  var findings = Findings { watches: Watches(card_path, archive_path) }
-  findings.watches.keep_card(originals)
+  var watches = Watches(card_path, archive_path)
+  watches.keep_card(originals)
 
   folders = Folders { card: card_top, archive: io.Folder.open_to_read(archive_path) }
   if card.has_only_folders() { fail Refusal.no_files }
@@ -220,74 +250,40 @@ pub fn run(
       and displaced.all(file => file.entry.path != entry.path)
   )
 
-  prove every entry in candidates {
-    every file in displaced { file.entry.path != entry.path }
+  trees = Trees {
+    card_path,
+    archive_path,
+    folders,
+    card,
+    originals,
+    archive,
+    candidates,
+    displaced,
   }
 
-  reading.let_stamps_settle(originals, candidates) catch _ { fail Refusal.lost_track }
+  (trees, watches)
+}
+
+// Looks for a copy of each card file that can be opened, and that `rules` don't excuse.
+fn find_whole_copies(trees: Trees, rules: [Pattern], edit findings: Findings)
+    fails Refusal | CantSave {
+  claim search.adds_only_compared(findings.matches, old findings.matches, trees.candidates)
+  claim if succeeds {
+    (any search.survey_card(_, surveyed, _) returned _ { surveyed == trees.originals })
+      and any search.set_aside(asked, _, _, _) returned _ { asked == trees.folders }
+  }
+
+  claim every path, file in findings.ignored {
+    ignoring.was_ruled_on(file, trees.folders.card, rules)
+      or (old findings.ignored).get(path) == file
+  }
+
+  (folders, originals) = (trees.folders, trees.originals)
+  reading.let_stamps_settle(originals, trees.candidates) catch _ { fail Refusal.lost_track }
   search.survey_card(folders, originals, edit findings)
   search.set_aside(folders, findings.unsettled(originals), rules, edit findings)
-  search.find_copies(folders, findings.unsettled(originals), candidates, edit findings)
-
-  missing = findings.unsettled(originals)
-  refuse_if_only_copy(folders, missing, displaced)
-
-  links_back = links.find(missing, card, archive, archive_path)
-  if not is_quick {
-    unexplained = missing.filter(original => not links_back.has(original.path))
-    search.find_cut_short(folders, unexplained, candidates, edit findings)
-  }
-
-  prove every _, pair in findings.matches {
-    any entry in candidates { entry.path == pair.found.path }
-  }
-
-  prove every _, pair in findings.matches {
-    every file in displaced { file.entry.path != pair.found.path }
-  }
-
-  // The flushes come before the looks for changes, which then cover them too.
-  var flushes = flush_copies(folders.archive, findings.matches, card, findings.ignored)
-  late_faults = recheck.find_faults_and_reflush(folders, edit findings, edit flushes) catch _ {
-    fail Refusal.lost_track
-  }
-
-  prove every _, pair in findings.matches {
-    not is_copy(pair, card, findings.ignored)
-      or flushes.accounts_for(folders.archive, pair.found.path)
-  }
-
-  copies_after = look_at_copies(archive_path, folders.archive, findings.matches)
-  card_after = list_again(card_path, folders.card)
-
-  problems = Map.of(findings.faults_on(:card), fault => (fault.path, fault.problem))
-  lines = verdict.judge(Evidence {
-    card,
-    card_after,
-    matches: findings.matches,
-    copies_after,
-    ignored: findings.ignored,
-    covered_shots: findings.covered_shots,
-    problems,
-    late_faults,
-    unsaved: flushes.unsaved(),
-    links: links_back,
-  })
-
-  if lines.all(line => line.status is :ignored(_)) { fail Refusal.all_ignored }
-  Outcome {
-    lines,
-    trash: archive.entries
-      .filter(entry => entry.is_trash() and not on_card.has(entry.identity))
-      .map(entry => entry.path),
-    skipped: archive.unreadable.map(archive_fault) + findings.faults_on(:archive),
-    shares_disk: findings.matches.any(
-      (_, pair) => pair.found.stamp.device == pair.original.stamp.device
-    ),
-    archive_files: candidates.size,
-    archive_files_opened: findings.archive_files_opened.size,
-    archive_bytes_read: findings.archive_bytes_read,
-  }
+  search.find_copies(folders, findings.unsettled(originals), trees.candidates, edit findings)
+  refuse_if_only_copy(folders, findings.unsettled(originals), trees.displaced)
 }
 
 // Fails if the save would displace a copy of one of the files that have no other.
@@ -295,6 +291,47 @@ fn refuse_if_only_copy(folders: Folders, missing: [Entry], displaced: [Displaced
   only = search.any_copy(folders, missing, displaced.map(file => file.entry)) else return
   for file in displaced {
     if file.entry.path == only { fail file.if_only_copy }
+  }
+}
+
+// Looks for what the archive has in place of each missing copy. Returns the links back to the card,
+// and adds the copies that are cut short to `findings`.
+fn explain_missing(trees: Trees, is_quick: Bool, edit findings: Findings) -> Map<Text, Text> {
+  missing = findings.unsettled(trees.originals)
+  links_back = links.find(missing, trees.card, trees.archive, trees.archive_path)
+  if not is_quick {
+    unexplained = missing.filter(original => not links_back.has(original.path))
+    search.find_cut_short(trees.folders, unexplained, trees.candidates, edit findings)
+  }
+
+  links_back
+}
+
+// The flushes come before the looks for changes, which then cover them too.
+fn flush_and_look_again(
+  trees: Trees,
+  take links_back: Map<Text, Text>,
+  edit findings: Findings,
+) -> Evidence fails Refusal {
+  folders = trees.folders
+  var flushes = flush_copies(folders.archive, findings.matches, trees.card, findings.ignored)
+  late_faults = recheck.find_faults_and_reflush(folders, edit findings, edit flushes) catch _ {
+    fail Refusal.lost_track
+  }
+
+  copies_after = look_at_copies(trees.archive_path, folders.archive, findings.matches)
+  card_after = list_again(trees.card_path, folders.card)
+  Evidence {
+    card: trees.card,
+    card_after,
+    matches: findings.matches,
+    copies_after,
+    ignored: findings.ignored,
+    covered_shots: findings.covered_shots,
+    problems: Map.of(findings.faults_on(:card), fault => (fault.path, fault.problem)),
+    late_faults,
+    unsaved: flushes.unsaved(),
+    links: links_back,
   }
 }
 
@@ -311,10 +348,6 @@ fn flush_copies(
   on_card = verdict.identities_on(card, ignored)
   copies = matches.values().filter(pair => pair.is_whole() and not verdict.is_link(pair, on_card))
   flushing.flush(archive, copies.map(pair => pair.found.path))
-}
-
-fn archive_fault(failure: Unreadable) -> Fault {
-  Fault { side: :archive, path: failure.path, problem: :unreadable(failure.reason) }
 }
 
 // Opens a folder afresh, and fails if a disk has been unmounted or the folder replaced. `searched`
@@ -367,4 +400,25 @@ fn list_again(card_path: Path, searched: io.Folder) -> Listing {
   }
 
   listing.list(top)
+}
+
+fn Outcome.of(take lines: List<Line>, trees: Trees, findings: Findings) -> Outcome {
+  on_card = trees.card.identities()
+  Outcome {
+    lines,
+    trash: trees.archive.entries
+      .filter(entry => entry.is_trash() and not on_card.has(entry.identity))
+      .map(entry => entry.path),
+    skipped: trees.archive.unreadable.map(archive_fault) + findings.faults_on(:archive),
+    shares_disk: findings.matches.any(
+      (_, pair) => pair.found.stamp.device == pair.original.stamp.device
+    ),
+    archive_files: trees.candidates.size,
+    archive_files_opened: findings.archive_files_opened.size,
+    archive_bytes_read: findings.archive_bytes_read,
+  }
+}
+
+fn archive_fault(failure: Unreadable) -> Fault {
+  Fault { side: :archive, path: failure.path, problem: :unreadable(failure.reason) }
 }

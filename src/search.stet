@@ -33,7 +33,7 @@ type Search {
 }
 
 // Each new match was compared in full, and is one of `candidates`.
-spec fn adds_only_compared(
+pub spec fn adds_only_compared(
   later: Map<Text, Match>,
   earlier: Map<Text, Match>,
   candidates: [Entry],
