@@ -1,5 +1,7 @@
 // The whole check: list both trees, search, flush the copies, and then look again to see that
 // nothing has changed.
+part check_claims
+
 import io
 import system { Disk }
 import ./flushing { Flushes }
@@ -44,49 +46,6 @@ data Trees {
   displaced: List<Displaced>,  // those that may not, because of where the report is to be saved
 }
 
-spec fn was_opened(folder: io.Folder, path: Path) -> Bool {
-  any io.Folder.open_to_read(named) returned opened { named == path and opened == folder }
-}
-
-spec fn has_identity(folder: io.Folder, identity: Identity) -> Bool {
-  any listing.look_up(asked, path) returned found {
-    asked == folder and path == "" and found.identity == identity
-  }
-}
-
-// `folder` was opened by `path`, and is the same folder as `searched`.
-spec fn was_opened_again(folder: io.Folder, path: Path, searched: io.Folder) -> Bool {
-  was_opened(folder, path) and any listing.look_up(asked, below) returned top {
-    asked == searched and below == "" and has_identity(folder, top.identity)
-  }
-}
-
-// `found` is a listing of the folder at `path`, with nothing skipped or let off.
-spec fn was_listed(found: Listing, path: Path) -> Bool {
-  any listing.list(top, skipped, allows_namesakes, skips_trash) returned listed {
-    listed == found
-      and skipped.is_empty()
-      and not allows_namesakes
-      and not skips_trash
-      and was_opened(top, path)
-  }
-}
-
-// A watch was asked for on each file in a listing of the card.
-spec fn is_card_watched(card_path: Path) -> Bool {
-  any Watches.keep_card(_, originals) returned _ {
-    any listing.list returned card { was_listed(card, card_path) and originals == card.files() }
-  }
-}
-
-// What was found is whole, and is none of the card's files.
-spec fn is_copy(pair: Match, card: Listing, ignored: Map<Text, Ignored>) -> Bool {
-  pair.found.stamp.size == pair.original.stamp.size
-    and pair.found.identity != pair.original.identity
-    and every entry in card.entries { entry.identity != pair.found.identity }
-    and every _, file in ignored { file.entry.identity != pair.found.identity }
-}
-
 // A quick check doesn't look for copies that are cut short. If the report is to be saved, the
 // outcome has to stay true afterward, so it rests on nothing that's in `report_place`.
 pub fn run(
@@ -96,33 +55,19 @@ pub fn run(
   rules: [Pattern] = [],
   report_place: read Place? = none,
 ) -> Outcome fails io.Error | Refusal | CantSave {
+  // The outcome has the lines of one judgment, and what's judged is what was really seen.
   claim verdict.judge.calls.size <= 1
   claim if succeeds {
     any verdict.judge(_) returned lines { result.lines == lines }
   }
 
-  // Safe means that at least one file was checked.
-  claim if succeeds and verdict.is_safe(result.lines) {
-    any verdict.judge(evidence) returned _ {
-      any entry in evidence.card.entries { entry.stamp.kind == :file }
-    }
-  }
-
-  // A verdict that's to be saved had the report's place found to be off the card, and no match is
-  // a file that the save displaces.
+  claim before verdict.judge(evidence) { has_real_looks(evidence, card_path, archive_path) }
+  claim before verdict.judge(evidence) { were_matches_compared(evidence) }
+  claim before verdict.judge(evidence) { are_matches_outside_trash(evidence) }
+  claim before verdict.judge(evidence) { were_ignored_ruled_on(evidence, card_path, rules) }
+  claim before verdict.judge(evidence) { were_copies_flushed(evidence, archive_path) }
   claim before verdict.judge(evidence) {
-    if report_place is some(place) {
-      (any Place.is_on_card(asked, path, identities) returned false {
-        asked == place
-          and path == card_path
-          and every entry in evidence.card.entries { identities.has(entry.identity) }
-      })
-        and any Place.displaced_in(asked, _, _) returned displaced {
-          asked == place and every _, pair in evidence.matches {
-            every file in displaced { file.entry.path != pair.found.path }
-          }
-        }
-    }
+    if report_place is some(place) { outlasts_save(evidence, card_path, place) }
   }
 
   // Each original is read from the card, and each copy from the archive.
@@ -130,86 +75,14 @@ pub fn run(
     was_opened(top, if side == :card { card_path } else { archive_path })
   }
 
-  claim before reading.compare(original, candidate) {
-    original.side == :card and candidate.side == :archive
-  }
+  claim before reading.compare(left, right) { left.side == :card and right.side == :archive }
 
-  // The card's files are watched before anything that can take long: another folder is opened or
-  // listed, or the check waits.
-  claim before io.Folder.open_to_read(_) {
-    io.Folder.open_to_read never called or is_card_watched(card_path)
-  }
-
+  // The card's watches come before anything that can take long. All the reading comes after the
+  // wait for fresh stamps, and the last looks come after all the reading and flushing.
+  claim before io.Folder.open_to_read(_) { is_first_folder() or is_card_watched(card_path) }
   claim before reading.let_stamps_settle(_, _) { is_card_watched(card_path) }
-
-  // All the reading comes after the wait for fresh stamps, and before the last looks.
-  claim before io.File.read_exact(_, _, _) {
-    reading.let_stamps_settle returned _ and look_at_copies never called and list_again never called
-  }
-
-  // Nothing is judged a match unless it was compared in full.
-  claim before verdict.judge(evidence) {
-    every _, pair in evidence.matches { reading.was_compared(pair) }
-  }
-
-  // No copy is in a trash folder, whether it's whole or cut short.
-  claim before verdict.judge(evidence) {
-    if listing.names_had_no_slash() {
-      every _, pair in evidence.matches { not listing.is_in_trash(pair.found.path) }
-    }
-  }
-
-  // Nothing is judged to be ignored unless it was ruled so, on this card and by these patterns.
-  claim before verdict.judge(evidence) {
-    any search.set_aside(folders, _, _, _) returned _ {
-      was_opened(folders.card, card_path)
-        and every _, file in evidence.ignored { ignoring.was_ruled_on(file, folders.card, rules) }
-    }
-  }
-
-  // Each copy has been flushed, with the folders that lead to it, or is judged as not saved.
-  claim before verdict.judge(evidence) {
-    any flush_copies(archive, _, _, _) returned _ {
-      was_opened(archive, archive_path) and every _, pair in evidence.matches {
-        not is_copy(pair, evidence.card, evidence.ignored)
-          or evidence.unsaved.has(pair.found.path)
-          or flushing.was_saved(archive, pair.found.path)
-      }
-    }
-  }
-
-  // The last looks come after all the flushing.
-  claim before Disk.sync(_, _) {
-    recheck.look_for_writers never called
-      and Watches.catch_up never called
-      and look_at_copies never called
-      and list_again never called
-  }
-
-  // The judgment is given the listing that the search began from, and the real last looks.
-  claim before verdict.judge(evidence) {
-    was_listed(evidence.card, card_path)
-      and (any Watches.keep_card(_, originals) returned _ { originals == evidence.card.files() })
-      and (any search.survey_card(_, originals, _) returned _ {
-        originals == evidence.card.files()
-      })
-      and any recheck.find_faults_and_reflush(folders, findings, _) returned faults {
-        was_opened(folders.card, card_path)
-          and was_opened(folders.archive, archive_path)
-          and identical(findings.matches, evidence.matches)
-          and identical(findings.ignored, evidence.ignored)
-          and identical(faults, evidence.late_faults)
-          and (any list_again(path, searched) returned listed {
-            path == card_path and searched == folders.card and listed == evidence.card_after
-          })
-          and any look_at_copies(path, searched, matches) returned stamps {
-            path == archive_path
-              and searched == folders.archive
-              and identical(matches, evidence.matches)
-              and identical(stamps, evidence.copies_after)
-          }
-      }
-  }
+  claim before io.File.read_exact(_, _, _) { have_stamps_settled() and not has_looked_at_stamps() }
+  claim before Disk.sync(_, _) { not has_looked_for_writers() and not has_looked_at_stamps() }
 
   (trees, watches) = list_trees(card_path, archive_path, report_place)
   var findings = Findings { watches }
@@ -229,6 +102,10 @@ pub fn run(
 // Also starts the card's watches, as soon as it's listed.
 fn list_trees(card_path: Path, archive_path: Path, report_place: read Place?) -> (Trees, Watches)
     fails io.Error | Refusal | CantSave {
+  claim if succeeds and report_place is some(place) {
+    was_found_off_card(place, result.0.card, card_path)
+  }
+
   card_top = io.Folder.open_to_read(card_path)
   card = listing.list(card_top)
   originals = card.files()
@@ -313,6 +190,8 @@ fn flush_and_look_again(
   take links_back: Map<Text, Text>,
   edit findings: Findings,
 ) -> Evidence fails Refusal {
+  claim if succeeds { are_flushes_accounted_for(result, trees.folders.archive) }
+
   folders = trees.folders
   var flushes = flush_copies(folders.archive, findings.matches, trees.card, findings.ignored)
   late_faults = recheck.find_faults_and_reflush(folders, edit findings, edit flushes) catch _ {
