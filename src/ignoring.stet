@@ -81,7 +81,7 @@ pub fn rule_on(folders: Folders, entry: Entry, rules: [Pattern]) -> Ruling fails
     covering
   }
 
-  folders.check_no_writer_on_card(entry.path)
+  folders.check_no_writer(:card, entry.path)
   digest = file.read_rest(start)
   prove file.entry.path == entry.path and file.entry.stamp == entry.stamp
   :ignored(Ignored { entry: file.entry, pattern: pattern.text, digest })

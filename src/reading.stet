@@ -39,6 +39,10 @@ pub type Comparison = same(Match) | differs(at: Size)
 
 pub type Digest = [u8; 32]
 
+fn Folders.top(self, side: Side) -> read io.Folder {
+  if side == :card { @card } else { @archive }
+}
+
 pub fn Folders.open(self, side: Side, entry: Entry) -> Source fails Fault {
   claim if succeeds {
     result.entry.path == entry.path
@@ -46,10 +50,7 @@ pub fn Folders.open(self, side: Side, entry: Entry) -> Source fails Fault {
       and if side == :card { result.file.name == @card.name_of(entry.path) }
   }
 
-  match side {
-    :card => Source.open(@card, side, entry)
-    :archive => Source.open(@archive, side, entry)
-  }
+  Source.open(@top(side), side, entry)
 }
 
 pub fn Source.open(top: io.Folder, side: Side, entry: Entry) -> Source fails Fault {
@@ -118,17 +119,8 @@ fn Source.unchanged_identity(self) -> Identity fails Fault {
 
 // A write that's under way, or one through a mapping, may change bytes and not the stamp. Linux
 // can't always tell who has a file open, and then this passes.
-pub fn Folders.check_no_writer(self, original: Entry, found: Entry) fails Fault {
-  check_no_writer(@card, :card, original.path)
-  check_no_writer(@archive, :archive, found.path)
-}
-
-pub fn Folders.check_no_writer_on_card(self, path: Str) fails Fault {
-  check_no_writer(@card, :card, path)
-}
-
-fn check_no_writer(top: io.Folder, side: Side, path: Str) fails Fault {
-  has_writer = top.is_open_for_writing(path) catch e {
+pub fn Folders.check_no_writer(self, side: Side, path: Str) fails Fault {
+  has_writer = @top(side).is_open_for_writing(path) catch e {
     fail Fault { side, path, problem: problem_of(e) }
   }
 
@@ -141,28 +133,18 @@ spec fn was_still_there(top: io.Folder, entry: Entry) -> Bool {
   }
 }
 
-// Returns a side on which the path now leads to another inode than the one that was compared. That
-// may be another file with the same stamp, or the same one on a disk that renumbers its files.
-pub fn Folders.side_with_new_inode(self, pair: Match) -> Side? fails Fault {
-  claim if succeeds and result is none {
-    was_still_there(@card, pair.original) and was_still_there(@archive, pair.found)
+// Whether the path now leads to another inode than the one that was read. That may be another file
+// with the same stamp, or the same one on a disk that renumbers its files.
+pub fn Folders.has_new_inode(self, side: Side, entry: Entry) -> Bool fails Fault {
+  claim if succeeds and not result {
+    was_still_there(if side == :card { @card } else { @archive }, entry)
   }
 
-  if identity_at(@card, :card, pair.original.path) != pair.original.identity { return Side.card }
-  if identity_at(@archive, :archive, pair.found.path) != pair.found.identity { return Side.archive }
-  none
-}
+  now = listing.look_up(@top(side), entry.path) catch e {
+    fail Fault { side, path: entry.path, problem: problem_of(e) }
+  }
 
-// The same, for a card file that has no copy.
-pub fn Folders.has_new_inode(self, original: Entry) -> Bool fails Fault {
-  claim if succeeds and not result { was_still_there(@card, original) }
-
-  identity_at(@card, :card, original.path) != original.identity
-}
-
-fn identity_at(top: io.Folder, side: Side, path: Str) -> Identity fails Fault {
-  now = listing.look_up(top, path) catch e { fail Fault { side, path, problem: problem_of(e) } }
-  now.identity
+  now.identity != entry.identity
 }
 
 // Some file systems report a size that's out of date, so this tries to read past it.
@@ -308,7 +290,3 @@ pub spec fn was_compared(pair: Match) -> Bool {
 }
 
 pub fn Match.is_whole(self) -> Bool { @found.stamp.size == @original.stamp.size }
-
-pub fn Match.path_on(self, side: Side) -> Str {
-  if side == :card { @original.path } else { @found.path }
-}

@@ -295,7 +295,8 @@ fn Search.confirm(
   // The watch comes first, so that it sees any writer who gets past the look for one.
   is_whole = candidate.size() == original.size()
   if is_whole { watches.try_out(:archive, candidate.entry.path) }
-  folders.check_no_writer(original.entry, candidate.entry)
+  folders.check_no_writer(:card, original.entry.path)
+  folders.check_no_writer(:archive, candidate.entry.path)
   match reading.compare(edit original, edit candidate) {
     :same(found) => {
       if is_whole { watches.keep() }
