@@ -4,7 +4,7 @@ import file_trees
 import io
 import system { Disk, FsError, OpenFile }
 import unix { Metadata }
-import ./listing { Entry, Identity, Listing }
+import ./listing { Entry, Identity, Listing, Stamp }
 
 // How much of a file is read at once, in the search for its last line.
 const chunk_size = 65_536
@@ -103,8 +103,16 @@ fn name_being_saved(name: Str) -> Str? {
   (try name.strip_prefix(".")?.strip_suffix(".saving~")).cut_last('.').0
 }
 
+// What a file in the place's folder may be to a save.
+table Role  | if_only_copy: Obstacle {
+  report    | :only_copy         // the file that it replaces
+  respelled | :only_copy         // the same, listed in another case by a disk that ignores case
+  temporary | :only_copy_beside  // one that it may take for its own temporary file, and remove
+  leftover  | :only_copy_beside  // the temporary file of another file's save, which it leaves
+}
+
 // Returns the files in `archive` that are left out of the search: the one in this place, and any
-// that an unfinished save has left beside it. This goes by name, since a hard link outlasts a save.
+// that an unfinished save has left beside it.
 pub fn Place.displaced_in(self, archive: Listing, originals: [Entry]) -> List<Displaced>
     fails CantSave {
   homes = archive.entries.filter(entry => entry.identity == @folder_identity)
@@ -112,23 +120,32 @@ pub fn Place.displaced_in(self, archive: Listing, originals: [Entry]) -> List<Di
     entry => entry.is_file() and homes.any(home => home.path == entry.folder())
   )
 
-  // A disk that ignores case may list the file under another spelling.
-  stamp = if siblings.any(entry => entry.name() == @name) { none } else { @occupant()?.stamp }
-  displaced = siblings.filter(entry => {
-    if entry.name() == @name or entry.stamp == stamp { return true }
-    saved = name_being_saved(entry.name()) else return false
+  is_listed = siblings.any(entry => entry.name() == @name)
+  unlisted = if is_listed { none } else { @occupant()?.stamp }
+  siblings.filter_map(entry => {
+    role = try @role_of(entry, unlisted)
 
-    // A save removes only its own. One that's named for another file may be a good copy.
-    @name.lower_ascii().starts_with(saved.lower_ascii())
-      or not originals.any(original => original.stamp.size == entry.stamp.size)
+    // A leftover outlasts the save, so it's searched if it could be a good copy.
+    if role == :leftover and originals.any(original => original.stamp.size == entry.stamp.size) {
+      return none
+    }
+
+    Displaced { entry, if_only_copy: @blocked_by(role.if_only_copy) }
   })
-
-  displaced.map(entry => Displaced { entry, if_only_copy: @blocked_by_only_copy(entry) })
 }
 
-fn Place.blocked_by_only_copy(self, displaced: Entry) -> CantSave {
-  is_beside = displaced.name() != @name and name_being_saved(displaced.name()) is not none
-  @blocked_by(if is_beside { :only_copy_beside } else { :only_copy })
+// This goes by name, since a hard link outlasts a save. But if the file in this place wasn't listed
+// under the user's spelling, it has to be known by its stamp, which is `unlisted`.
+fn Place.role_of(self, sibling: Entry, unlisted: Stamp?) -> Role? {
+  if sibling.name() == @name { return :report }
+
+  has_its_stamp = sibling.stamp == unlisted
+  saved = name_being_saved(sibling.name()) else {
+    return if has_its_stamp { :respelled } else { none }
+  }
+
+  has_its_name = @name.lower_ascii().starts_with(saved.lower_ascii())
+  if has_its_name or has_its_stamp { :temporary } else { :leftover }
 }
 
 // One of its lines begins as a verdict does, and nothing follows that line but its newline.
