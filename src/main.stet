@@ -124,7 +124,10 @@ fn save_and_print(text: Str, place: Place) fails CantSave | io.Error {
 fn check_card(options: Options) -> u8 {
   rules = patterns_in(options) catch e { return no_verdict("{e}") }
   place = options.save.map(file => saving.locate(file.path())) catch e { return no_verdict("{e}") }
-  _ = place?.open_replaceable() catch e { return no_verdict("{e}") }
+
+  // The save looks at the file again. This look spares the user a long check that would be wasted.
+  place?.check_replaceable() catch e { return no_verdict("{e}") }
+
   (card, archive) = (options.card, options.archive)
   outcome = check.run(card.path(), archive.path(), options.quick, rules, place) catch e {
     return match e {
@@ -159,7 +162,7 @@ fn main() -> u8 {
     cli.read<Options> failed _
       or patterns_in failed _
       or saving.locate failed _
-      or Place.open_replaceable failed _
+      or Place.check_replaceable failed _
       or check.run failed _
       or Place.back_up failed _
       or io.save failed _

@@ -32,10 +32,10 @@ pub fn text(outcome: Outcome, names: Names) -> Text {
   counts = "{held.with_noun("file", "files")} held{ignored_count}"
   ending = if verdict.is_safe(outcome.lines) {
     caution = if outcome.shares_disk { shared_disk_caution } else { "" }
-    "SAFE to wipe: {counts}.{caution}"
+    "{verdict.safe_mark}{counts}.{caution}"
   } else {
     problems = (rows.size - held - ignored).with_noun("problem", "problems")
-    "UNSAFE to wipe: {counts}, {problems}."
+    "{verdict.unsafe_mark}{counts}, {problems}."
   }
 
   for path in outcome.trash.sorted() {

@@ -5,12 +5,10 @@ import io
 import system { Disk, FsError, OpenFile }
 import unix { Metadata }
 import ./listing { Entry, Identity, Listing, Stamp }
+import ./verdict { safe_mark, unsafe_mark }
 
 // How much of a file is read at once, in the search for its last line.
 const chunk_size = 65_536
-
-const safe_mark = "SAFE to wipe: "
-const unsafe_mark = "UNSAFE to wipe: "
 
 pub type Obstacle = failed(FsError) | not_a_report | on_card | only_copy | only_copy_beside
 
@@ -158,54 +156,72 @@ pub spec fn is_empty_or_report(contents: [u8]) -> Bool {
   }
 }
 
-// What a save is about to replace. Both fields are none if there's no file.
-pub type Backup { bytes: List<u8>?, metadata: Metadata? }
-  claim if @bytes is some(contents) { is_empty_or_report(contents) }
+// What a save is about to replace.
+pub type Backup { bytes: List<u8>, metadata: Metadata }
+  claim is_empty_or_report(@bytes)
 
-fn may_replace(contents: [u8]) -> Bool {
-  claim result == is_empty_or_report(contents)
+// A file's contents, which may be far too large for memory.
+type Contents = on_disk(read io.File) | in_memory([u8])
 
-  if contents.is_empty() { return true }
-  newline = contents[..contents.size - 1].find_last('\n') else -1
-  is_verdict(contents[newline + 1..])
+spec fn Contents.are(self, bytes: [u8]) -> Bool {
+  match self {
+    :on_disk(file) => io.holds(file.name, bytes)
+    :in_memory(kept) => kept == bytes
+  }
 }
 
-fn is_verdict(line: [u8]) -> Bool { line.starts_with(safe_mark) or line.starts_with(unsafe_mark) }
+fn Contents.size(self) -> Size fails io.Error {
+  match self {
+    :on_disk(file) => file.size()
+    :in_memory(bytes) => bytes.size
+  }
+}
 
-// The same test, for a file that may be far too large for memory.
-fn may_replace_file(file: io.File) -> Bool fails io.Error {
+fn Contents.read(self, at: Size, count: Size) -> List<u8> fails io.Error {
+  match self {
+    :on_disk(file) => file.read_exact(at, count) else fail file.error(:changed)
+    :in_memory(bytes) => bytes[at..at + count]
+  }
+}
+
+// Reads back from the end, a chunk at a time, only as far as the start of the last line.
+fn may_replace(contents: Contents) -> Bool fails io.Error {
   claim never uses files except [files.read]
-  claim every contents: List<u8> {
-    if succeeds and io.holds(file.name, contents) { result == is_empty_or_report(contents) }
+  claim every bytes: List<u8> {
+    if succeeds and contents.are(bytes) { result == is_empty_or_report(bytes) }
   }
 
-  size = file.size()
+  // The same, in the form that a Backup needs.
+  claim if succeeds and contents is :in_memory(bytes) { result == is_empty_or_report(bytes) }
+
+  size = contents.size()
   if size == 0 { return true }
 
   var line_start = size - 1
   while line_start > 0 {
     invariant 0 <= line_start < size
-    invariant every contents: List<u8> {
-      if io.holds(file.name, contents) { not contents[line_start..size - 1].has('\n') }
+    invariant every bytes: List<u8> {
+      if contents.are(bytes) { not bytes[line_start..size - 1].has('\n') }
     }
 
     from = max(line_start - chunk_size, 0)
-    chunk = file.read_exact(from, line_start - from) else fail file.error(:changed)
-    newline = chunk.find_last('\n')
+    newline = contents.read(from, line_start - from).find_last('\n')
     line_start = from + (newline else -1) + 1
     if newline is not none { break }
   }
 
-  count = min(unsafe_mark.size, size - line_start)
-  is_verdict(file.read_exact(line_start, count) else fail file.error(:changed))
+  start = contents.read(line_start, min(unsafe_mark.size, size - line_start))
+  start.starts_with(safe_mark) or start.starts_with(unsafe_mark)
 }
 
-// Opens the file that's there now, and fails unless it's empty or a report. Unlike a read by path,
-// this doesn't wait for a pipe.
-pub fn Place.open_replaceable(self) -> io.File? fails CantSave {
+// Fails unless the file that's there now is empty or a report, or there's none.
+pub fn Place.check_replaceable(self) fails CantSave { _ = @open_replaceable() }
+
+// Unlike a read by path, this doesn't wait for a pipe.
+fn Place.open_replaceable(self) -> io.File? fails CantSave {
   {
     file = @folder.open(@name) catch io.Error { reason: :missing, .. } { return none }
-    if not may_replace_file(file) { fail @blocked_by(:not_a_report) }
+    if not may_replace(:on_disk(file)) { fail @blocked_by(:not_a_report) }
     file
   } catch io.Error(e) {
     is_other_kind = e.reason is :is_folder | :not_file | :link
@@ -213,30 +229,33 @@ pub fn Place.open_replaceable(self) -> io.File? fails CantSave {
   }
 }
 
-fn Place.read_replaceable(self) -> Backup fails CantSave {
-  claim if succeeds and result.bytes is none {
+fn Place.read_replaceable(self) -> Backup? fails CantSave {
+  claim if succeeds and result is none {
     io.Folder.open(@folder, @name) failed io.Error { reason: :missing, .. }
   }
 
-  claim if succeeds and result.bytes is some(contents) {
+  claim if succeeds and result is some(backup) {
     any io.Folder.open(folder, name) returned opened {
       folder == @folder
         and name == @name
-        and any io.File.read_all(asked, _) returned got { asked == opened and got == contents }
+        and any io.File.read_all(asked, _) returned got { asked == opened and got == backup.bytes }
     }
   }
 
-  file = @open_replaceable() else return Backup { bytes: none, metadata: none }
-  (metadata, bytes) = (file_details.metadata_of(file), file.read_all()) catch e {
+  file = try @open_replaceable()
+  {
+    (metadata, bytes) = (file_details.metadata_of(file), file.read_all())
+
+    // It may have been written since it was opened.
+    if not may_replace(:in_memory(bytes)) { fail @blocked_by(:not_a_report) }
+    Backup { bytes, metadata }
+  } catch io.Error(e) {
     fail @blocked_by(:failed(e.reason))
   }
-
-  // It may have been written since it was opened.
-  if not may_replace(bytes) { fail @blocked_by(:not_a_report) }
-  Backup { bytes, metadata }
 }
 
-pub fn Place.back_up(self) -> Backup fails CantSave {
+// Returns none if there's no file.
+pub fn Place.back_up(self) -> Backup? fails CantSave {
   backup = @read_replaceable()
   @check_path()
   backup
@@ -290,7 +309,7 @@ LastLook is Disk {
   fn publish(self, draft: OpenFile, even_if_canceled: Bool, stays_open: Bool) -> Disk.publish {
     {
       @place.check_path()
-      _ = @place.open_replaceable()
+      @place.check_replaceable()
     } catch refusal {
       return :failed(if refusal.obstacle is :failed(reason) { reason } else { :changed })
     }
@@ -310,15 +329,15 @@ pub fn Place.save(self, contents: [u8]) fails CantSave {
 }
 
 // Undoes a save of `report`, unless it never took effect, or another has come since.
-pub fn Place.put_back(self, backup: Backup, report: Str) fails CantSave | io.Error {
+pub fn Place.put_back(self, backup: Backup?, report: Str) fails CantSave | io.Error {
   saved = @read_replaceable() catch CantSave { obstacle: :not_a_report, .. } { return }
-  now = saved.bytes else return
-  if now != report.bytes { return }
+  now = saved else return
+  if now.bytes != report.bytes { return }
 
   @check_path()
-  bytes = backup.bytes else return io.remove(@path)
-  if bytes != now { @save(bytes) }
+  was = backup else return io.remove(@path)
+  if was.bytes != now.bytes { @save(was.bytes) }
 
   // A report has no date in it, so the file's is the only one.
-  if backup.metadata is some(was) { file_details.set_times(@path, was.modified, was.accessed) }
+  file_details.set_times(@path, was.metadata.modified, was.metadata.accessed)
 }

@@ -36,6 +36,10 @@ pub type Status =
 
 pub data Line { path: Text, status: Status }
 
+// How a report's last line begins. That's also how a save knows an earlier report.
+pub const safe_mark = "SAFE to wipe: "
+pub const unsafe_mark = "UNSAFE to wipe: "
+
 pub fn is_safe(lines: [Line]) -> Bool {
   claim result
     == ((any line in lines { line.status is :held(_) })
