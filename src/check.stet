@@ -107,7 +107,7 @@ fn list_trees(card_path: Path, archive_path: Path, report_place: read Place?) ->
   }
 
   card_top = io.Folder.open_to_read(card_path)
-  card = listing.list(card_top)
+  card = listing.list(card_top, :card)
   originals = card.files()
   var watches = Watches(card_path, archive_path)
   watches.keep_card(originals)
@@ -118,8 +118,7 @@ fn list_trees(card_path: Path, archive_path: Path, report_place: read Place?) ->
   if on_card.has(listing.look_up(folders.archive, "").identity) { fail Refusal.archive_on_card }
   report_place?.check_off_card(card_path, on_card)
 
-  archive =
-    listing.list(folders.archive, skipped: on_card, allows_namesakes: true, skips_trash: true)
+  archive = listing.list(folders.archive, :archive(on_card))
   displaced = report_place?.displaced_in(archive, originals) else []
   candidates = archive.entries.filter(
     entry => entry.is_file()
@@ -265,29 +264,21 @@ fn look_at_copies(
 }
 
 fn list_again(card_path: Path, searched: io.Folder) -> Listing {
-  claim not result.unreadable.is_empty()
-    or any listing.list(top, skipped, allows_namesakes, skips_trash) returned listed {
-      listed == result
-        and skipped.is_empty()
-        and not allows_namesakes
-        and not skips_trash
-        and was_opened_again(top, card_path, searched)
-    }
+  claim not result.unreadable.is_empty() or any listing.list(top, tree) returned listed {
+    listed == result and tree is :card and was_opened_again(top, card_path, searched)
+  }
 
   top = open_again(card_path, searched) catch e {
     return Listing { unreadable: [Unreadable { path: "", reason: e.reason }] }
   }
 
-  listing.list(top)
+  listing.list(top, :card)
 }
 
 fn Outcome.of(take lines: List<Line>, trees: Trees, findings: Findings) -> Outcome {
-  on_card = trees.card.identities()
   Outcome {
     lines,
-    trash: trees.archive.entries
-      .filter(entry => entry.is_trash() and not on_card.has(entry.identity))
-      .map(entry => entry.path),
+    trash: trees.archive.trash,
     skipped: trees.archive.unreadable.map(archive_fault) + findings.faults_on(:archive),
     shares_disk: findings.matches.any(
       (_, pair) => pair.found.stamp.device == pair.original.stamp.device

@@ -18,14 +18,10 @@ spec fn was_opened_again(folder: io.Folder, path: Path, searched: io.Folder) -> 
   }
 }
 
-// `found` is a listing of the folder at `path`, with nothing skipped or let off.
+// `found` is a listing of the folder at `path`, by the card's rules, which skip nothing.
 spec fn was_listed(found: Listing, path: Path) -> Bool {
-  any listing.list(top, skipped, allows_namesakes, skips_trash) returned listed {
-    listed == found
-      and skipped.is_empty()
-      and not allows_namesakes
-      and not skips_trash
-      and was_opened(top, path)
+  any listing.list(top, tree) returned listed {
+    listed == found and tree is :card and was_opened(top, path)
   }
 }
 

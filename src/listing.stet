@@ -21,7 +21,15 @@ pub data Entry { path: Text, identity: Identity, stamp: Stamp, links: Int }
 pub data Unreadable { path: Text, reason: FsError }
 
 // Each name that was met is in `entries`, in `unreadable`, or for a folder in both.
-pub data Listing { entries: List<Entry> = [], unreadable: List<Unreadable> = [] }
+pub data Listing {
+  entries: List<Entry> = [],
+  unreadable: List<Unreadable> = [],
+  trash: List<Text> = [],  // the paths of the trash folders that weren't entered
+}
+
+// What's being listed. All of the card is, and any name there that's hidden by a namesake is
+// reported. In the archive, trash folders aren't entered, and nor are the card's own.
+pub type Tree = card | archive(on_card: read Set<Identity>)
 
 pub fn Identity.of(metadata: Metadata) -> Identity {
   // Two file systems may use the same inode numbers, so it takes both to tell files apart.
@@ -140,29 +148,22 @@ spec fn were_told_apart(names: [Text], folder: io.Folder, prefix: [u8]) -> Bool 
 }
 
 // The system was asked for the names in `folder`, and each has an entry of its own under `prefix`.
-spec fn has_names(
-  entries: [Entry],
-  folder: io.Folder,
-  prefix: [u8],
-  allows_namesakes: Bool,
-) -> Bool {
+spec fn has_names(entries: [Entry], folder: io.Folder, prefix: [u8], tree: Tree) -> Bool {
   any io.Folder.list_names(asked, below) returned names {
     asked == folder
       and below == ""
       and (every name in names { has_entry(entries, folder, name, prefix + name.bytes) })
       and (every at, name in names { not names[..at].has(name) })
-      and (allows_namesakes or were_told_apart(names, folder, prefix))
+      and (tree is :archive(_) or were_told_apart(names, folder, prefix))
   }
 }
 
-spec fn has_contents(entries: [Entry], top: io.Folder, path: Str, allows_namesakes: Bool) -> Bool {
+spec fn has_contents(entries: [Entry], top: io.Folder, path: Str, tree: Tree) -> Bool {
   if path.is_empty() {
-    has_names(entries, top, [], allows_namesakes)
+    has_names(entries, top, [], tree)
   } else {
     any io.Folder.subfolder(above, below) returned folder {
-      above == top
-        and below == path
-        and has_names(entries, folder, path.bytes + ['/'], allows_namesakes)
+      above == top and below == path and has_names(entries, folder, path.bytes + ['/'], tree)
     }
   }
 }
@@ -185,7 +186,7 @@ pub spec fn names_had_no_slash() -> Bool {
 }
 
 // Whether this is a folder below the top, where a desktop or a NAS keeps what has been deleted.
-pub fn Entry.is_trash(self) -> Bool {
+fn Entry.is_trash(self) -> Bool {
   claim result == (@stamp.kind == :folder and has_trash_name(@path))
 
   if @stamp.kind != :folder { return false }
@@ -193,29 +194,23 @@ pub fn Entry.is_trash(self) -> Bool {
   name.starts_with(".trash") or name is "$recycle.bin" | "#recycle" | "@recycle"
 }
 
-// Lists `top` and all that's below it, apart from what's inside the folders in `skipped`, and
-// inside trash folders if it `skips_trash`.
-//
-// The library's walks pass over a name that's listed and then can't be found. A damaged card can
-// have such names, so this one reports them. It also reports a second name in one folder for
-// something that can have only one, unless it `allows_namesakes`.
-pub fn list(
-  top: io.Folder,
-  skipped: Set<Identity> = Set(),
-  allows_namesakes: Bool = false,
-  skips_trash: Bool = false,
-) -> Listing {
+spec fn is_passed_over(folder: Entry, tree: Tree) -> Bool {
+  tree is :archive(on_card) and (on_card.has(folder.identity) or has_trash_name(folder.path))
+}
+
+// Lists `top` and what's below it. The library's walks pass over a name that's listed and then
+// can't be found. A damaged card can have such names, so this one reports them.
+pub fn list(top: io.Folder, tree: Tree) -> Listing {
   // Nothing is left out in silence.
   claim if result.unreadable.is_empty() {
     has_entry(result.entries, top, "", []) and every entry in result.entries {
       entry.stamp.kind != :folder
-        or skipped.has(entry.identity)
-        or (skips_trash and has_trash_name(entry.path))
-        or has_contents(result.entries, top, entry.path, allows_namesakes)
+        or is_passed_over(entry, tree)
+        or has_contents(result.entries, top, entry.path, tree)
     }
   }
 
-  claim if skips_trash and names_had_no_slash() {
+  claim if tree is :archive(_) and names_had_no_slash() {
     every entry in result.entries { not is_in_trash(entry.path) }
   }
 
@@ -225,17 +220,23 @@ pub fn list(
     invariant if listing.unreadable.is_empty() {
       has_entry(listing.entries, top, "", []) and every done in listing.entries[..next] {
         done.stamp.kind != :folder
-          or skipped.has(done.identity)
-          or (skips_trash and has_trash_name(done.path))
-          or has_contents(listing.entries, top, done.path, allows_namesakes)
+          or is_passed_over(done, tree)
+          or has_contents(listing.entries, top, done.path, tree)
       }
     }
 
     entry = listing.entries[next]
     next += 1
-    if entry.stamp.kind != :folder or skipped.has(entry.identity) { continue }
-    if skips_trash and entry.is_trash() { continue }
-    listing.add_contents(top, entry.path, allows_namesakes) catch e {
+    if entry.stamp.kind != :folder { continue }
+    if tree is :archive(on_card) {
+      if on_card.has(entry.identity) { continue }
+      if entry.is_trash() {
+        listing.trash.push(entry.path)
+        continue
+      }
+    }
+
+    listing.add_contents(top, entry.path, tree) catch e {
       listing.unreadable.push(Unreadable { path: entry.path, reason: e.reason })
     }
   }
@@ -249,21 +250,18 @@ spec fn extends(later: Listing, earlier: Listing) -> Bool {
     and earlier.unreadable.size <= later.unreadable.size
 }
 
-fn Listing.add_contents(edit self, top: io.Folder, path: Str, allows_namesakes: Bool)
-    fails io.Error {
+fn Listing.add_contents(edit self, top: io.Folder, path: Str, tree: Tree) fails io.Error {
   claim extends(self, old self)
-  claim if succeeds and @unreadable.is_empty() {
-    has_contents(@entries, top, path, allows_namesakes)
-  }
+  claim if succeeds and @unreadable.is_empty() { has_contents(@entries, top, path, tree) }
 
   claim if names_had_no_slash() and not is_in_trash(path) and not has_trash_name(path) {
     every entry in @entries[old @entries.size..] { not is_in_trash(entry.path) }
   }
 
   if path.is_empty() {
-    @add_names(top, "", allows_namesakes)
+    @add_names(top, "", tree)
   } else {
-    @add_names(top.subfolder(path), "{path}/", allows_namesakes)
+    @add_names(top.subfolder(path), "{path}/", tree)
   }
 }
 
@@ -271,12 +269,9 @@ spec fn is_one_name_below(path: [u8], prefix: [u8]) -> Bool {
   path.starts_with(prefix) and not path[prefix.size..].has('/')
 }
 
-fn Listing.add_names(edit self, folder: io.Folder, prefix: Str, allows_namesakes: Bool)
-    fails io.Error {
+fn Listing.add_names(edit self, folder: io.Folder, prefix: Str, tree: Tree) fails io.Error {
   claim extends(self, old self)
-  claim if succeeds and @unreadable.is_empty() {
-    has_names(@entries, folder, prefix.bytes, allows_namesakes)
-  }
+  claim if succeeds and @unreadable.is_empty() { has_names(@entries, folder, prefix.bytes, tree) }
 
   claim if names_had_no_slash() {
     every entry in @entries[old @entries.size..] { is_one_name_below(entry.path, prefix) }
@@ -303,7 +298,7 @@ fn Listing.add_names(edit self, folder: io.Folder, prefix: Str, allows_namesakes
     }
   }
 
-  if allows_namesakes { return }
+  if tree is :archive(_) { return }
   hidden = hidden_among(@entries[first..], folder)
   if hidden.is_empty() { return }
   for path in hidden { @unreadable.push(Unreadable { path, reason: :exists }) }

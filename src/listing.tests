@@ -16,35 +16,36 @@ fn Listing.paths(self) -> List<Text> { @entries.map(entry => entry.path) }
 
 test "lists hidden files and every level, and follows no link" {
   file_details.make_symlink("../other", "top/link")
-  listing = list(io.Folder.open_to_read("top"))
+  listing = list(io.Folder.open_to_read("top"), :card)
   expect listing.paths() == ["", ".hidden", "a", "d", "link", "d/b", "d/e", "d/e/c"]
   expect listing.entries.count(entry => entry.is_file() and entry.stamp.size == 3) == 4
   expect listing.unreadable.is_empty()
 }
 
-test "doesn't enter a skipped folder" {
+test "a listing of the archive doesn't enter the card's folders" {
   top = io.Folder.open_to_read("top")
-  expect list(top, Set.of([look_up(top, "d").identity])).paths() == ["", ".hidden", "a", "d"]
-  expect list(top, Set.of([look_up(top, "").identity])).paths() == [""]
+  (subfolder, itself) = (Set.of([look_up(top, "d").identity]), Set.of([look_up(top, "").identity]))
+  expect list(top, :archive(subfolder)).paths() == ["", ".hidden", "a", "d"]
+  expect list(top, :archive(itself)).paths() == [""]
 }
 
 test "reports a folder that can't be read" {
   file_details.chmod("top/d", 0)
-  expect list(io.Folder.open_to_read("top")).unreadable
+  expect list(io.Folder.open_to_read("top"), :card).unreadable
     == [Unreadable { path: "d", reason: :denied }]
 }
 
 test "reports a name that's listed but can't be found" {
   top = io.Folder.open_to_read("top")
   FileInfo.stat.answer_next(:failed(:missing))
-  expect list(top).unreadable == [Unreadable { path: ".hidden", reason: :missing }]
+  expect list(top, :card).unreadable == [Unreadable { path: ".hidden", reason: :missing }]
 }
 
 test "whichever call fails, nothing is left out in silence" {
   top = io.Folder.open_to_read("top")
-  whole = list(top)
+  whole = list(top, :card)
   Fs.failing_calls = [each(0..30)]
-  listing = list(top)
+  listing = list(top, :card)
   expect listing == whole or not listing.unreadable.is_empty()
 }
 
@@ -80,7 +81,7 @@ test "of the names that lead to one thing, only the first is taken for it" (list
     }
   }
 
-  listing = list(io.Folder.open_to_read("card"))
+  listing = list(io.Folder.open_to_read("card"), :card)
   expect listing.paths().sorted() == reached.sorted()
   expect listing.unreadable.sorted_by(failure => failure.path[..])
     == hidden.sorted().map(path => Unreadable { path, reason: :exists })
@@ -93,7 +94,7 @@ test "namesakes are found in a subfolder too, by their inode and not their spell
     Fs.list.answer_next(:ok(names.words().map(name => Text(name))))
   }
 
-  listing = list(io.Folder.open_to_read("card"))
+  listing = list(io.Folder.open_to_read("card"), :card)
   expect listing.paths() == ["", "d", "d/é"]
   expect listing.unreadable == [Unreadable { path: "d/É", reason: :exists }]
 }
@@ -102,5 +103,6 @@ test "a folder with namesakes is unreadable if their order can't be read" {
   Fs.ignores_case = true
   Fs.list.answer_next(:ok(["A", "a"]))
   FileInfo.read_folder.answer_next(:failed(:other))
-  expect list(io.Folder.open_to_read("top")).unreadable == [Unreadable { path: "", reason: :other }]
+  expect list(io.Folder.open_to_read("top"), :card).unreadable
+    == [Unreadable { path: "", reason: :other }]
 }

@@ -569,7 +569,7 @@ test "a disk that's swapped or unmounted at any point of the check prevents safe
 }
 
 fn stamps_in(folder: Path) -> List<listing.Stamp> {
-  listing.list(io.Folder.open_to_read(folder)).entries.map(entry => entry.stamp)
+  listing.list(io.Folder.open_to_read(folder), :card).entries.map(entry => entry.stamp)
 }
 
 // Starts again with a card that's safe, and beside each side a tree that differs only in its bytes.

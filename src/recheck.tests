@@ -17,12 +17,12 @@ fn searched(max_watches: Int) -> (Folders, Findings) {
     archive: io.Folder.open_to_read("archive"),
   }
 
-  originals = listing.list(folders.card).files()
+  originals = listing.list(folders.card, :card).files()
   var findings = Findings { watches: Watches("card", "archive") }
   findings.watches.keep_card(originals)
   search.survey_card(folders, originals, edit findings)
   search.set_aside(folders, originals, [patterns.parse("*.log")], edit findings)
-  candidates = listing.list(folders.archive).files()
+  candidates = listing.list(folders.archive, :archive(Set())).files()
   search.find_copies(folders, findings.unsettled(originals), candidates, edit findings)
   (folders, findings)
 }

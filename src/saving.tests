@@ -29,7 +29,7 @@ test "only a regular file, or a free name in a folder, is a place for a report" 
 }
 
 fn is_on_card(path: Str) -> Bool {
-  place(path).is_on_card("card", listing.list(io.Folder.open_to_read("card")).identities())
+  place(path).is_on_card("card", listing.list(io.Folder.open_to_read("card"), :card).identities())
 }
 
 test "a place is on the card by any route" {
@@ -49,13 +49,13 @@ test "a place is on the card by any route" {
 
 test "a place is on the card if either its folder's identity or its path says so" {
   for path in ["card/a", "second mount/a"] { Fs.write_file(path, "one") }
-  mounted = listing.list(io.Folder.open_to_read("second mount")).identities()
+  mounted = listing.list(io.Folder.open_to_read("second mount"), :card).identities()
   expect place("second mount/new").is_on_card("card", mounted)
   expect place("card/new").is_on_card("card", Set())
 }
 
 fn displaced_by(path: Str) -> List<Text> {
-  archive = listing.list(io.Folder.open_to_read("archive"))
+  archive = listing.list(io.Folder.open_to_read("archive"), :archive(Set()))
   place(path).displaced_in(archive, originals: []).map(file => file.entry.path)
 }
 
@@ -89,7 +89,7 @@ test "the file that a save really makes is displaced, even if it has a card file
   io.make_folders("archive")
   folder = io.Folder.open_to_edit("archive")
   :ok(draft) = Disk.draft(folder.handle, name, :writable, none) else panic("it's free")
-  archive = listing.list(folder)
+  archive = listing.list(folder, :archive(Set()))
   for spelling in [name, name.upper_ascii()] {
     displaced = place("archive/{spelling}").displaced_in(archive, originals: archive.files())
     expect displaced.size == 1 and displaced.map(file => file.entry) == archive.files()

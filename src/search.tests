@@ -15,7 +15,7 @@ fn photo(at: Size, byte: u8) -> List<u8> {
   bytes
 }
 
-fn files_in(folder: io.Folder) -> List<Entry> { listing.list(folder).files() }
+fn files_in(folder: io.Folder) -> List<Entry> { listing.list(folder, :card).files() }
 
 fn open_folders() -> Folders {
   Folders { card: io.Folder.open_to_read("card"), archive: io.Folder.open_to_read("archive") }

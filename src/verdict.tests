@@ -10,7 +10,7 @@ fn evidence_with(path: Str, contents: [u8]) -> Evidence {
   Fs.write_file("card/a", "abc")
   Fs.write_file(path, contents)
   (here, top) = (io.Folder.open_to_read("."), io.Folder.open_to_read("card"))
-  card = listing.list(top)
+  card = listing.list(top, :card)
   var original = Source.open(top, :card, card.files()[0])
   var candidate = Source.open(here, :archive, listing.look_up(here, path))
   :same(matched) = reading.compare(edit original, edit candidate) else panic("they match")
