@@ -7,9 +7,9 @@ import system { Disk }
 import ./flushing { Flushes }
 import ./ignoring { Ignored }
 import ./links
-import ./listing { Entry, Identity, Listing, Stamp, Unreadable }
+import ./listing { Entry, Identity, Listing, Problem, Stamp, Unreadable }
 import ./patterns { Pattern }
-import ./reading { Fault, Folders, Match }
+import ./reading { Folders, Match }
 import ./recheck
 import ./saving { CantSave, Displaced, Place }
 import ./search { Findings }
@@ -24,11 +24,15 @@ pub table Refusal | message: LogLine {
   lost_track      | "couldn't tell whether files were written during the check. Run it again"
 }
 
+pub type Hindrance = trash | problem(Problem)
+
+// A part of the archive that wasn't searched.
+pub data NotSearched { path: Text, why: Hindrance }
+
 pub data Outcome {
   lines: List<Line>,
-  trash: List<Text>,     // the paths of the archive's trash folders
-  skipped: List<Fault>,  // the parts of the archive that couldn't be searched
-  shares_disk: Bool,     // whether any copy is on the same file system as its original
+  not_searched: List<NotSearched>,
+  shares_disk: Bool,  // whether any copy is on the same file system as its original
   archive_files: Int,
   archive_files_opened: Int,
   archive_bytes_read: Int,
@@ -269,7 +273,7 @@ fn list_again(card_path: Path, searched: io.Folder) -> Listing {
   }
 
   top = open_again(card_path, searched) catch e {
-    return Listing { unreadable: [Unreadable { path: "", reason: e.reason }] }
+    return Listing { unreadable: [Unreadable { path: "", problem: :unreadable(e.reason) }] }
   }
 
   listing.list(top, :card)
@@ -278,8 +282,7 @@ fn list_again(card_path: Path, searched: io.Folder) -> Listing {
 fn Outcome.of(take lines: List<Line>, trees: Trees, findings: Findings) -> Outcome {
   Outcome {
     lines,
-    trash: trees.archive.trash,
-    skipped: trees.archive.unreadable.map(archive_fault) + findings.faults_on(:archive),
+    not_searched: not_searched(trees.archive, findings),
     shares_disk: findings.matches.any(
       (_, pair) => pair.found.stamp.device == pair.original.stamp.device
     ),
@@ -289,6 +292,16 @@ fn Outcome.of(take lines: List<Line>, trees: Trees, findings: Findings) -> Outco
   }
 }
 
-fn archive_fault(failure: Unreadable) -> Fault {
-  Fault { side: :archive, path: failure.path, problem: :unreadable(failure.reason) }
+// Returns them in the report's order, and each only once.
+fn not_searched(archive: Listing, findings: Findings) -> List<NotSearched> {
+  var parts = Set.of(archive.trash.sorted().map(path => NotSearched { path, why: :trash }))
+  for failure in archive.unreadable {
+    parts.add(NotSearched { path: failure.path, why: :problem(failure.problem) })
+  }
+
+  for fault in findings.faults_on(:archive) {
+    parts.add(NotSearched { path: fault.path, why: :problem(fault.problem) })
+  }
+
+  parts.keys()
 }

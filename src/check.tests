@@ -86,7 +86,7 @@ test "matches a plain model" (card: Card, archive: List<Archived>) {
   for name, bytes in model.files { Fs.write_file("archive/{name}", bytes) }
 
   outcome = run("card", "archive", is_quick: false)
-  expect outcome.lines.size == originals.size and outcome.skipped.is_empty()
+  expect outcome.lines.size == originals.size and outcome.not_searched.is_empty()
   for number, line in outcome.lines {
     expect line.path == "{number}" and model.allows(line.status, number, originals[number])
   }
@@ -217,7 +217,7 @@ test "a file that's hidden behind its namesake is unreadable" {
     Fs.list.answer_next(:ok(names.words().map(name => Text(name))))
   }
 
-  expect statuses() == [:held("x"), :unreadable(:exists), :unreadable(:exists)]
+  expect statuses() == [:held("x"), :hidden, :hidden]
 }
 
 fn write_dated(path: Str, contents: [u8], time: FileTime) {
@@ -496,7 +496,7 @@ test "a file that's hidden behind its namesake in another case is unreadable" {
     Fs.list.answer_next(:ok(names.words().map(name => Text(name))))
   }
 
-  hidden = Line { path: "A.JPG", status: :unreadable(:exists) }
+  hidden = Line { path: "A.JPG", status: :hidden }
   expect run("card", "archive", is_quick: false).lines
     == [Line { path: "a.jpg", status: :held("x") }, hidden, hidden]
 }
@@ -509,7 +509,7 @@ test "namesakes in the archive are searched like any other files" {
   }
 
   outcome = run("card", "archive", is_quick: false)
-  expect verdict.is_safe(outcome.lines) and outcome.skipped.is_empty()
+  expect verdict.is_safe(outcome.lines) and outcome.not_searched.is_empty()
 }
 
 test "real hard links in one of the card's folders are each held" {
@@ -730,7 +730,8 @@ test "a check goes as if the archive's trash folders were empty" (
   }
 
   outcome = run("card", "archive", is_quick)
-  expect outcome.trash.sorted() == trash.keys().sorted()
+  expect outcome.not_searched
+    == trash.keys().sorted().map(path => NotSearched { path, why: :trash })
   for path in deleted { here.remove(path) }
   expect outcome == run("card", "archive", is_quick)
 

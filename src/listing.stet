@@ -18,7 +18,11 @@ pub data Stamp { kind: FileKind, size: Size, modified: FileTime, changed: FileTi
 // count when it was listed.
 pub data Entry { path: Text, identity: Identity, stamp: Stamp, links: Int }
 
-pub data Unreadable { path: Text, reason: FsError }
+// Why a file or a folder can't be relied on. A name is `hidden` by a namesake if it only ever
+// reaches what an earlier name in its folder does, as on a damaged card.
+pub type Problem = unreadable(FsError) | hidden | changed | open_for_writing
+
+pub data Unreadable { path: Text, problem: Problem }
 
 // Each name that was met is in `entries`, in `unreadable`, or for a folder in both.
 pub data Listing {
@@ -237,7 +241,7 @@ pub fn list(top: io.Folder, tree: Tree) -> Listing {
     }
 
     listing.add_contents(top, entry.path, tree) catch e {
-      listing.unreadable.push(Unreadable { path: entry.path, reason: e.reason })
+      listing.unreadable.push(Unreadable { path: entry.path, problem: :unreadable(e.reason) })
     }
   }
 
@@ -291,7 +295,7 @@ fn Listing.add_names(edit self, folder: io.Folder, prefix: Str, tree: Tree) fail
 
     // A damaged card may list two files under one name, which only ever reaches the first.
     if seen.has(name) {
-      @unreadable.push(Unreadable { path: "{prefix}{name}", reason: :exists })
+      @unreadable.push(Unreadable { path: "{prefix}{name}", problem: :hidden })
     } else {
       seen.add(name)
       @add(folder, name, "{prefix}{name}")
@@ -301,7 +305,7 @@ fn Listing.add_names(edit self, folder: io.Folder, prefix: Str, tree: Tree) fail
   if tree is :archive(_) { return }
   hidden = hidden_among(@entries[first..], folder)
   if hidden.is_empty() { return }
-  for path in hidden { @unreadable.push(Unreadable { path, reason: :exists }) }
+  for path in hidden { @unreadable.push(Unreadable { path, problem: :hidden }) }
   reached = @entries.split_off(first).filter(entry => not hidden.has(entry.path))
   @entries.append(reached)
 }
@@ -356,7 +360,7 @@ fn Listing.add(edit self, folder: io.Folder, name: Str, path: Str) {
   claim every entry in @entries[old @entries.size..] { entry.path == path }
 
   found = look_up(folder, name) catch e {
-    @unreadable.push(Unreadable { path, reason: e.reason })
+    @unreadable.push(Unreadable { path, problem: :unreadable(e.reason) })
     return
   }
 

@@ -32,13 +32,14 @@ test "a listing of the archive doesn't enter the card's folders" {
 test "reports a folder that can't be read" {
   file_details.chmod("top/d", 0)
   expect list(io.Folder.open_to_read("top"), :card).unreadable
-    == [Unreadable { path: "d", reason: :denied }]
+    == [Unreadable { path: "d", problem: :unreadable(:denied) }]
 }
 
 test "reports a name that's listed but can't be found" {
   top = io.Folder.open_to_read("top")
   FileInfo.stat.answer_next(:failed(:missing))
-  expect list(top, :card).unreadable == [Unreadable { path: ".hidden", reason: :missing }]
+  expect list(top, :card).unreadable
+    == [Unreadable { path: ".hidden", problem: :unreadable(:missing) }]
 }
 
 test "whichever call fails, nothing is left out in silence" {
@@ -84,7 +85,7 @@ test "of the names that lead to one thing, only the first is taken for it" (list
   listing = list(io.Folder.open_to_read("card"), :card)
   expect listing.paths().sorted() == reached.sorted()
   expect listing.unreadable.sorted_by(failure => failure.path[..])
-    == hidden.sorted().map(path => Unreadable { path, reason: :exists })
+    == hidden.sorted().map(path => Unreadable { path, problem: :hidden })
 }
 
 test "namesakes are found in a subfolder too, by their inode and not their spelling" {
@@ -96,7 +97,7 @@ test "namesakes are found in a subfolder too, by their inode and not their spell
 
   listing = list(io.Folder.open_to_read("card"), :card)
   expect listing.paths() == ["", "d", "d/é"]
-  expect listing.unreadable == [Unreadable { path: "d/É", reason: :exists }]
+  expect listing.unreadable == [Unreadable { path: "d/É", problem: :hidden }]
 }
 
 test "a folder with namesakes is unreadable if their order can't be read" {
@@ -104,5 +105,5 @@ test "a folder with namesakes is unreadable if their order can't be read" {
   Fs.list.answer_next(:ok(["A", "a"]))
   FileInfo.read_folder.answer_next(:failed(:other))
   expect list(io.Folder.open_to_read("top"), :card).unreadable
-    == [Unreadable { path: "", reason: :other }]
+    == [Unreadable { path: "", problem: :unreadable(:other) }]
 }

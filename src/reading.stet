@@ -2,9 +2,9 @@
 import file_details
 import io
 import sha256 { Sha256 }
-import system { FileTime, FsError }
+import system { FileTime }
 import tasks
-import ./listing { Entry, Identity }
+import ./listing { Entry, Identity, Problem }
 
 // A disk gives no less than this at a time, so a smaller read would save nothing.
 pub const block_size = 4096
@@ -15,9 +15,6 @@ pub type Side = card | archive
 
 pub data Folders { card: io.Folder, archive: io.Folder }
 
-pub type Problem = unreadable(FsError) | changed | open_for_writing
-
-// Why a file can't be relied on.
 pub data Fault { side: Side, path: Text, problem: Problem }
 
 pub type Interrupted {}

@@ -1,9 +1,8 @@
 import io
 import system { Disks, FakeDisk }
 import unix { FakeWatch }
-import ./listing
+import ./listing { Problem }
 import ./patterns
-import ./reading { Problem }
 
 with Fs, Disk, Disks, FileInfo, FileControl = FakeDisk.new(), Watch = FakeWatch.new()
 

@@ -1,8 +1,8 @@
 // Words the outcome. The last line is the verdict.
 import printf
 import system
-import ./check { Outcome }
-import ./reading { Problem }
+import ./check { NotSearched, Outcome }
+import ./listing { Problem }
 import ./verdict { Line, Status }
 
 const shared_disk_caution = " But don't format the card's disk: it holds copies too."
@@ -38,16 +38,7 @@ pub fn text(outcome: Outcome, names: Names) -> Text {
     "{verdict.unsafe_mark}{counts}, {problems}."
   }
 
-  for path in outcome.trash.sorted() {
-    rows.push(labeled("not searched", "{quoted(names.archive, path)}: it's a trash folder"))
-  }
-
-  for fault in Set.of(outcome.skipped) {
-    rows.push(
-      labeled("not searched", "{quoted(names.archive, fault.path)}: {explain(fault.problem)}")
-    )
-  }
-
+  for part in outcome.not_searched { rows.push(not_searched_row(part, names)) }
   rows.push(cost(outcome))
   "{rows.join("\n")}\n{ending}\n"
 }
@@ -75,6 +66,7 @@ fn row(line: Line, names: Names) -> Text {
       labeled("not saved", "{file} at {quoted(names.archive, path)}: {reason}")
     }
     :unreadable(reason) => labeled("unreadable", "{file}: {explain(:unreadable(reason))}")
+    :hidden => labeled("unreadable", "{file}: {explain(:hidden)}")
     :changed => labeled("changed", file)
     :open_for_writing => labeled("in use", "{file}: {explain(:open_for_writing)}")
     :appeared => labeled("appeared", file)
@@ -82,11 +74,21 @@ fn row(line: Line, names: Names) -> Text {
   }
 }
 
+fn not_searched_row(part: NotSearched, names: Names) -> Text {
+  why: Text = match part.why {
+    :trash => "it's a trash folder"
+    :problem(problem) => explain(problem)
+  }
+
+  labeled("not searched", "{quoted(names.archive, part.path)}: {why}")
+}
+
 fn labeled(label: Str, rest: Str) -> Text { "{label.pad_end(13)}{rest}" }
 
 fn explain(problem: Problem) -> Text {
   match problem {
-    :unreadable(:exists) => "its folder lists this name more than once"
+    // Nothing is being created, so a system that says "exists" is taken to mean the same.
+    :hidden | :unreadable(:exists) => "its folder lists this name more than once"
     :unreadable(reason) => "{reason}"
     :changed => "it changed during the check"
     :open_for_writing => "a program has it open for writing"
@@ -125,4 +127,5 @@ expect quoted("card/", "é 1.jpg") == `"card/é 1.jpg"`
 expect quoted("c", system.decode_file_name(['\n', '\t', 0x1b, 0xff, '"', '\\']))
   == `"c/\x0a\x09\x1b\xff\"\\"`
 
+expect explain(:hidden) == "its folder lists this name more than once"
 expect explain(:unreadable(:exists)) == "its folder lists this name more than once"

@@ -1,8 +1,8 @@
 // Decides from what the check saw. It reads nothing itself, and doesn't trust the search.
 import system { FsError }
 import ./ignoring { Ignored }
-import ./listing { Entry, Identity, Listing, Stamp }
-import ./reading { Fault, Match, Problem }
+import ./listing { Entry, Identity, Listing, Problem, Stamp }
+import ./reading { Fault, Match }
 
 // The maps and the set are by the path of a card file, apart from `unsaved`.
 pub data Evidence {
@@ -29,6 +29,7 @@ pub type Status =
   | copy_changed(Text)
   | not_saved(Text, FsError)
   | unreadable(FsError)
+  | hidden
   | changed
   | open_for_writing
   | appeared
@@ -161,7 +162,7 @@ pub fn judge(evidence: Evidence) -> List<Line> {
   for at, failure in evidence.card.unreadable + evidence.card_after.unreadable {
     invariant has_problem(lines) or (at == 0 and lines == earlier_lines)
 
-    lines.push(Line { path: failure.path, status: :unreadable(failure.reason) })
+    lines.push(Line { path: failure.path, status: status_for(failure.problem) })
   }
 
   lines
@@ -236,6 +237,7 @@ pub fn is_link(pair: Match, on_card: Set<Identity>) -> Bool {
 
 table status_for(problem: Problem) -> Status {
   :unreadable(reason) => :unreadable(reason)
+  :hidden             => :hidden
   :changed            => :changed
   :open_for_writing   => :open_for_writing
 }

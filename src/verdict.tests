@@ -68,7 +68,7 @@ test "a match doesn't outweigh a change or a failure" {
 
   var failed = copy good
   failed.problems["a"] = :unreadable(:other)
-  failed.card_after.unreadable.push(Unreadable { path: "d", reason: :denied })
+  failed.card_after.unreadable.push(Unreadable { path: "d", problem: :unreadable(:denied) })
   expect statuses(failed) == [:unreadable(:other), :unreadable(:denied)]
 }
 
