@@ -14,13 +14,11 @@ fn with_files(files: [(Str, [u8])], scene: fn()) {
 
 fn on_disk(f: fn()) { main_host().run_function(f) }
 
-// Expects this exit code and these lines, followed by the amount read and the matching verdict.
-fn expect_report(exit_code: Int, rows: [Str], arguments: Str = "card archive") {
-  outcome = run_command(arguments)
-  lines = outcome.stdout.lines()
-  expect lines[..lines.size - 2] == rows
-  expect outcome.exit_code == exit_code and outcome.stderr == ""
-  expect lines[lines.size - 1].starts_with(if exit_code == 0 { "SAFE" } else { "UNSAFE" })
+const caution = "But don't format the card's disk: it holds copies too."
+
+// Runs the command, and expects this exit code, exactly these lines and no error.
+fn expect_output(arguments: Str, exit_code: u8, lines: [Str]) {
+  expect run_command(arguments) == CommandResult { exit_code, stdout: "{lines.join("\n")}\n" }
 }
 
 test "renamed and scattered copies are safe, until one is missing" with scenarios {
@@ -70,15 +68,29 @@ test "a copy on the card's own file system counts, with a caution" with scenario
 test "an empty file needs a copy too, and an empty folder doesn't" with scenarios {
   with_files([("card/a", ""), ("archive/x", "x")], () => {
     on_disk(() => io.make_folders("card/DCIM"))
-    expect_report(1, [`absent       "card/a"`])
+    expect_output("card archive", 1, [
+      `absent       "card/a"`,
+      "Read 0 B from 0 of the archive's 1 file.",
+      "UNSAFE to wipe: 0 files held, 1 problem.",
+    ])
+
     write_file("archive/y", "")
-    expect_report(0, [`held         "card/a" at "archive/y"`])
+    expect_output("card archive", 0, [
+      `held         "card/a" at "archive/y"`,
+      "Read 0 B from 1 of the archive's 2 files.",
+      "SAFE to wipe: 1 file held. {caution}",
+    ])
   })
 }
 
 test "a card that's inside the archive doesn't hold itself" with scenarios {
   with_files([("card/a", "one"), ("card/b", "one")], () => {
-    expect_report(1, [`absent       "card/a"`, `absent       "card/b"`], "card .")
+    expect_output("card .", 1, [
+      `absent       "card/a"`,
+      `absent       "card/b"`,
+      "Read 0 B from 0 of the archive's 0 files.",
+      "UNSAFE to wipe: 0 files held, 2 problems.",
+    ])
   })
 }
 
@@ -95,23 +107,23 @@ test "a copy that's cut short is found under any name, unless the check is quick
   ]
 
   with_files(files, () => {
-    expect_report(1, [
+    expect_output("card archive", 1, [
       `cut short    "card/a" at "archive/x": 8 of 10 bytes`,
       `cut short    "card/b" at "archive/y": 4 of 10 bytes`,
       `absent       "card/c"`,
       `cut short    "card/d" at "archive/old/d": 0 of 4 bytes`,
+      "Read 38 B from 4 of the archive's 4 files.",
+      "UNSAFE to wipe: 0 files held, 4 problems.",
     ])
 
-    expect_report(
-      1,
-      [
-        `absent       "card/a"`,
-        `absent       "card/b"`,
-        `absent       "card/c"`,
-        `absent       "card/d"`,
-      ],
-      "--quick card archive",
-    )
+    expect_output("--quick card archive", 1, [
+      `absent       "card/a"`,
+      `absent       "card/b"`,
+      `absent       "card/c"`,
+      `absent       "card/d"`,
+      "Read 9 B from 2 of the archive's 4 files.",
+      "UNSAFE to wipe: 0 files held, 4 problems.",
+    ])
   })
 }
 
@@ -130,16 +142,30 @@ test "a link back to the card isn't a copy" with scenarios {
       file_details.make_symlink(system.any_path("../{target}"), "archive/x")
     })
 
-    expect_report(1, ["link only    \"card/d/e/a\" at \"archive/{reached_as}\""])
+    expect_output("card archive", 1, [
+      "link only    \"card/d/e/a\" at \"archive/{reached_as}\"",
+      "Read 3 B from 1 of the archive's 1 file.",
+      "UNSAFE to wipe: 0 files held, 1 problem.",
+    ])
+
     write_file("archive/real", "one")
-    expect_report(0, [`held         "card/d/e/a" at "archive/real"`])
+    expect_output("card archive", 0, [
+      `held         "card/d/e/a" at "archive/real"`,
+      "Read 6 B from 2 of the archive's 2 files.",
+      "SAFE to wipe: 1 file held. {caution}",
+    ])
   })
 }
 
 test "a hard link holds neither its own file nor an identical one" with scenarios {
   with_files([("card/a", "one"), ("card/b", "one"), ("archive/other", "two")], () => {
     on_disk(() => file_details.make_hard_link("card/a", "archive/x"))
-    expect_report(1, [`link only    "card/a" at "archive/x"`, `absent       "card/b"`])
+    expect_output("card archive", 1, [
+      `link only    "card/a" at "archive/x"`,
+      `absent       "card/b"`,
+      "Read 3 B from 1 of the archive's 1 file.",
+      "UNSAFE to wipe: 0 files held, 2 problems.",
+    ])
   })
 }
 
@@ -147,7 +173,11 @@ test "a link that dangles, loops or leaves the archive holds nothing" with scena
   with_files([("card/a", "one"), ("elsewhere/a", "one"), ("archive/other", "two")], () => {
     target = each("nowhere", "x", "..", "../elsewhere", "../elsewhere/a")
     on_disk(() => file_details.make_symlink(system.any_path(target), "archive/x"))
-    expect_report(1, [`absent       "card/a"`])
+    expect_output("card archive", 1, [
+      `absent       "card/a"`,
+      "Read 3 B from 1 of the archive's 1 file.",
+      "UNSAFE to wipe: 0 files held, 1 problem.",
+    ])
   })
 }
 
@@ -160,11 +190,13 @@ test "what can't be read or compared on the card prevents safe" with scenarios {
       file_details.make_symlink("../archive/x", "card/link")
     })
 
-    expect_report(1, [
+    expect_output("card archive", 1, [
       `unreadable   "card/a": access is denied`,
       `unreadable   "card/d": access is denied`,
       `not a file   "card/link"`,
       `not a file   "card/pipe"`,
+      "Read 0 B from 0 of the archive's 1 file.",
+      "UNSAFE to wipe: 0 files held, 4 problems.",
     ])
   })
 }
@@ -178,19 +210,30 @@ test "what can't be read in the archive is listed, and doesn't prevent safe" wit
   ]
   with_files(files, () => {
     on_disk(() => for name in ["a", "d"] { file_details.chmod("archive/{name}", 0) })
-    expect_report(0, [
+    expect_output("card archive", 0, [
       `held         "card/a" at "archive/y"`,
       `not searched "archive/d": access is denied`,
       `not searched "archive/a": access is denied`,
+      "Read 3 B from 1 of the archive's 2 files.",
+      "SAFE to wipe: 1 file held. {caution}",
     ])
   })
 }
 
 test "a copy that can't be flushed isn't saved, and no other is tried" with scenarios {
   with_files([("card/a.jpg", "one"), ("archive/w.jpg", "one"), ("archive/x.jpg", "one")], () => {
-    expect_report(0, [`held         "card/a.jpg" at "archive/w.jpg"`])
+    expect_output("card archive", 0, [
+      `held         "card/a.jpg" at "archive/w.jpg"`,
+      "Read 3 B from 1 of the archive's 2 files.",
+      "SAFE to wipe: 1 file held. {caution}",
+    ])
+
     main_host().edit_disk(disk => { disk.failing_syncs = 1 })
-    expect_report(1, [`not saved    "card/a.jpg" at "archive/w.jpg": the system reported an error`])
+    expect_output("card archive", 1, [
+      `not saved    "card/a.jpg" at "archive/w.jpg": the system reported an error`,
+      "Read 3 B from 1 of the archive's 2 files.",
+      "UNSAFE to wipe: 0 files held, 1 problem.",
+    ])
   })
 }
 
@@ -236,20 +279,17 @@ test "anything but a readable folder is enough for a verdict" with scenarios {
       }
     })
 
-    expect_report(1, [row])
+    expect_output("card archive", 1, [
+      row,
+      "Read 0 B from 0 of the archive's 1 file.",
+      "UNSAFE to wipe: 0 files held, 1 problem.",
+    ])
   })
-}
-
-const caution = "But don't format the card's disk: it holds copies too."
-
-// Expects this exit code and exactly these lines.
-fn expect_output(exit_code: u8, lines: [Str], arguments: Str = "card archive") {
-  expect run_command(arguments) == CommandResult { exit_code, stdout: "{lines.join("\n")}\n" }
 }
 
 test "a card whose only file is empty gets a verdict" with scenarios {
   with_files([("card/DCIM/100/.keep", ""), ("archive/x.jpg", "photo a\n")], () => {
-    expect_output(1, [
+    expect_output("card archive", 1, [
       `absent       "card/DCIM/100/.keep"`,
       "Read 0 B from 0 of the archive's 1 file.",
       "UNSAFE to wipe: 0 files held, 1 problem.",
@@ -257,7 +297,7 @@ test "a card whose only file is empty gets a verdict" with scenarios {
 
     remove_file("archive/x.jpg")
     write_file("archive/empty", "")
-    expect_output(0, [
+    expect_output("card archive", 0, [
       `held         "card/DCIM/100/.keep" at "archive/empty"`,
       "Read 0 B from 1 of the archive's 1 file.",
       "SAFE to wipe: 1 file held. {caution}",
@@ -274,7 +314,7 @@ test "separate files whose names differ in case are each held" with scenarios {
   ]
 
   with_files(files, () => {
-    expect_output(0, [
+    expect_output("card archive", 0, [
       `held         "card/A.JPG" at "archive/y"`,
       `held         "card/a.jpg" at "archive/x"`,
       "Read 24 B from 2 of the archive's 2 files.",
@@ -291,7 +331,7 @@ test "separate folders whose names differ in case are each checked" with scenari
   ]
 
   with_files(files, () => {
-    expect_output(1, [
+    expect_output("card archive", 1, [
       `held         "card/DCIM/a.jpg" at "archive/x"`,
       `absent       "card/dcim/a.jpg"`,
       "Read 16 B from 1 of the archive's 1 file.",
@@ -311,7 +351,7 @@ test "a namesake with the same size and time is absent if one unsampled byte dif
     on_disk(
       () => for top in ["card", "archive"] { file_details.set_times("./{top}/a.raw", then, then) }
     )
-    expect_output(1, [
+    expect_output("card archive", 1, [
       `absent       "card/a.raw"`,
       "Read {amount} from 1 of the archive's 1 file.",
       "UNSAFE to wipe: 0 files held, 1 problem.",
@@ -328,7 +368,7 @@ test "copies at any depth of the archive are safe" with scenarios {
   ]
 
   with_files(files, () => {
-    expect_output(0, [
+    expect_output("card archive", 0, [
       `held         "card/DCIM/100/a.jpg" at "archive/2027/01/08/beach.jpg"`,
       `held         "card/DCIM/100/b.jpg" at "archive/top.jpg"`,
       "Read 24 B from 2 of the archive's 2 files.",
@@ -345,16 +385,12 @@ test "a quick check lists the copy that it has, and the file that has none" with
   ]
 
   with_files(files, () => {
-    expect_output(
-      1,
-      [
-        `held         "card/a.jpg" at "archive/new/x.jpg"`,
-        `absent       "card/b.jpg"`,
-        "Read 8 B from 1 of the archive's 1 file.",
-        "UNSAFE to wipe: 1 file held, 1 problem.",
-      ],
-      "--quick card archive",
-    )
+    expect_output("--quick card archive", 1, [
+      `held         "card/a.jpg" at "archive/new/x.jpg"`,
+      `absent       "card/b.jpg"`,
+      "Read 8 B from 1 of the archive's 1 file.",
+      "UNSAFE to wipe: 1 file held, 1 problem.",
+    ])
   })
 }
 
@@ -366,7 +402,7 @@ test "identical files share one copy, which is read for each" with scenarios {
   ]
 
   with_files(files, () => {
-    expect_output(0, [
+    expect_output("card archive", 0, [
       `held         "card/a.jpg" at "archive/x.jpg"`,
       `held         "card/again/a.jpg" at "archive/x.jpg"`,
       "Read 16 B from 1 of the archive's 1 file.",
@@ -387,7 +423,7 @@ test "the longest start of a file is shown, and an empty one only if it has its 
   ]
 
   with_files(files, () => {
-    expect_output(1, [
+    expect_output("card archive", 1, [
       `cut short    "card/clip.mp4" at "archive/long": 8 of 10 bytes`,
       `cut short    "card/d.jpg" at "archive/old/d.jpg": 0 of 4 bytes`,
       `absent       "card/e.jpg"`,
@@ -404,15 +440,11 @@ test "a path is quoted, and a folder's last slash isn't doubled" with scenarios 
   ]
 
   with_files(files, () => {
-    expect_output(
-      0,
-      [
-        `held         "card/lens \"B\"\x09f2.jpg" at "archive/2027/x y.jpg"`,
-        "Read 8 B from 1 of the archive's 1 file.",
-        "SAFE to wipe: 1 file held. {caution}",
-      ],
-      "card/ archive/",
-    )
+    expect_output("card/ archive/", 0, [
+      `held         "card/lens \"B\"\x09f2.jpg" at "archive/2027/x y.jpg"`,
+      "Read 8 B from 1 of the archive's 1 file.",
+      "SAFE to wipe: 1 file held. {caution}",
+    ])
   })
 }
 
@@ -431,13 +463,24 @@ test "a report that's lost isn't safe" with scenarios {
   })
 }
 
-// Starts again with two files on the card, and an archive that has just their copies.
-fn reset_to_two_copies() {
+// Starts again with just these files in the card and the archive. They're fresh, so a check that
+// begins at once waits before it reads.
+fn reset_to(files: [(Str, [u8])]) {
   on_disk(() => for top in ["card", "archive"] { io.remove_tree("./{top}") })
-  for path in ["card/a", "archive/x"] { write_file(path, "one") }
-  for path in ["card/d/b", "archive/y"] { write_file(path, "two") }
+  for (path, contents) in files { write_file(path, contents) }
+}
+
+fn reset_and_settle(files: [(Str, [u8])]) {
+  reset_to(files)
   scenarios.wait(5s)
 }
+
+const two_copies: [(Str, [u8])] = [
+  ("card/a", "one"),
+  ("archive/x", "one"),
+  ("card/d/b", "two"),
+  ("archive/y", "two"),
+]
 
 type Meddling =
   | write_original
@@ -469,41 +512,58 @@ fn meddle(how: Meddling) {
   }
 }
 
+// Runs the command, and calls `interfere` just before its file operation with this number, which
+// counts from 1. The second result is none if the command ended sooner.
+fn run_interrupted<T>(
+  arguments: Str,
+  operation: Int,
+  interfere: concurrent fn() -> T,
+) -> (CommandResult, T?) {
+  sim.pause_at_file_operation(operation, 1m, () => run_command(arguments), _ => interfere())
+}
+
+// Runs the command afresh for each of its file operations, with `interfere` just before that one,
+// and returns what `observe` makes of each run. Left alone, the check has to be safe.
+fn at_each_operation<T, R: Owned>(
+  arguments: Str,
+  reset: fn(),
+  interfere: concurrent fn() -> T,
+  observe: fn(CommandResult, T) -> R,
+) -> List<R> {
+  var observed = List<R>()
+  loop {
+    reset()
+    (outcome, interfered) = run_interrupted(arguments, observed.size + 1, interfere)
+    done = interfered else {
+      expect outcome.exit_code == 0
+      return observed
+    }
+
+    observed.push(observe(outcome, done))
+  }
+}
+
+fn exit_codes_at_each_operation(
+  arguments: Str,
+  reset: fn(),
+  interfere: concurrent fn(),
+) -> List<Int> {
+  at_each_operation(arguments, reset, interfere, (outcome, _) => Int(outcome.exit_code))
+}
+
 // No check can see a change from before its first look at a file, or from after its last. These
 // are the file operations up to the listing of card/a, and from the last look at its copy.
 const opening_operations = 5
 const closing_operations = 12
 
-// Runs a check for each of its file operations, with `interfere` just before that one, and returns
-// the exit codes. Left alone, the check has to be safe.
-fn exit_codes_at_each_operation(
-  reset: fn(),
-  interfere: concurrent fn(),
-  arguments: Str = "card archive",
-) -> List<Int> {
-  var exit_codes = List<Int>()
-  loop {
-    reset()
-    (outcome, interfered) = sim.pause_at_file_operation(
-      exit_codes.size + 1,
-      1m,
-      () => run_command(arguments),
-      _ => interfere(),
-    )
-
-    if interfered is none {
-      expect outcome.exit_code == 0
-      return exit_codes
-    }
-
-    exit_codes.push(outcome.exit_code)
-  }
-}
-
 test "a change at any point of the check prevents safe" with scenarios {
   how = each(Meddling.all)
   with_files([], () => {
-    exit_codes = exit_codes_at_each_operation(reset_to_two_copies, () => meddle(how))
+    exit_codes = exit_codes_at_each_operation(
+      "card archive",
+      () => reset_and_settle(two_copies),
+      () => meddle(how),
+    )
 
     // These two leave a card that's safe, if they come before the check has seen it.
     first = if how is :remove_original | :rename_folder { opening_operations } else { 0 }
@@ -529,7 +589,11 @@ const last_look_operations = 17
 test "a write that leaves the stamp alone prevents safe" with scenarios {
   path = each("card/a", "archive/x", "card/d/b", "archive/y")
   with_files([], () => {
-    exit_codes = exit_codes_at_each_operation(reset_to_two_copies, () => write_unstamped(path))
+    exit_codes = exit_codes_at_each_operation(
+      "card archive",
+      () => reset_and_settle(two_copies),
+      () => write_unstamped(path),
+    )
     expect exit_codes[..exit_codes.size - last_look_operations].all(code => code == 1)
   })
 }
@@ -556,6 +620,7 @@ test "a disk that's swapped or unmounted at any point of the check prevents safe
     on_disk(() => io.make_folders("disks/unmounted"))
     main_host().edit_disk(disk => for top in ["card", "archive"] { disk.mount("disks/{top}") })
     exit_codes = exit_codes_at_each_operation(
+      "card archive",
       () => for top in ["card", "archive"] { attach(top, top) },
       () => attach(name, replacement),
     )
@@ -611,8 +676,11 @@ test "a folder that's swapped for a lookalike at any point prevents safe" with s
 
   with_files([], () => {
     main_host().edit_disk(disk => { disk.max_watches = max_watches })
-    exit_codes =
-      exit_codes_at_each_operation(reset_to_lookalike_trees, () => swap_for_lookalike(name))
+    exit_codes = exit_codes_at_each_operation(
+      "card archive",
+      reset_to_lookalike_trees,
+      () => swap_for_lookalike(name),
+    )
 
     expect exit_codes[..exit_codes.size - after_last_look].all(code => code == 1)
   })
@@ -637,7 +705,7 @@ fn expect_no_failure_to_pass(arguments: Str) {
 
 test "a disk that fails at any point of the check prevents safe" with scenarios {
   with_files([], () => {
-    reset_to_two_copies()
+    reset_and_settle(two_copies)
     expect_no_failure_to_pass("card archive")
   })
 }
@@ -656,21 +724,17 @@ test "a careless pattern ignores no shot" with scenarios {
   ]
 
   with_files(files, () => {
-    expect_output(
-      1,
-      [
-        `ignored      "card/PRIVATE/AVCHD/INDEX.BDM" by "PRIVATE"`,
-        `ignored      "card/PRIVATE/CLIP/C0001.XML" by "PRIVATE"`,
-        `absent       "card/DCIM/lost.arw"`,
-        `absent       "card/PRIVATE/AVCHD/00000.MTS": a shot, so not ignored`,
-        `absent       "card/PRIVATE/CLIP/C0001.MP4": a shot, so not ignored`,
-        `absent       "card/PRIVATE/FILE0001.CHK": a shot, so not ignored`,
-        `absent       "card/PRIVATE/memo": a shot, so not ignored`,
-        "Read 0 B from 0 of the archive's 1 file.",
-        "UNSAFE to wipe: 0 files held, 2 ignored, 5 problems.",
-      ],
-      "--quick --ignore PRIVATE --ignore C0001.* card archive",
-    )
+    expect_output("--quick --ignore PRIVATE --ignore C0001.* card archive", 1, [
+      `ignored      "card/PRIVATE/AVCHD/INDEX.BDM" by "PRIVATE"`,
+      `ignored      "card/PRIVATE/CLIP/C0001.XML" by "PRIVATE"`,
+      `absent       "card/DCIM/lost.arw"`,
+      `absent       "card/PRIVATE/AVCHD/00000.MTS": a shot, so not ignored`,
+      `absent       "card/PRIVATE/CLIP/C0001.MP4": a shot, so not ignored`,
+      `absent       "card/PRIVATE/FILE0001.CHK": a shot, so not ignored`,
+      `absent       "card/PRIVATE/memo": a shot, so not ignored`,
+      "Read 0 B from 0 of the archive's 1 file.",
+      "UNSAFE to wipe: 0 files held, 2 ignored, 5 problems.",
+    ])
   })
 }
 
@@ -690,6 +754,7 @@ test "a pattern matches the end of a path, or all of it, or only a folder" with 
 
   with_files(files, () => {
     expect_output(
+      "--ignore /MISC --ignore tmp/ --ignore a/*.log --ignore card --ignore ?.db card archive",
       1,
       [
         `held         "card/x.db" at "archive/y"`,
@@ -704,7 +769,6 @@ test "a pattern matches the end of a path, or all of it, or only a folder" with 
         "Read 9 B from 1 of the archive's 1 file.",
         "UNSAFE to wipe: 1 file held, 4 ignored, 4 problems.",
       ],
-      "--ignore /MISC --ignore tmp/ --ignore a/*.log --ignore card --ignore ?.db card archive",
     )
   })
 }
@@ -717,16 +781,12 @@ test "an ignored file inside the archive isn't a copy" with scenarios {
   ]
 
   with_files(files, () => {
-    expect_output(
-      1,
-      [
-        `ignored      "archive/card/.Trash-1000/notes.txt" by ".Trash*"`,
-        `absent       "archive/card/notes.txt"`,
-        "Read 0 B from 0 of the archive's 1 file.",
-        "UNSAFE to wipe: 0 files held, 1 ignored, 1 problem.",
-      ],
-      "--ignore .Trash* archive/card archive",
-    )
+    expect_output("--ignore .Trash* archive/card archive", 1, [
+      `ignored      "archive/card/.Trash-1000/notes.txt" by ".Trash*"`,
+      `absent       "archive/card/notes.txt"`,
+      "Read 0 B from 0 of the archive's 1 file.",
+      "UNSAFE to wipe: 0 files held, 1 ignored, 1 problem.",
+    ])
   })
 }
 
@@ -750,15 +810,11 @@ test "a covered shot is held as usual, and then nothing is counted as ignored" w
   ]
 
   with_files(files, () => {
-    expect_output(
-      0,
-      [
-        `held         "card/DCIM/a.NEF" at "archive/b.nef"`,
-        "Read 16 B from 1 of the archive's 1 file.",
-        "SAFE to wipe: 1 file held. {caution}",
-      ],
-      "--ignore * --ignore *.LRV card archive",
-    )
+    expect_output("--ignore * --ignore *.LRV card archive", 0, [
+      `held         "card/DCIM/a.NEF" at "archive/b.nef"`,
+      "Read 16 B from 1 of the archive's 1 file.",
+      "SAFE to wipe: 1 file held. {caution}",
+    ])
   })
 }
 
@@ -773,11 +829,12 @@ test "a bad pattern is refused by name" with scenarios {
 
 test "a pattern may begin with a dash, and is quoted like a path" with scenarios {
   with_files([("card/a", "one"), (`card/-\b`, "notes"), ("archive/x", "one")], () => {
-    expect_report(
-      0,
-      [`held         "card/a" at "archive/x"`, `ignored      "card/-\\b" by "-\\B"`],
-      `--ignore '-\B' card archive`,
-    )
+    expect_output(`--ignore '-\B' card archive`, 0, [
+      `held         "card/a" at "archive/x"`,
+      `ignored      "card/-\\b" by "-\\B"`,
+      "Read 3 B from 1 of the archive's 1 file.",
+      "SAFE to wipe: 1 file held, 1 ignored. {caution}",
+    ])
   })
 }
 
@@ -792,17 +849,15 @@ test "no pattern excuses what can't be read, or isn't a file" with scenarios {
         file_details.make_symlink("../archive/x", "card/link")
       })
 
-      expect_report(
-        1,
-        [
-          `ignored      "card/log" by "*"`,
-          `unreadable   "card/a": access is denied`,
-          `unreadable   "card/d": access is denied`,
-          `not a file   "card/link"`,
-          `not a file   "card/pipe"`,
-        ],
-        "--ignore * card archive",
-      )
+      expect_output("--ignore * card archive", 1, [
+        `ignored      "card/log" by "*"`,
+        `unreadable   "card/a": access is denied`,
+        `unreadable   "card/d": access is denied`,
+        `not a file   "card/link"`,
+        `not a file   "card/pipe"`,
+        "Read 0 B from 0 of the archive's 1 file.",
+        "UNSAFE to wipe: 0 files held, 1 ignored, 4 problems.",
+      ])
     },
   )
 }
@@ -823,21 +878,17 @@ test "housekeeping files are ignored by the patterns in a file" with scenarios {
   ]
 
   with_files(files, () => {
-    expect_output(
-      0,
-      [
-        `held         "card/DCIM/100MSDCF/DSC00001.ARW" at "archive/lens/f2.arw"`,
-        `held         "card/PRIVATE/M4ROOT/CLIP/C0001.MP4" at "archive/pan.mp4"`,
-        `ignored      "card/AVF_INFO/AVIN0001.BNP" by "/AVF_INFO/"`,
-        `ignored      "card/DCIM/100MSDCF/._DSC00001.ARW" by "._*"`,
-        `ignored      "card/PRIVATE/M4ROOT/STATUS.BIN" by "private"`,
-        `ignored      "card/PRIVATE/SONY/SONYCARD.IND" by "private"`,
-        `ignored      "card/System Volume Information/IndexerVolumeGuid" by "System Volume Information"`,
-        "Read 35 B from 2 of the archive's 3 files.",
-        "SAFE to wipe: 2 files held, 5 ignored. {caution}",
-      ],
-      "--ignore-from junk.txt card archive",
-    )
+    expect_output("--ignore-from junk.txt card archive", 0, [
+      `held         "card/DCIM/100MSDCF/DSC00001.ARW" at "archive/lens/f2.arw"`,
+      `held         "card/PRIVATE/M4ROOT/CLIP/C0001.MP4" at "archive/pan.mp4"`,
+      `ignored      "card/AVF_INFO/AVIN0001.BNP" by "/AVF_INFO/"`,
+      `ignored      "card/DCIM/100MSDCF/._DSC00001.ARW" by "._*"`,
+      `ignored      "card/PRIVATE/M4ROOT/STATUS.BIN" by "private"`,
+      `ignored      "card/PRIVATE/SONY/SONYCARD.IND" by "private"`,
+      `ignored      "card/System Volume Information/IndexerVolumeGuid" by "System Volume Information"`,
+      "Read 35 B from 2 of the archive's 3 files.",
+      "SAFE to wipe: 2 files held, 5 ignored. {caution}",
+    ])
   })
 }
 
@@ -853,19 +904,15 @@ test "the first pattern that ignores a file is shown, with each --ignore first" 
   ]
 
   with_files(files, () => {
-    expect_output(
-      1,
-      [
-        `ignored      "card/DCIM/GL01.LRV" by "*.lrv"`,
-        `ignored      "card/DCIM/version.txt" by "DCIM"`,
-        `ignored      "card/old.LRV/log" by "*.lrv"`,
-        `cut short    "card/DCIM/GX01.MP4" at "archive/part.mp4": 14 of 22 bytes`,
-        `absent       "card/old.LRV/GX02.MP4": a shot, so not ignored`,
-        "Read 14 B from 1 of the archive's 1 file.",
-        "UNSAFE to wipe: 0 files held, 3 ignored, 2 problems.",
-      ],
-      "--ignore-from junk.txt --ignore DCIM card archive",
-    )
+    expect_output("--ignore-from junk.txt --ignore DCIM card archive", 1, [
+      `ignored      "card/DCIM/GL01.LRV" by "*.lrv"`,
+      `ignored      "card/DCIM/version.txt" by "DCIM"`,
+      `ignored      "card/old.LRV/log" by "*.lrv"`,
+      `cut short    "card/DCIM/GX01.MP4" at "archive/part.mp4": 14 of 22 bytes`,
+      `absent       "card/old.LRV/GX02.MP4": a shot, so not ignored`,
+      "Read 14 B from 1 of the archive's 1 file.",
+      "UNSAFE to wipe: 0 files held, 3 ignored, 2 problems.",
+    ])
   })
 }
 
@@ -906,23 +953,19 @@ test "files of patterns are taken in order, and may be empty" with scenarios {
   ]
 
   with_files(files, () => {
-    expect_report(
-      0,
-      [`held         "card/a" at "archive/x"`, `ignored      "card/b.log" by "B.*"`],
-      "--ignore-from empty --ignore-from z --ignore-from y card archive",
-    )
+    expect_output("--ignore-from empty --ignore-from z --ignore-from y card archive", 0, [
+      `held         "card/a" at "archive/x"`,
+      `ignored      "card/b.log" by "B.*"`,
+      "Read 3 B from 1 of the archive's 1 file.",
+      "SAFE to wipe: 1 file held, 1 ignored. {caution}",
+    ])
   })
 }
 
 const ignoring_d = "--ignore d card archive"
 
-// Starts again with one file that has a copy, and one to ignore that's one bit short of a shot.
-fn reset_to_one_ignored() {
-  on_disk(() => for top in ["card", "archive"] { io.remove_tree("./{top}") })
-  for path in ["card/a", "archive/x"] { write_file(path, "one") }
-  write_file("card/d/b", "HI")
-  scenarios.wait(5s)
-}
+// One file has a copy, and the one to ignore is one bit short of a shot.
+const one_ignored: [(Str, [u8])] = [("card/a", "one"), ("archive/x", "one"), ("card/d/b", "HI")]
 
 test "an ignored file that becomes a shot at any point prevents safe" with scenarios {
   // The last operations come after the last look that could see the write. That is the last
@@ -931,9 +974,9 @@ test "an ignored file that becomes a shot at any point prevents safe" with scena
   with_files([], () => {
     main_host().edit_disk(disk => { disk.max_watches = max_watches })
     exit_codes = exit_codes_at_each_operation(
-      reset_to_one_ignored,
-      () => if is_stamped { write_file("card/d/b", "II") } else { write_unstamped("card/d/b") },
       ignoring_d,
+      () => reset_and_settle(one_ignored),
+      () => if is_stamped { write_file("card/d/b", "II") } else { write_unstamped("card/d/b") },
     )
 
     expect exit_codes[..exit_codes.size - after_last_look].all(code => code == 1)
@@ -948,17 +991,12 @@ test "no pattern excuses a file that appears, changes or goes" with scenarios {
   )
 
   with_files([], () => {
-    reset_to_one_ignored()
-    (outcome, _) = sim.pause_at_file_operation(
-      40,
-      1m,
-      () => run_command(ignoring_d),
-      _ => match how {
-        "appears" => write_file("card/d/new", "")
-        "changes" => write_file("card/d/b", "HO")
-        else => remove_file("card/d/b")
-      },
-    )
+    reset_and_settle(one_ignored)
+    (outcome, _) = run_interrupted(ignoring_d, 40, () => match how {
+      "appears" => write_file("card/d/new", "")
+      "changes" => write_file("card/d/b", "HO")
+      else => remove_file("card/d/b")
+    })
 
     expect outcome.exit_code == 1 and outcome.stdout.lines().has(row)
   })
@@ -966,7 +1004,7 @@ test "no pattern excuses a file that appears, changes or goes" with scenarios {
 
 test "a disk that fails at any point prevents safe, with a file to ignore" with scenarios {
   with_files([], () => {
-    reset_to_one_ignored()
+    reset_and_settle(one_ignored)
     expect_no_failure_to_pass(ignoring_d)
   })
 }
@@ -1000,19 +1038,15 @@ test "a report that's saved in the archive is the one printed, and doesn't count
     var expected = all_files()
     expected["archive/2027/report.txt"] = copy wanted.bytes
     for _ in 0..2 {
-      expect_output(0, lines, "--save archive/2027/report.txt card archive")
+      expect_output("--save archive/2027/report.txt card archive", 0, lines)
       expect all_files() == expected
     }
 
-    expect_output(
-      0,
-      [
-        `held         "wanted/report.txt" at "archive/2027/report.txt"`,
-        "Read 186 B from 1 of the archive's 2 files.",
-        "SAFE to wipe: 1 file held. {caution}",
-      ],
-      "wanted archive",
-    )
+    expect_output("wanted archive", 0, [
+      `held         "wanted/report.txt" at "archive/2027/report.txt"`,
+      "Read 186 B from 1 of the archive's 2 files.",
+      "SAFE to wipe: 1 file held. {caution}",
+    ])
 
     expect all_files() == expected
   })
@@ -1039,18 +1073,14 @@ test "an unsafe report replaces a longer one, and no verdict leaves it alone" wi
       expect run_command(arguments) == not_a_report("log/last.txt")
     }
 
-    expect_output(
-      1,
-      [
-        `absent       "wanted/report.txt"`,
-        "Read 0 B from 0 of the archive's 1 file.",
-        "UNSAFE to wipe: 0 files held, 1 problem.",
-      ],
-      "wanted log",
-    )
+    expect_output("wanted log", 1, [
+      `absent       "wanted/report.txt"`,
+      "Read 0 B from 0 of the archive's 1 file.",
+      "UNSAFE to wipe: 0 files held, 1 problem.",
+    ])
 
     write_file("log/last.txt", longer + older_report)
-    expect_output(1, lines, saving)
+    expect_output(saving, 1, lines)
 
     before = all_files()
     expect run_command("--ignore * --save log/last.txt card archive")
@@ -1059,15 +1089,11 @@ test "an unsafe report replaces a longer one, and no verdict leaves it alone" wi
       == refused(`"no-card": no such file or folder`)
     expect all_files() == before
 
-    expect_output(
-      0,
-      [
-        `held         "wanted/report.txt" at "log/last.txt"`,
-        "Read 221 B from 1 of the archive's 1 file.",
-        "SAFE to wipe: 1 file held. {caution}",
-      ],
-      "wanted log",
-    )
+    expect_output("wanted log", 0, [
+      `held         "wanted/report.txt" at "log/last.txt"`,
+      "Read 221 B from 1 of the archive's 1 file.",
+      "SAFE to wipe: 1 file held. {caution}",
+    ])
   })
 }
 
@@ -1110,6 +1136,11 @@ test "a link is saved through, whether or not its file is there yet" with scenar
 
 const saving_in_archive = "--save archive/report.txt card archive"
 
+fn reset_report_to(older: Str?) {
+  on_disk(() => io.remove("archive/report.txt"))
+  if older is some(text) { write_file("archive/report.txt", text) }
+}
+
 fn time_of_report() -> system.FileTime? {
   main_host().run_function(() => file_details.metadata("archive/report.txt", false)?.modified)
 }
@@ -1148,8 +1179,7 @@ test "whichever call to the disk fails, the file has what was printed or is as i
   with_files(one_copy, () => {
     var call = 0
     loop {
-      on_disk(() => io.remove("archive/report.txt"))
-      if older is some(text) { write_file("archive/report.txt", text) }
+      reset_report_to(older)
       var expected = all_files()
       main_host().edit_disk(disk => { disk.failing_calls = [call] })
       outcome = run_command(saving_in_archive)
@@ -1188,23 +1218,15 @@ test "a kill or a power cut leaves the older report or the whole new one" with s
 test "a report's path that's led elsewhere during the check costs no file" with scenarios {
   target = each("card", "archive")
   with_files([], () => {
-    var is_intact = List<Bool>()
-    loop {
-      for top in ["card", "archive", "log"] {
+    is_intact = at_each_operation(
+      "--save log/a card archive",
+      () => for top in ["card", "archive", "log"] {
         write_file("disks/{top}/a", older_report)
         attach(top, top)
-      }
-
-      (_, interfered) = sim.pause_at_file_operation(
-        is_intact.size + 1,
-        1m,
-        () => run_command("--save log/a card archive"),
-        _ => attach("log", target),
-      )
-
-      if interfered is none { break }
-      is_intact.push(read_file("disks/{target}/a") == older_report)
-    }
+      },
+      () => attach("log", target),
+      (_, _) => read_file("disks/{target}/a") == older_report,
+    )
 
     expect is_intact.size > 50 and not is_intact.has(false)
   })
@@ -1253,15 +1275,11 @@ test "a clip from an earlier card isn't replaced, and an empty file is" with sce
 
   with_files(files, () => {
     expect run_command("--save archive/old.avi card archive") == not_a_report("archive/old.avi")
-    expect_output(
-      0,
-      [
-        `held         "earlier/clip.avi" at "archive/old.avi"`,
-        "Read 20 B from 1 of the archive's 2 files.",
-        "SAFE to wipe: 1 file held. {caution}",
-      ],
-      "--save log/empty.txt earlier archive",
-    )
+    expect_output("--save log/empty.txt earlier archive", 0, [
+      `held         "earlier/clip.avi" at "archive/old.avi"`,
+      "Read 20 B from 1 of the archive's 2 files.",
+      "SAFE to wipe: 1 file held. {caution}",
+    ])
   })
 }
 
@@ -1281,7 +1299,7 @@ test "a report is replaced without its last newline, and not with a note after i
   with_files([("card/a.jpg", "photo-a\n"), ("archive/x.jpg", "photo-a\n")], () => {
     write_file("archive/report.txt", unsafe_report)
     write_file("log/notes.txt", "{lines.join("\n")}\nf/8 was sharpest\n")
-    expect_output(0, lines, saving_in_archive)
+    expect_output(saving_in_archive, 0, lines)
 
     before = all_files()
     expect run_command("--save log/notes.txt card archive") == not_a_report("log/notes.txt")
@@ -1337,28 +1355,20 @@ test "whatever else comes to be at the report's file is left alone" with scenari
   (older, after_last_look): (Str?, Int) = each((none, 4), (some(""), 6), (some(older_report), 8))
   newcomer = each("renamed shot", "written shot", "pipe", "folder", "link")
   with_files(one_copy, () => {
-    var is_spared = List<Bool>()
-    loop {
-      on_disk(() => io.remove("archive/report.txt"))
-      if older is some(text) { write_file("archive/report.txt", text) }
-      write_file("shot", "photo two")
-      (outcome, arrived) = sim.pause_at_file_operation(
-        is_spared.size + 1,
-        1m,
-        () => run_command(saving_in_archive),
-        _ => put_at_report(newcomer),
-      )
-
-      if arrived is none { break }
-      is_spared.push(
-        arrived == at_report()
-          and outcome.exit_code == 2
-          and outcome.stdout == ""
-          and outcome.stderr.starts_with(
-            `safe-to-wipe: can't save the report to "archive/report.txt"`
-          )
-      )
-    }
+    is_spared = at_each_operation(
+      saving_in_archive,
+      () => {
+        reset_report_to(older)
+        write_file("shot", "photo two")
+      },
+      () => put_at_report(newcomer),
+      (outcome, arrived) => arrived == at_report()
+        and outcome.exit_code == 2
+        and outcome.stdout == ""
+        and outcome.stderr.starts_with(
+          `safe-to-wipe: can't save the report to "archive/report.txt"`
+        ),
+    )
 
     expect not is_spared[..is_spared.size - after_last_look].has(false)
   })
@@ -1396,7 +1406,7 @@ test "a deleted copy doesn't count, and each trash folder is listed" with scenar
   ]
 
   with_files(files, () => {
-    expect_output(1, [
+    expect_output("card archive", 1, [
       `absent       "card/a.jpg"`,
       `absent       "card/b.jpg"`,
       `absent       "card/c.jpg"`,
@@ -1422,7 +1432,7 @@ test "a trash folder doesn't prevent safe, and a file or a near miss isn't one" 
   ]
 
   with_files(files, () => {
-    expect_output(0, [
+    expect_output("card archive", 0, [
       `held         "card/.Trashes/b.jpg" at "archive/.Trash"`,
       `held         "card/a.jpg" at "archive/Trash/beach.jpg"`,
       `held         "card/c.jpg" at "archive/#recycled/y.jpg"`,
@@ -1435,61 +1445,62 @@ test "a trash folder doesn't prevent safe, and a file or a near miss isn't one" 
 
 test "neither the archive itself nor the card is a trash folder" with scenarios {
   with_files([("card/a.jpg", "photo-a\n"), ("disk/.Trash-1000/files/x.jpg", "photo-a\n")], () => {
-    expect_output(
-      0,
-      [
-        `held         "card/a.jpg" at "disk/.Trash-1000/files/x.jpg"`,
-        "Read 8 B from 1 of the archive's 1 file.",
-        "SAFE to wipe: 1 file held. {caution}",
-      ],
-      "card disk/.Trash-1000",
-    )
+    expect_output("card disk/.Trash-1000", 0, [
+      `held         "card/a.jpg" at "disk/.Trash-1000/files/x.jpg"`,
+      "Read 8 B from 1 of the archive's 1 file.",
+      "SAFE to wipe: 1 file held. {caution}",
+    ])
 
-    expect_report(
-      0,
-      [`held         "disk/.Trash-1000/files/x.jpg" at "./card/a.jpg"`],
-      "disk/.Trash-1000 .",
-    )
+    expect_output("disk/.Trash-1000 .", 0, [
+      `held         "disk/.Trash-1000/files/x.jpg" at "./card/a.jpg"`,
+      "Read 8 B from 1 of the archive's 1 file.",
+      "SAFE to wipe: 1 file held. {caution}",
+    ])
   })
 }
 
 test "a trash folder that can't be read gets its one line, ahead of any failure" with scenarios {
   with_files([("card/a", "one"), ("archive/x", "one")], () => {
     on_disk(() => for name in ["+", "@recycle"] { file_details.make_folder("archive/{name}", 0) })
-    expect_report(0, [
+    expect_output("card archive", 0, [
       `held         "card/a" at "archive/x"`,
       `not searched "archive/@recycle": it's a trash folder`,
       `not searched "archive/+": access is denied`,
+      "Read 3 B from 1 of the archive's 1 file.",
+      "SAFE to wipe: 1 file held. {caution}",
     ])
   })
 }
 
-// Starts again with a shot that has a copy and an index that has none, and `others` more files in
-// the archive. They're all fresh, so the check waits before it reads.
+const ignoring_index = "--ignore idx card archive"
+
+// A shot that has a copy, an index that has none, and `others` more files in the archive.
 fn reset_to_shot_and_index(others: Int) {
-  on_disk(() => for top in ["card", "archive"] { io.remove_tree("./{top}") })
+  reset_to([("card/a.jpg", "photo-a\n"), ("archive/x.jpg", "photo-a\n"), ("card/idx", "index\n")])
   for number in 0..others { write_file("archive/other/{number}", "") }
-  for path in ["card/a.jpg", "archive/x.jpg"] { write_file(path, "photo-a\n") }
-  write_file("card/idx", "index\n")
 }
 
-fn touch(path: Str) {
-  if path == "card/idx" { return write_unstamped(path) }
-  on_disk(() => io.open_to_write(system.any_path(path), create: false, durable: false).close())
+// Each leaves a card that would be safe if the check began afterward, so only a watch can see it.
+table Touch   | path: Text {
+  write_index | "card/idx"
+  open_shot   | "card/a.jpg"
+}
+
+fn touch(how: Touch) {
+  match how {
+    :write_index => write_unstamped(how.path)
+    :open_shot => on_disk(() => {
+      io.open_to_write(system.any_path(how.path), create: false, durable: false).close()
+    })
+  }
 }
 
 test "a card file that's written while the archive is being listed has changed" with scenarios {
-  path = each("card/idx", "card/a.jpg")
+  how = each(Touch.all)
   with_files([], () => {
     reset_to_shot_and_index(others: 40)
-    (outcome, _) = sim.pause_at_file_operation(
-      40,
-      1m,
-      () => run_command("--ignore idx card archive"),
-      _ => touch(path),
-    )
-
-    expect outcome.exit_code == 1 and outcome.stdout.lines().has("changed      \"{path}\"")
+    (outcome, _) = run_interrupted(ignoring_index, 40, () => touch(how))
+    expect outcome.exit_code == 1 and outcome.stdout.lines().has("changed      \"{how.path}\"")
   })
 }
 
@@ -1497,13 +1508,13 @@ test "a card file that's written while the archive is being listed has changed" 
 const unwatched_operations = 6
 
 test "a writer is seen from when the card is listed, whatever's in the archive" with scenarios {
-  path = each("card/idx", "card/a.jpg")
+  how = each(Touch.all)
   others = each(0, 10)
   with_files([], () => {
     exit_codes = exit_codes_at_each_operation(
+      ignoring_index,
       () => reset_to_shot_and_index(others),
-      () => touch(path),
-      "--ignore idx card archive",
+      () => touch(how),
     )
 
     watched = exit_codes[unwatched_operations..exit_codes.size - last_look_operations]
@@ -1513,15 +1524,11 @@ test "a writer is seen from when the card is listed, whatever's in the archive" 
 
 test "a copy beside the report is held, though its name looks unfinished" with scenarios {
   with_files([("card/a.jpg", "photo-a\n"), ("archive/.partial-tree-of-x", "photo-a\n")], () => {
-    expect_output(
-      0,
-      [
-        `held         "card/a.jpg" at "archive/.partial-tree-of-x"`,
-        "Read 8 B from 1 of the archive's 1 file.",
-        "SAFE to wipe: 1 file held. {caution}",
-      ],
-      saving_in_archive,
-    )
+    expect_output(saving_in_archive, 0, [
+      `held         "card/a.jpg" at "archive/.partial-tree-of-x"`,
+      "Read 8 B from 1 of the archive's 1 file.",
+      "SAFE to wipe: 1 file held. {caution}",
+    ])
 
     expect read_file("archive/.partial-tree-of-x") == "photo-a\n"
   })
@@ -1556,16 +1563,12 @@ test "what another file's save left is searched only if it has a card file's siz
   ]
 
   with_files(files, () => {
-    expect_output(
-      0,
-      [
-        `held         "card/a.jpg" at "archive/.monday.txt.0123456789abcdef.saving~"`,
-        `ignored      "card/b.log" by "*.log"`,
-        `not searched "archive/.Trashes": it's a trash folder`,
-        "Read 8 B from 1 of the archive's 1 file.",
-        "SAFE to wipe: 1 file held, 1 ignored. {caution}",
-      ],
-      "--ignore *.log {saving_in_archive}",
-    )
+    expect_output("--ignore *.log {saving_in_archive}", 0, [
+      `held         "card/a.jpg" at "archive/.monday.txt.0123456789abcdef.saving~"`,
+      `ignored      "card/b.log" by "*.log"`,
+      `not searched "archive/.Trashes": it's a trash folder`,
+      "Read 8 B from 1 of the archive's 1 file.",
+      "SAFE to wipe: 1 file held, 1 ignored. {caution}",
+    ])
   })
 }
