@@ -340,7 +340,7 @@ test "separate folders whose names differ in case are each checked" with scenari
   })
 }
 
-test "a namesake with the same size and time is absent if one unsampled byte differs"
+test "a lookalike with the same name, size and time is no copy if one unsampled byte differs"
     with scenarios {
   (size, at, amount) = each((12_289, 10_000, "20.5 kB"), (200_000, 50_000, "77.1 kB"))
   original = List.filled(size, u8('x'))
@@ -551,12 +551,13 @@ fn exit_codes_at_each_operation(
   at_each_operation(arguments, reset, interfere, (outcome, _) => Int(outcome.exit_code))
 }
 
-// No check can see a change from before its first look at a file, or from after its last. These
-// are the file operations up to the listing of card/a, and from the last look at its copy.
-const opening_operations = 5
-const closing_operations = 12
+// No check can see a change from before its first look at a file, or from after its last. So these
+// tests leave out some file operations at either end, by counts that are named for a moment in the
+// check. An `until_` counts the operations up to that moment, and an `after_` those that are left.
 
 test "a change at any point of the check prevents safe" with scenarios {
+  until_first_file_is_listed = 5
+  after_first_copy_is_looked_at_again = 12
   how = each(Meddling.all)
   with_files([], () => {
     exit_codes = exit_codes_at_each_operation(
@@ -566,8 +567,9 @@ test "a change at any point of the check prevents safe" with scenarios {
     )
 
     // These two leave a card that's safe, if they come before the check has seen it.
-    first = if how is :remove_original | :rename_folder { opening_operations } else { 0 }
-    expect exit_codes[first..exit_codes.size - closing_operations].all(code => code == 1)
+    first = if how is :remove_original | :rename_folder { until_first_file_is_listed } else { 0 }
+    end = exit_codes.size - after_first_copy_is_looked_at_again
+    expect exit_codes[first..end].all(code => code == 1)
   })
 }
 
@@ -583,10 +585,8 @@ fn write_unstamped(path: Str) {
   })
 }
 
-// The file operations of the last look at the copies and the card, which only sees stamps.
-const last_look_operations = 17
-
 test "a write that leaves the stamp alone prevents safe" with scenarios {
+  after_watches_are_read = 17  // The looks that are left only see stamps.
   path = each("card/a", "archive/x", "card/d/b", "archive/y")
   with_files([], () => {
     exit_codes = exit_codes_at_each_operation(
@@ -594,7 +594,7 @@ test "a write that leaves the stamp alone prevents safe" with scenarios {
       () => reset_and_settle(two_copies),
       () => write_unstamped(path),
     )
-    expect exit_codes[..exit_codes.size - last_look_operations].all(code => code == 1)
+    expect exit_codes[..exit_codes.size - after_watches_are_read].all(code => code == 1)
   })
 }
 
@@ -607,8 +607,10 @@ fn attach(name: Str, folder: Str) {
 }
 
 test "a disk that's swapped or unmounted at any point of the check prevents safe" with scenarios {
-  (name, replacement) =
-    each(("card", "other"), ("card", "unmounted"), ("archive", "other"), ("archive", "unmounted"))
+  after_card_is_reopened = 5
+  after_archive_is_reopened = 10
+  (name, unseen) = each(("card", after_card_is_reopened), ("archive", after_archive_is_reopened))
+  replacement = each("other", "unmounted")
 
   files: List<(Str, [u8])> = [
     ("disks/card/a", "one"),
@@ -625,11 +627,9 @@ test "a disk that's swapped or unmounted at any point of the check prevents safe
       () => attach(name, replacement),
     )
 
-    // A card that's gone from the start gets no verdict. The last operations come after the folder
-    // has been opened for its last look.
+    // A card that's gone from the start gets no verdict.
     expect exit_codes[0] == if (name, replacement) == ("card", "unmounted") { 2 } else { 1 }
-    after_last_open = if name == "card" { 5 } else { 10 }
-    expect exit_codes[1..exit_codes.size - after_last_open].all(code => code == 1)
+    expect exit_codes[1..exit_codes.size - unseen].all(code => code == 1)
   })
 }
 
@@ -664,14 +664,21 @@ fn swap_for_lookalike(name: Str) {
 }
 
 test "a folder that's swapped for a lookalike at any point prevents safe" with scenarios {
-  max_watches = each(0, 2)
+  after_copy_is_opened_again = 30  // for the second comparison, which only an unwatched one gets
+  after_inode_is_looked_at = 22
+  after_archive_is_reopened = 13
+  after_card_is_reopened = 8
+  after_subfolder_is_looked_at_again = 3
 
-  // The last operations come after the last look that could tell the two apart.
-  (name, after_last_look) = each(
-    ("card", 8),
-    ("card/d", 3),
-    ("archive", 13),
-    ("archive/d", if max_watches == 0 { 30 } else { 22 }),
+  max_watches = each(0, 2)
+  (name, unseen) = each(
+    ("card", after_card_is_reopened),
+    ("card/d", after_subfolder_is_looked_at_again),
+    ("archive", after_archive_is_reopened),
+    (
+      "archive/d",
+      if max_watches == 0 { after_copy_is_opened_again } else { after_inode_is_looked_at },
+    ),
   )
 
   with_files([], () => {
@@ -682,7 +689,7 @@ test "a folder that's swapped for a lookalike at any point prevents safe" with s
       () => swap_for_lookalike(name),
     )
 
-    expect exit_codes[..exit_codes.size - after_last_look].all(code => code == 1)
+    expect exit_codes[..exit_codes.size - unseen].all(code => code == 1)
   })
 }
 
@@ -968,9 +975,15 @@ const ignoring_d = "--ignore d card archive"
 const one_ignored: [(Str, [u8])] = [("card/a", "one"), ("archive/x", "one"), ("card/d/b", "HI")]
 
 test "an ignored file that becomes a shot at any point prevents safe" with scenarios {
-  // The last operations come after the last look that could see the write. That is the last
-  // listing, or the last reports of the watches, or the second reading.
-  (is_stamped, max_watches, after_last_look) = each((true, 3, 0), (false, 3, 16), (false, 0, 38))
+  after_second_reading = 38
+  after_watches_are_read = 16
+  after_last_listing = 0
+  (is_stamped, max_watches, unseen) = each(
+    (true, 3, after_last_listing),
+    (false, 3, after_watches_are_read),
+    (false, 0, after_second_reading),
+  )
+
   with_files([], () => {
     main_host().edit_disk(disk => { disk.max_watches = max_watches })
     exit_codes = exit_codes_at_each_operation(
@@ -979,11 +992,12 @@ test "an ignored file that becomes a shot at any point prevents safe" with scena
       () => if is_stamped { write_file("card/d/b", "II") } else { write_unstamped("card/d/b") },
     )
 
-    expect exit_codes[..exit_codes.size - after_last_look].all(code => code == 1)
+    expect exit_codes[..exit_codes.size - unseen].all(code => code == 1)
   })
 }
 
 test "no pattern excuses a file that appears, changes or goes" with scenarios {
+  before_comparing = 40  // The ignored file has been read by then.
   (how, row) = each(
     ("appears", `appeared     "card/d/new"`),
     ("changes", `changed      "card/d/b"`),
@@ -992,7 +1006,7 @@ test "no pattern excuses a file that appears, changes or goes" with scenarios {
 
   with_files([], () => {
     reset_and_settle(one_ignored)
-    (outcome, _) = run_interrupted(ignoring_d, 40, () => match how {
+    (outcome, _) = run_interrupted(ignoring_d, before_comparing, () => match how {
       "appears" => write_file("card/d/new", "")
       "changes" => write_file("card/d/b", "HO")
       else => remove_file("card/d/b")
@@ -1351,8 +1365,16 @@ test "a file that isn't empty is replaced just if its last line is a verdict" (
 }
 
 test "whatever else comes to be at the report's file is left alone" with scenarios {
-  // The last operations come after the last look has opened the file, or found none.
-  (older, after_last_look): (Str?, Int) = each((none, 4), (some(""), 6), (some(older_report), 8))
+  // The save's last look opens the file, or finds none. It then reads as much as there is to read.
+  after_none_is_found = 4
+  after_empty_file_is_opened = 6
+  after_report_is_opened = 8
+  (older, unseen): (Str?, Int) = each(
+    (none, after_none_is_found),
+    (some(""), after_empty_file_is_opened),
+    (some(older_report), after_report_is_opened),
+  )
+
   newcomer = each("renamed shot", "written shot", "pipe", "folder", "link")
   with_files(one_copy, () => {
     is_spared = at_each_operation(
@@ -1370,7 +1392,7 @@ test "whatever else comes to be at the report's file is left alone" with scenari
         ),
     )
 
-    expect not is_spared[..is_spared.size - after_last_look].has(false)
+    expect not is_spared[..is_spared.size - unseen].has(false)
   })
 }
 
@@ -1496,18 +1518,18 @@ fn touch(how: Touch) {
 }
 
 test "a card file that's written while the archive is being listed has changed" with scenarios {
+  amid_archive_listing = 40  // Each of the archive's files takes an operation.
   how = each(Touch.all)
   with_files([], () => {
     reset_to_shot_and_index(others: 40)
-    (outcome, _) = run_interrupted(ignoring_index, 40, () => touch(how))
+    (outcome, _) = run_interrupted(ignoring_index, amid_archive_listing, () => touch(how))
     expect outcome.exit_code == 1 and outcome.stdout.lines().has("changed      \"{how.path}\"")
   })
 }
 
-// The file operations that open and list a card of two files.
-const unwatched_operations = 6
-
 test "a writer is seen from when the card is listed, whatever's in the archive" with scenarios {
+  until_card_is_listed = 6
+  after_watches_are_read = 13
   how = each(Touch.all)
   others = each(0, 10)
   with_files([], () => {
@@ -1517,7 +1539,7 @@ test "a writer is seen from when the card is listed, whatever's in the archive" 
       () => touch(how),
     )
 
-    watched = exit_codes[unwatched_operations..exit_codes.size - last_look_operations]
+    watched = exit_codes[until_card_is_listed..exit_codes.size - after_watches_are_read]
     expect watched == List.filled(watched.size, 1)
   })
 }
