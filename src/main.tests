@@ -1,24 +1,13 @@
 // These tests run the real main on a simulated machine.
 import file_details
 import file_trees
-import sim
 import system
-import ./listing
 import server/scenarios {
   CommandResult, main_host, read_file, remove_file, run_command, start_command, write_file,
 }
-
-fn with_files(files: [(Str, [u8])], scene: fn()) {
-  scenarios.run(main, autostart: false, files: files, scene)
-}
-
-fn on_disk(f: fn()) { main_host().run_function(f) }
-
-const caution = "But don't format the card's disk: it holds copies too."
-
-// Runs the command, and expects this exit code, exactly these lines and no error.
-fn expect_output(arguments: Str, exit_code: u8, lines: [Str]) {
-  expect run_command(arguments) == CommandResult { exit_code, stdout: "{lines.join("\n")}\n" }
+import ./listing
+import ./scenes {
+  at_each_operation, attach, caution, expect_output, on_disk, refused, run_interrupted, with_files,
 }
 
 test "renamed and scattered copies are safe, until one is missing" with scenarios {
@@ -235,10 +224,6 @@ test "a copy that can't be flushed isn't saved, and no other is tried" with scen
       "UNSAFE to wipe: 0 files held, 1 problem.",
     ])
   })
-}
-
-fn refused(message: Str) -> CommandResult {
-  CommandResult { exit_code: 2, stderr: "safe-to-wipe: {message}\n" }
 }
 
 test "wrong folders get no verdict" with scenarios {
@@ -512,37 +497,6 @@ fn meddle(how: Meddling) {
   }
 }
 
-// Runs the command, and calls `interfere` just before its file operation with this number, which
-// counts from 1. The second result is none if the command ended sooner.
-fn run_interrupted<T>(
-  arguments: Str,
-  operation: Int,
-  interfere: concurrent fn() -> T,
-) -> (CommandResult, T?) {
-  sim.pause_at_file_operation(operation, 1m, () => run_command(arguments), _ => interfere())
-}
-
-// Runs the command afresh for each of its file operations, with `interfere` just before that one,
-// and returns what `observe` makes of each run. Left alone, the check has to be safe.
-fn at_each_operation<T, R: Owned>(
-  arguments: Str,
-  reset: fn(),
-  interfere: concurrent fn() -> T,
-  observe: fn(CommandResult, T) -> R,
-) -> List<R> {
-  var observed = List<R>()
-  loop {
-    reset()
-    (outcome, interfered) = run_interrupted(arguments, observed.size + 1, interfere)
-    done = interfered else {
-      expect outcome.exit_code == 0
-      return observed
-    }
-
-    observed.push(observe(outcome, done))
-  }
-}
-
 fn exit_codes_at_each_operation(
   arguments: Str,
   reset: fn(),
@@ -595,14 +549,6 @@ test "a write that leaves the stamp alone prevents safe" with scenarios {
       () => write_unstamped(path),
     )
     expect exit_codes[..exit_codes.size - after_watches_are_read].all(code => code == 1)
-  })
-}
-
-// Makes `name` lead to another folder, as a mount does. Nothing in either folder changes.
-fn attach(name: Str, folder: Str) {
-  on_disk(() => {
-    io.remove("./{name}", durable: false)
-    file_details.make_symlink(system.any_path("disks/{folder}"), "./{name}")
   })
 }
 
