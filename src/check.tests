@@ -36,28 +36,40 @@ type Card = List<Contents> where 1 <= it.size <= 8
 // The archive's separate files, and the card file that each of its links leads to.
 data Model { files: Map<Text, List<u8>> = Map(), links: Map<Text, Int> = Map() }
 
-fn Model.add(edit self, name: Str, item: Archived, card: [List<u8>]) {
+// Puts `item` in the archive at `path`, whose folder has to be there.
+fn Model.add(edit self, path: Str, item: Archived, card: [List<u8>]) {
+  place = system.any_path("archive/{path}")
   match item {
-    :other(contents) => @files[name] = bytes_of(contents)
-    :whole(pick) => @files[name] = card[Int(pick) % card.size]
-    :cut(pick, kept) => @files[name] = card[Int(pick) % card.size].first_items(kept)
+    :other(contents) => @files[path] = bytes_of(contents)
+    :whole(pick) => @files[path] = card[Int(pick) % card.size]
+    :cut(pick, kept) => @files[path] = card[Int(pick) % card.size].first_items(kept)
     :damaged(pick, at) => {
       var bytes = copy card[Int(pick) % card.size]
       if not bytes.is_empty() { bytes[Int(at) % bytes.size] = 9 }
-      @files[name] = bytes
+      @files[path] = bytes
     }
     :hard_link(pick) => {
-      @links[name] = Int(pick) % card.size
-      file_details.make_hard_link("card/{Int(pick) % card.size}", "archive/{name}")
+      @links[path] = Int(pick) % card.size
+      file_details.make_hard_link("card/{Int(pick) % card.size}", place)
     }
     :symbolic_link(pick) => {
-      @links[name] = Int(pick) % card.size
-      file_details.make_symlink(
-        system.any_path("../card/{Int(pick) % card.size}"),
-        "archive/{name}",
-      )
+      @links[path] = Int(pick) % card.size
+      to_top = "../".repeat(path.count("/") + 1)
+      file_details.make_symlink(system.any_path("{to_top}card/{Int(pick) % card.size}"), place)
     }
   }
+
+  if @files.get(path) is some(bytes) { Fs.write_file("archive/{path}", bytes) }
+}
+
+// Writes a card and an archive, and names each of their files by its number.
+fn write_trees(originals: [List<u8>], archive: [Archived]) -> Model {
+  for number, bytes in originals { Fs.write_file("card/{number}", bytes) }
+
+  io.make_folders("archive")
+  var model = Model {}
+  for number, item in archive { model.add("x{number}", item, originals) }
+  model
 }
 
 fn Model.allows(self, status: Status, number: Int, original: [u8]) -> Bool {
@@ -78,12 +90,7 @@ fn Model.allows(self, status: Status, number: Int, original: [u8]) -> Bool {
 
 test "matches a plain model" (card: Card, archive: List<Archived>) {
   originals = card.map(contents => bytes_of(contents))
-  for number, bytes in originals { Fs.write_file("card/{number}", bytes) }
-
-  io.make_folders("archive")
-  var model = Model {}
-  for number, item in archive { model.add("x{number}", item, originals) }
-  for name, bytes in model.files { Fs.write_file("archive/{name}", bytes) }
+  model = write_trees(originals, archive)
 
   outcome = run("card", "archive", is_quick: false)
   expect outcome.lines.size == originals.size and outcome.not_searched.is_empty()
@@ -286,13 +293,13 @@ test "a fresh copy that's called safe survives a power cut" {
   expect io.read_text("archive/new/clip") == "one"
 }
 
-type Meddling = write_unstamped(Text) | replace(Text, Text)
+type MidFlush = write_unstamped(Text) | replace(Text, Text)
 
-// Notes the path of each flush, and fails those in `failures`. Any meddling comes as the archive
-// itself is first flushed.
+// Notes the path of each flush, and fails those in `failures`. Any `mid_flush` change comes as the
+// archive itself is first flushed.
 type FlushLog {
   failures: Map<Text, FsError> = Map(),
-  meddling: Meddling? = none,
+  mid_flush: MidFlush? = none,
   paths: List<Text> = [],
 }
 
@@ -338,16 +345,16 @@ fn FlushLog.note(edit self, file: OpenFile) -> FsError? {
   :ok(real) = FileInfo.real_path_of(file) else panic("it has a name")
   path = real.trim_prefix("/here/")
   @paths.push(path)
-  if path == "archive" and @meddling.take() is some(how) {
-    meddle(how) catch e { panic("{e}") }
+  if path == "archive" and @mid_flush.take() is some(change) {
+    change.apply() catch e { panic("{e}") }
   }
 
   @failures.get(path)
 }
 
-fn meddle(how: Meddling) {
+fn MidFlush.apply(self) {
   here = io.Folder.open_to_edit(".")
-  match how {
+  match self {
     :write_unstamped(path) => {
       file = here.open_to_write(path, create: false, durable: false)
       Fs.files[path][0] ^= 1
@@ -364,19 +371,19 @@ type Subfolder = List<Name> where it.size <= 3
 type Kept = whole | cut | damaged | hard_link | nothing
 
 // A card file has one of four contents, so that some share a copy.
-data Shot { contents: Int where 0 <= it <= 3, kept: Kept, folder: Subfolder }
+data CardFile { contents: Int where 0 <= it <= 3, kept: Kept, folder: Subfolder }
 
-// Puts each shot on the card, and what's kept of it in the archive, where none of it is saved yet.
-fn write_shots(shots: [Shot]) {
+// Puts each file on the card, and what's kept of it in the archive, where none of it is saved yet.
+fn write_with_unsaved_copies(card: [CardFile]) {
   Fs.write_file("card/first", "no copy")
   io.make_folders("archive")
-  for number, shot in shots { Fs.write_file("card/{number}", "photo {shot.contents}") }
-  for number, shot in shots {
-    folder = "archive" + shot.folder.map(name => "/{name.name}").join("")
+  for number, file in card { Fs.write_file("card/{number}", "photo {file.contents}") }
+  for number, file in card {
+    folder = "archive" + file.folder.map(name => "/{name.name}").join("")
     io.Folder.open_to_edit(".").make_folders(folder, durable: false)
     path = "{folder}/{number}"
-    match shot.kept {
-      :whole => write_unsaved(path, "photo {shot.contents}")
+    match file.kept {
+      :whole => write_unsaved(path, "photo {file.contents}")
       :cut => write_unsaved(path, "photo")
       :damaged => write_unsaved(path, "photo ?")
       :hard_link => file_details.make_hard_link("card/{number}", system.any_path(path))
@@ -396,10 +403,10 @@ fn held_copy(line: Line) -> Text? {
 }
 
 test "what's held survives a power cut, and nothing else is flushed" (
-  shots: List<Shot>,
+  card: List<CardFile>,
   is_quick: Bool,
 ) {
-  write_shots(shots)
+  write_with_unsaved_copies(card)
   var log = FlushLog {}
   lines = with Disk = edit log { run("card", "archive", is_quick).lines }
   needed = Set.of(lines.filter_map(held_copy).flat_map(resting_on))
@@ -463,7 +470,7 @@ test "the card's own file isn't flushed, even if it was listed under two inode n
 test "a write during the flushing is found, with or without watches" {
   for path in ["card/a", "archive/x"] { Fs.write_file(path, "one") }
   Fs.max_watches = each(0, 2)
-  var log = FlushLog { meddling: :write_unstamped(each("card/a", "archive/x")) }
+  var log = FlushLog { mid_flush: :write_unstamped(each("card/a", "archive/x")) }
   with Disk = edit log { expect statuses() is [:changed | :copy_changed("x")] }
 }
 
@@ -473,7 +480,7 @@ test "a folder that's swapped in during the flushing is compared and flushed too
   (byte, expected) = each((u8(1), Status.held("d/x")), (u8(2), Status.copy_changed("d/x")))
   Fs.files["other/x"] = [byte]
 
-  var log = FlushLog { meddling: :replace("archive/d", "other") }
+  var log = FlushLog { mid_flush: :replace("archive/d", "other") }
   with Disk = edit log { expect statuses() == [expected] }
   expect log.paths == resting_on("d/x") + resting_on("d/x")
 }
@@ -483,7 +490,7 @@ test "a folder that's swapped in is flushed, even if it leads to the very same c
   io.make_folders("other")
   file_details.make_hard_link("archive/d/x", "other/x")
 
-  var log = FlushLog { meddling: :replace("archive/d", "other") }
+  var log = FlushLog { mid_flush: :replace("archive/d", "other") }
   with Disk = edit log { expect statuses() == [:held("d/x")] }
   expect log.paths == ["archive/d/x", "archive/d", "archive", "archive/d", "archive"]
 }
@@ -532,14 +539,10 @@ test "matches the plain model, and ignores just the covered files that aren't sh
   var originals = List<List<u8>>(), rules = List<Pattern>()
   for number, file in card {
     originals.push(concat([if file.is_shot { "II" } else { "" }, bytes_of(file.contents)]))
-    Fs.write_file("card/{number}", originals[number])
     if file.is_covered { rules.push(patterns.parse("{number}")) }
   }
 
-  io.make_folders("archive")
-  var model = Model {}
-  for number, item in archive { model.add("x{number}", item, originals) }
-  for name, bytes in model.files { Fs.write_file("archive/{name}", bytes) }
+  model = write_trees(originals, archive)
 
   if card.all(file => file.is_covered and not file.is_shot) {
     expect run("card", "archive", is_quick: false, rules) fails Refusal.all_ignored
@@ -582,11 +585,11 @@ test "nothing in the archive is opened or flushed for an ignored file" {
 }
 
 test "a link to an ignored file isn't a copy of its twin" {
-  for path in ["card/a", "card/trash"] { Fs.write_file(path, "one") }
+  for path in ["card/a", "card/log"] { Fs.write_file(path, "one") }
   io.make_folders("archive")
-  file_details.make_hard_link("card/trash", "archive/x")
-  file_details.make_symlink("../card/trash", "archive/y")
-  expect statuses_ignoring("trash") == [:absent, :ignored("trash")]
+  file_details.make_hard_link("card/log", "archive/x")
+  file_details.make_symlink("../card/log", "archive/y")
+  expect statuses_ignoring("log") == [:absent, :ignored("log")]
 }
 
 test "an ignored file that's only renumbered is still ignored" {
@@ -601,18 +604,18 @@ test "a write to an ignored file during the flushing is found, with or without w
   for path in ["card/a", "archive/x"] { Fs.write_file(path, "one") }
   Fs.write_file("card/log", "notes")
   Fs.max_watches = each(0, 3)
-  var log = FlushLog { meddling: :write_unstamped("card/log") }
+  var log = FlushLog { mid_flush: :write_unstamped("card/log") }
   with Disk = edit log { expect statuses_ignoring("log") == [:held("x"), :changed] }
 }
 
 test "an ignored file isn't its twin's copy, even if it was listed under two inode numbers" {
-  for path in ["card/a", "card/trash"] { Fs.write_file(path, "one") }
+  for path in ["card/a", "card/log"] { Fs.write_file(path, "one") }
   io.make_folders("archive")
-  file_details.make_hard_link("card/trash", "archive/x")
+  file_details.make_hard_link("card/log", "archive/x")
   var log = FlushLog {}
   with FileInfo = OddDisk { drift: 1000 } {
     with Disk = edit log {
-      expect statuses_ignoring("trash") == [:link_only("x"), :ignored("trash")]
+      expect statuses_ignoring("log") == [:link_only("x"), :ignored("log")]
     }
   }
 
@@ -655,12 +658,7 @@ test "a check that's to be saved in the archive goes as if its file weren't ther
   at_file: Archived,
 ) {
   originals = card.map(contents => bytes_of(contents))
-  for number, bytes in originals { Fs.write_file("card/{number}", bytes) }
-
-  io.make_folders("archive")
-  var model = Model {}
-  for number, item in archive { model.add("x{number}", item, originals) }
-  for name, bytes in model.files { Fs.write_file("archive/{name}", bytes) }
+  model = write_trees(originals, archive)
   without = run("card", "archive", is_quick: false)
 
   var extra = Model {}
@@ -670,7 +668,6 @@ test "a check that's to be saved in the archive goes as if its file weren't ther
     return
   }
 
-  Fs.write_file("archive/report", bytes)
   if originals.has(bytes) and not model.files.values().has(bytes) {
     expect run_to_save("archive/report") fails CantSave { obstacle: :only_copy, .. }
   } else {
@@ -702,30 +699,17 @@ test "a check goes as if the archive's trash folders were empty" (
   is_quick: Bool,
 ) {
   originals = card.map(contents => bytes_of(contents))
-  for number, bytes in originals { Fs.write_file("card/{number}", bytes) }
-
-  io.make_folders("archive")
+  var model = write_trees(originals, archive: [])
   here = io.Folder.open_to_edit(".")
   var trash = Set<Text>(), deleted = List<Text>()
   for number, (way, item) in archive {
-    names = ["archive"] + way.map(name => name.text)
-    here.make_folders(names.join("/"))
-    path = "{names.join("/")}/x{number}"
-    var model = Model {}
-    model.add("new", item, originals)
-    if model.files.get("new") is some(bytes) {
-      Fs.write_file(path, bytes)
-    } else if item is :symbolic_link(pick) {
-      io.remove("archive/new")
-      target = system.any_path("/here/card/{Int(pick) % originals.size}")
-      file_details.make_symlink(target, system.any_path(path))
-    } else {
-      here.rename("archive/new", path)
-    }
-
+    names = way.map(name => name.text)
+    here.make_folders((["archive"] + names).join("/"))
+    path = (names + ["x{number}"]).join("/")
+    model.add(path, item, originals)
     if way.find_where(name => name.is_trash) is some(at) {
-      trash.add(names[1..at + 2].join("/"))
-      deleted.push(path)
+      trash.add(names[..at + 1].join("/"))
+      deleted.push("archive/{path}")
     }
   }
 
