@@ -7,6 +7,8 @@ import shutil
 import subprocess
 import sys
 
+from harness import run, write
+
 if not shutil.which("strace") or subprocess.run(["strace", "-o", "trace", "true"]).returncode:
     with open(os.environ["SKIP_FILE"], "w") as reason:
         reason.write("strace can't be run")
@@ -15,33 +17,31 @@ if not shutil.which("strace") or subprocess.run(["strace", "-o", "trace", "true"
 
 def check(exit_code, *options, error=None):
     """Returns the report's first line, and each flush as its call and its path."""
-    command = ["strace", "-f", "-y", "-o", "trace", "-e", "trace=/sync"]
+    strace = ["strace", "-f", "-y", "-o", "trace", "-e", "trace=/sync"]
     if error:
-        command += ["-e", f"inject=fsync:error={error}"]
-    command += [os.environ["PROGRAM"], *options, "card", "archive"]
-    run = subprocess.run(command, capture_output=True, text=True, timeout=120)
+        strace += ["-e", f"inject=fsync:error={error}"]
+    outcome = run(*options, under=strace)
 
     # A development build, which stet test may use, notes each kind of call that failed. Any build
     # has a note for ENOENT.
     notes = r"(?m)^(Disk\.(sync|close) failed: |a file that was synced has been removed).*\n"
-    stderr = re.sub(notes, "", run.stderr) if error else run.stderr
-    assert (run.returncode, stderr) == (exit_code, ""), run
+    stderr = re.sub(notes, "", outcome.stderr) if error else outcome.stderr
+    assert (outcome.returncode, stderr) == (exit_code, ""), outcome
     with open("trace") as trace:
         calls = re.findall(r"(\w*sync\w*)\((?:\d+<(.*?)>)?", trace.read())
-    return run.stdout.split("\n")[0], sorted((call, os.path.relpath(path)) for call, path in calls)
+    flushes = sorted((call, os.path.relpath(path)) for call, path in calls)
+    return outcome.stdout.split("\n")[0], flushes
 
 
-for path, text in {
-    "card/a": "one",
-    "card/a twin": "one",
-    "card/b": "two",
-    "archive/2027/01/x": "one",
-    "archive/2027/y": "two",
-    "archive/other/z": "six",
+for path, data in {
+    "card/a": b"one",
+    "card/a twin": b"one",
+    "card/b": b"two",
+    "archive/2027/01/x": b"one",
+    "archive/2027/y": b"two",
+    "archive/other/z": b"six",
 }.items():
-    os.makedirs(os.path.dirname(path), exist_ok=True)
-    with open(path, "w") as file:
-        file.write(text)
+    write(path, data)
 
 due = [
     ("fsync", f"archive{below}") for below in ["", "/2027", "/2027/01", "/2027/01/x", "/2027/y"]

@@ -8,23 +8,13 @@ import subprocess
 import tempfile
 import time
 
-PROGRAM = os.environ["PROGRAM"]
-COMMAND = [PROGRAM, "card", "archive"]
-
-
-def write(path, data, at=0, size=None):
-    """Leaves a hole wherever there's no data, so that large files take no space."""
-    with open(path, "wb") as file:
-        file.seek(at)
-        file.write(data)
-        if size is not None:
-            file.truncate(size)
+from harness import command, run, run_cases, write
 
 
 def check(exit_code, *options):
-    run = subprocess.run([*COMMAND, *options], capture_output=True, text=True, timeout=120)
-    assert (run.returncode, run.stderr) == (exit_code, ""), run
-    return run.stdout.split("\n")[:-1]
+    outcome = run(*options)
+    assert (outcome.returncode, outcome.stderr) == (exit_code, ""), outcome
+    return outcome.stdout.split("\n")[:-1]
 
 
 def odd_names():
@@ -89,7 +79,7 @@ def check_while(meddle, *options):
     for top in ["card", "archive"]:
         write(f"{top}/a", b"one")
         write(f"{top}/movie", b"", size=2**31)
-    with subprocess.Popen([*COMMAND, *options], stdout=subprocess.PIPE, text=True) as process:
+    with subprocess.Popen(command(*options), stdout=subprocess.PIPE, text=True) as process:
         while bytes_read_by(process.pid) < 2**20:
             assert process.poll() is None
             time.sleep(0.001)
@@ -212,7 +202,6 @@ def patterns_that_are_not_utf8():
 
 def many_ignored_files_and_patterns():
     with on_tmpfs():
-        os.mkdir("card/MISC")
         for number in range(10_000):
             write(f"card/MISC/{number}", b"notes")
         for path in ["card/a", "archive/x"]:
@@ -256,7 +245,6 @@ def many_files_of_one_size():
         write(path, b"%08d" % number, at=70_000, size=200_000)
 
     for number in range(20_000):
-        os.makedirs(f"archive/{number // 200}", exist_ok=True)
         photo(f"archive/{number // 200}/{number}", number)
     for number in range(1000):
         photo(f"card/DSC{number:04}", number * 20)
@@ -276,7 +264,7 @@ def many_files_of_one_size():
     ], lines[1000:]
 
 
-for case in [
+run_cases([
     odd_names,
     paths_longer_than_the_system_allows,
     hard_links_and_pipes,
@@ -292,9 +280,4 @@ for case in [
     watches_reach_odd_names_and_linked_folders,
     more_lookalikes_than_the_system_queues_reports_for,
     many_files_of_one_size,
-]:
-    print(case.__name__, flush=True)
-    os.mkdir("card")
-    os.mkdir("archive")
-    case()
-    subprocess.run(["rm", "-r", "card", "archive"], check=True)
+])

@@ -5,12 +5,9 @@ import re
 import stat
 import subprocess
 
+from harness import run, run_cases, write
+
 OLDER = b"UNSAFE to wipe: 0 files held, 1 problem.\n"
-
-
-def write(path, data):
-    with open(path, "wb") as file:
-        file.write(data)
 
 
 def read(path):
@@ -18,18 +15,13 @@ def read(path):
         return file.read()
 
 
-def run(file, stdout=subprocess.PIPE):
-    command = [os.environ["PROGRAM"], "--save", file, "card", "archive"]
-    return subprocess.run(command, stdout=stdout, stderr=subprocess.PIPE, timeout=120)
-
-
 def save(file, exit_code=0):
-    outcome = run(file)
+    outcome = run("--save", file)
 
     # Only a development build, which stet test may use, notes that a file had hard links.
-    stderr = re.sub(rb"^A saved file had other names .*\n", b"", outcome.stderr)
-    assert (outcome.returncode, stderr) == (exit_code, b""), outcome
-    assert read(file) == outcome.stdout
+    stderr = re.sub(r"^A saved file had other names .*\n", "", outcome.stderr)
+    assert (outcome.returncode, stderr) == (exit_code, ""), outcome
+    assert read(file) == outcome.stdout.encode()
     return outcome.stdout
 
 
@@ -44,9 +36,9 @@ def everything():
 
 def refuse(file, message, stdout=subprocess.PIPE):
     before = everything()
-    outcome = run(file, stdout)
+    outcome = run("--save", file, stdout=stdout)
     assert outcome.returncode == 2 and not outcome.stdout, outcome
-    assert message in outcome.stderr.decode().splitlines()[-1], outcome
+    assert message in outcome.stderr.splitlines()[-1], outcome
     assert everything() == before
 
 
@@ -89,13 +81,11 @@ def a_hard_link_to_the_copy_is_replaced_and_the_copy_stays():
 def a_file_of_any_size_is_left_alone():
     """The first is too large to hold or to read, and the second has no line's start but its own."""
     for size, ending in [(2**40, b"\nthe end"), (2**31, b"the end")]:
-        with open("clip", "wb") as file:
-            file.seek(size)
-            file.write(ending)
+        write("clip", ending, at=size)
         before = os.stat("clip")
-        outcome = run("clip")
-        assert (outcome.returncode, outcome.stdout) == (2, b""), outcome
-        assert b"\"clip\": it isn't empty or an earlier report" in outcome.stderr, outcome
+        outcome = run("--save", "clip")
+        assert (outcome.returncode, outcome.stdout) == (2, ""), outcome
+        assert "\"clip\": it isn't empty or an earlier report" in outcome.stderr, outcome
         after = os.stat("clip")
         assert (after.st_ino, after.st_ctime_ns) == (before.st_ino, before.st_ctime_ns)
 
@@ -127,7 +117,7 @@ def a_long_report_is_whole():
         assert len(save("archive/r", exit_code=1).splitlines()) == 20_003
 
 
-for case in [
+cases = [
     any_spelling_of_the_file_gives_the_same_report,
     no_route_reaches_the_card_or_the_copy,
     a_hard_link_to_the_copy_is_replaced_and_the_copy_stays,
@@ -135,13 +125,5 @@ for case in [
     only_a_regular_file_is_saved,
     a_report_that_is_lost_is_not_kept,
     a_long_report_is_whole,
-]:
-    print(case.__name__, flush=True)
-    for top in ["card", "archive"]:
-        os.makedirs(f"case/{top}")
-    os.chdir("case")
-    write("card/a", b"one")
-    write("archive/x", b"one")
-    case()
-    os.chdir("..")
-    subprocess.run(["rm", "-r", "case"], check=True)
+]
+run_cases(cases, files={"card/a": b"one", "archive/x": b"one"})
